@@ -1,0 +1,102 @@
+// A section's balance point and second moments of area. They're kept as whole numbers, so nothing
+// is rounded until a figure is shown.
+import ./grid { Cell }
+import ./section { Section, is_shift }
+
+// The second moments about the balance point, in cells⁴, each multiplied by 12 × `count` to make it
+// whole. `vertical` resists sagging (Ixx), `sideways` resists swaying (Iyy), and `product` (Ixy,
+// with y downward) couples the two.
+pub data Inertia { count: Int, vertical: Int, sideways: Int, product: Int }
+
+pub fn column_sum(cells: [Cell]) -> Int { cells.sum(cell => cell.column) }
+
+pub fn row_sum(cells: [Cell]) -> Int { cells.sum(cell => cell.row) }
+
+fn column_squares(cells: [Cell]) -> Int { cells.sum(cell => cell.column * cell.column) }
+
+fn row_squares(cells: [Cell]) -> Int { cells.sum(cell => cell.row * cell.row) }
+
+fn products(cells: [Cell]) -> Int { cells.sum(cell => cell.column * cell.row) }
+
+// By the parallel axis theorem. The `count * count` is each cell's own 1/12, about its middle.
+pub fn Inertia.of(section: Section) -> Inertia {
+  cells = section.cells
+  (count, columns, rows) = (section.count(), column_sum(cells), row_sum(cells))
+  Inertia {
+    count,
+    vertical: 12 * (count * row_squares(cells) - rows * rows) + count * count,
+    sideways: 12 * (count * column_squares(cells) - columns * columns) + count * count,
+    product: 12 * (count * products(cells) - columns * rows),
+  }
+}
+
+// Every stiffness and deflection is worked out from an Inertia, which knows nothing of where the
+// section is.
+pub proof fn moving_keeps_stiffness(section: Section, right: Int, down: Int) {
+  claim if section.moved(right, down) is some(moved) { Inertia.of(moved) == Inertia.of(section) }
+
+  if section.moved(right, down) is some(moved) {
+    shifted_sums(section.cells, moved.cells, right, down)
+  }
+}
+
+proof fn shifted_sums(before: [Cell], after: [Cell], right: Int, down: Int) {
+  require is_shift(before, after, right, down)
+
+  spec count = before.size
+  spec columns = column_sum(before)
+  spec rows = row_sum(before)
+  claim column_sum(after) == columns + count * right
+  claim row_sum(after) == rows + count * down
+  claim column_squares(after) == column_squares(before) + (2 * columns + count * right) * right
+  claim row_squares(after) == row_squares(before) + (2 * rows + count * down) * down
+  claim products(after) == products(before) + columns * down + (rows + count * down) * right
+
+  if count > 0 {
+    last = count - 1
+    shifted_sums(before[..last], after[..last], right, down)
+    prove columns == column_sum(before[..last]) + before[last].column
+    prove rows == row_sum(before[..last]) + before[last].row
+    prove products(before) == products(before[..last]) + before[last].column * before[last].row
+    prove products(after)
+      == products(after[..last]) + (before[last].column + right) * (before[last].row + down)
+  }
+}
+
+// A place on the grid, in cells from its top left corner.
+pub data Point { x: F64, y: F64 }
+
+pub fn balance_point(section: Section) -> Point {
+  require not section.is_empty()
+
+  count = F64(section.count())
+  Point {
+    x: F64(column_sum(section.cells)) / count + 0.5,
+    y: F64(row_sum(section.cells)) / count + 0.5,
+  }
+}
+
+// Turns one of the scaled moments into cells⁴.
+pub fn Inertia.unscaled(self, moment: Int) -> F64 { F64(moment) / F64(12 * @count) }
+
+// `strong` and `weak` are the second moments about the principal axes, in cells⁴. `tilt` is the
+// strong axis's angle above the horizontal, in degrees counterclockwise, from -90 to 90. It's none
+// if every axis is as good as any other, as in a square or a tube.
+pub data Axes { strong: F64, weak: F64, tilt: F64? }
+
+pub fn Inertia.axes(self) -> Axes {
+  mean = @unscaled(@vertical + @sideways) / 2.0
+  difference = @unscaled(@vertical - @sideways) / 2.0
+  product = @unscaled(@product)
+  radius = difference.hypot(product)
+  tilt = if radius > 0.0 { some(product.atan2(difference).to_degrees() / 2.0) } else { none }
+  Axes { strong: mean + radius, weak: mean - radius, tilt }
+}
+
+// The stiffness against a push at `degrees` counterclockwise from the right, in cells⁴. That's the
+// second moment of a plain beam whose end would give as far along the push. The end is free to
+// drift, so for an uneven shape this is less than the moment about the axis across the push.
+pub fn Axes.stiffness_toward(self, degrees: F64) -> F64 {
+  from_strong_axis = (degrees - (@tilt else 0.0)).to_radians()
+  1.0 / (from_strong_axis.sin().powi(2) / @strong + from_strong_axis.cos().powi(2) / @weak)
+}
