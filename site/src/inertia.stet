@@ -30,6 +30,8 @@ pub fn Inertia.of(section: Section) -> Inertia {
   }
 }
 
+pub fn Inertia.determinant(self) -> Int { @vertical * @sideways - @product * @product }
+
 // Every stiffness and deflection is worked out from an Inertia, which knows nothing of where the
 // section is.
 pub proof fn moving_keeps_stiffness(section: Section, right: Int, down: Int) {

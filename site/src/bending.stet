@@ -1,0 +1,92 @@
+// How an arm bends under its load, by the theory of unsymmetric bending:
+//
+//     stress = load × length × (Ixy·x − Iyy·y) / (Ixx·Iyy − Ixy²)
+//     (drift, sag) = load × length³ × (−Ixy, Iyy) / (3E × (Ixx·Iyy − Ixy²))
+//
+// Here x runs to the right of the balance point, and y downward from it.
+import ./grid { Cell }
+import ./inertia { Inertia, column_sum, row_sum }
+import ./job { Job, unit_pressure }
+import ./section { Section }
+
+// The pattern of stress across a section, which depends only on its shape.
+pub data Pattern { inertia: Inertia, column_sum: Int, row_sum: Int }
+
+pub fn Pattern.of(section: Section) -> Pattern {
+  Pattern {
+    inertia: Inertia.of(section),
+    column_sum: column_sum(section.cells),
+    row_sum: row_sum(section.cells),
+  }
+}
+
+// Ixy·x − Iyy·y at the middle of a cell, scaled to a whole number. Stress is in proportion to it.
+pub fn Pattern.lever(self, cell: Cell) -> Int {
+  x = @inertia.count * cell.column - @column_sum
+  y = @inertia.count * cell.row - @row_sum
+  2 * (@inertia.product * x - @inertia.sideways * y)
+}
+
+// The size of the lever at whichever of the cell's corners is farthest from the neutral axis.
+pub fn Pattern.corner_lever(self, cell: Cell) -> Int {
+  @lever(cell).abs()
+    + (@inertia.count * @inertia.product).abs()
+    + (@inertia.count * @inertia.sideways).abs()
+}
+
+// The energy that a cell stores as the arm bends, where 1 is the average cell's. All cells weigh
+// the same, so this is the work that it does for its weight.
+pub fn Pattern.work(self, cell: Cell) -> F64 {
+  (count, sideways) = (F64(@inertia.count), F64(@inertia.sideways))
+  within_cell = count * count * (sideways.powi(2) + F64(@inertia.product).powi(2))
+  (3.0 * F64(@lever(cell)).powi(2) + within_cell) / (sideways * F64(@inertia.determinant()))
+}
+
+// The angle of the line that has no stress, in degrees counterclockwise from the horizontal.
+pub fn Pattern.neutral_tilt(self) -> F64 {
+  F64(-@inertia.product).atan2(F64(@inertia.sideways)).to_degrees()
+}
+
+// How far the free end moves, in nanometers. `sag` is downward, and `drift` is to the right.
+pub data Deflection { sag: F64, drift: F64 }
+
+pub fn Deflection.total(self) -> F64 { @sag.hypot(@drift) }
+
+pub fn Deflection.of(inertia: Inertia, job: Job) -> Deflection {
+  push = F64(job.load) * F64(job.length).powi(3) * F64(unit_pressure) * F64(4 * inertia.count)
+  resistance = F64(job.material.modulus()) * F64(inertia.determinant()) * F64(job.cell_side).powi(4)
+  Deflection {
+    sag: push * F64(inertia.sideways) / resistance,
+    drift: push * F64(-inertia.product) / resistance,
+  }
+}
+
+// A section at work on a job. It always has some metal.
+pub type Arm { pub readonly section: Section, pub readonly job: Job, pub readonly pattern: Pattern }
+
+pub fn Arm.of(section: Section, job: Job) -> Arm? {
+  if section.is_empty() { return none }
+  Arm { section, job, pattern: Pattern.of(section) }
+}
+
+pub fn Arm.kilograms(self) -> F64 { @job.kilograms(@section.count()) }
+
+pub fn Arm.deflection(self) -> Deflection { Deflection.of(@pattern.inertia, @job) }
+
+// The stress at the cell's hardest-worked corner, at the fixed end, in pascals. Tension is
+// positive.
+pub fn Arm.stress(self, cell: Cell) -> F64 {
+  size = @stress_for(@pattern.corner_lever(cell))
+  if @pattern.lever(cell) < 0 { -size } else { size }
+}
+
+// The greatest stress anywhere, whether it's tension or compression.
+pub fn Arm.peak_stress(self) -> F64 {
+  levers = @section.cells.map(cell => @pattern.corner_lever(cell))
+  @stress_for(levers.max() else panic("an arm has some metal"))
+}
+
+fn Arm.stress_for(self, lever: Int) -> F64 {
+  moment = F64(@job.load) * F64(@job.length) * F64(unit_pressure)
+  6.0 * moment * F64(lever) / (F64(@pattern.inertia.determinant()) * F64(@job.cell_side).powi(3))
+}

@@ -1,0 +1,53 @@
+import ./helpers { bar, cell, drawn }
+import ./job { millimeter, newton }
+
+const steel_job = Job {
+  material: :mild_steel,
+  cell_side: 10 * millimeter,
+  length: 1000 * millimeter,
+  load: 900 * newton,
+}
+
+fn arm_of(section: Section) -> Arm { Arm.of(section, steel_job) else panic("it's empty") }
+
+// I = 30 × 60³ / 12 = 540,000 mm⁴, so PL³/3EI = 2.778 mm and Mc/I = 50 MPa.
+test "a rectangular bar sags straight down, as the handbook says" {
+  arm = arm_of(bar(3, 6))
+  expect arm.deflection().sag.is_near(2_777_778.0, 1.0)
+  expect arm.deflection().drift == 0.0
+  expect arm.peak_stress().is_near(50e6, 1.0)
+  expect arm.stress(cell(1, 0)).is_near(50e6, 1.0)
+  expect arm.stress(cell(1, 3)).is_near(-50e6 / 3.0, 1.0)
+}
+
+// Ixx = 307,500, Iyy = 107,500 and Ixy = 100,000 mm⁴. The worst corner is at the top right of the
+// upright leg, 1.67 mm left of the balance point and 38.33 mm above it.
+test "an angle drifts toward its heel" {
+  arm = arm_of(drawn(["#", "#", "#", "#", "#", "####"]))
+  expect arm.deflection().sag.is_near(6.994e6, 1e3)
+  expect arm.deflection().drift.is_near(-6.506e6, 1e3)
+  expect arm.peak_stress().is_near(154.35e6, 0.01e6)
+  expect arm.pattern.neutral_tilt().is_near(-42.93, 0.01)
+}
+
+test "the cells' work averages to one" (first: Cell, others: List<Cell>) {
+  arm = arm_of(Section.of(others).plus([first]))
+  var total = 0.0
+  for metal in arm.section.cells { total += arm.pattern.work(metal) }
+  expect total.is_near(F64(arm.section.count()), 1e-6)
+}
+
+test "moving a shape changes no deflection or stress" (first: Cell, others: List<Cell>) {
+  arm = arm_of(Section.of(others).plus([first]))
+  bounds = arm.section.bounds() else panic("it's empty")
+  moved = arm_of(arm.section.moved(-bounds.left, 31 - bounds.bottom) else panic("it fits"))
+  expect moved.deflection() == arm.deflection()
+  expect moved.section.cells.map(it => moved.stress(it))
+    == arm.section.cells.map(it => arm.stress(it))
+}
+
+test "the full grid doesn't overflow" {
+  expect arm_of(bar(32, 32)).peak_stress().is_near(0.164795e6, 1.0)
+}
+
+expect Arm.of(Section.of([]), steel_job) is none
