@@ -1,0 +1,43 @@
+import ./bending { Arm }
+import ./grid { Cell }
+import ./helpers { bar }
+import ./job { DeflectionLimit, StressLimit, megapascal, millimeter, newton }
+
+// A steel bar of 30 × 60 mm has a stress of exactly 54 MPa here, and sags by exactly 3 mm.
+const tight_job = Job {
+  material: :mild_steel,
+  cell_side: 10 * millimeter,
+  length: 1000 * millimeter,
+  load: 972 * newton,
+  stress_limit: 54 * megapascal,
+  deflection_limit: 3 * millimeter,
+}
+
+test "a section that's exactly at a limit passes, and one pascal or nanometer over doesn't" {
+  section = bar(3, 6)
+  expect is_strong_enough(section, tight_job)
+  expect not is_strong_enough(section, Job { ..tight_job, stress_limit: 54 * megapascal - 1 })
+  expect is_stiff_enough(Inertia.of(section), tight_job)
+  expect not is_stiff_enough(Inertia.of(section), Job {
+    ..tight_job,
+    deflection_limit: 3 * millimeter - 1,
+  })
+}
+
+test "the verdicts agree with the figures that are shown" (first: Cell, others: List<Cell>) {
+  section = Section.of(others).plus([first])
+  light_job = Job { ..tight_job, load: 400 * newton }
+  arm = Arm.of(section, light_job) else panic("it's empty")
+
+  stress = arm.peak_stress().round().to_int_clamped()
+  if StressLimit.of(stress - 1) is some(under) {
+    expect not is_strong_enough(section, Job { ..light_job, stress_limit: under })
+    expect is_strong_enough(section, Job { ..light_job, stress_limit: stress + 1 })
+  }
+
+  movement = arm.deflection().total().round().to_int_clamped()
+  if DeflectionLimit.of(movement - 1) is some(under) {
+    expect not is_stiff_enough(Inertia.of(section), Job { ..light_job, deflection_limit: under })
+    expect is_stiff_enough(Inertia.of(section), Job { ..light_job, deflection_limit: movement + 1 })
+  }
+}
