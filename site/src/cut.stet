@@ -1,0 +1,32 @@
+// A cut is a removal that's safe to suggest. The page shows and applies removals only as Cuts, so
+// no search or handler can offer one that breaks the rules below.
+import ./grid { Cell }
+import ./inertia { Inertia }
+import ./job { Job }
+import ./limits { is_stiff_enough, is_strong_enough, meets_limits }
+import ./pieces { holds_together, is_one_piece }
+import ./section { Section }
+
+pub type Cut {
+  pub readonly job: Job,
+  pub readonly removed: List<Cell>,
+  pub readonly remaining: Section,
+}
+  claim is_one_piece(@remaining)
+  claim meets_limits(@remaining, @job)
+
+pub fn Cut.of(section: Section, removed: [Cell], job: Job) -> Cut? {
+  claim (result is not none) == is_safe(section.minus(removed), job)
+  claim if result is some(cut) {
+    cut.job == job and cut.removed == removed and cut.remaining == section.minus(removed)
+  }
+
+  remaining = section.minus(removed)
+  if not is_stiff_enough(Inertia.of(remaining), job) { return none }
+  if not is_strong_enough(remaining, job) or not holds_together(remaining) { return none }
+  Cut { job, removed, remaining }
+}
+
+pub spec fn is_safe(remaining: Section, job: Job) -> Bool {
+  is_one_piece(remaining) and meets_limits(remaining, job)
+}

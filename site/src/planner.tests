@@ -1,0 +1,82 @@
+import ./helpers { bar, cell, drawn, picture }
+import ./job { megapascal, millimeter, newton }
+
+// A solid bar of 5 × 6 cells has I = 90 cells⁴, sags by 1 mm and has a stress of 18 MPa.
+const steel_job = Job {
+  material: :mild_steel,
+  cell_side: 10 * millimeter,
+  length: 1000 * millimeter,
+  load: 540 * newton,
+  stress_limit: 100 * megapascal,
+  deflection_limit: 122 * millimeter / 100,
+}
+
+const hollowing = Approach { method: :hollow, wall: 1 }
+const cutting = Approach { method: :anywhere }
+
+fn lightened(
+  section: Section,
+  approach: Approach,
+  kept: List<Cell> = [],
+  job: Job = steel_job,
+) -> List<Text> {
+  picture(plan(section, kept, job, approach).last()?.remaining else section)
+}
+
+// The tube has I = 74 and sags by 1.216 mm. The I-beam has I = 68.7 and sags by 1.311 mm.
+test "a bar is hollowed into a tube, or cut into an I-beam" {
+  expect lightened(bar(5, 6), hollowing) == ["#####", "#...#", "#...#", "#...#", "#...#", "#####"]
+  expect lightened(bar(5, 6), cutting) == ["#####", ".###.", "..#..", "..#..", ".###.", "#####"]
+  looser_job = Job { ..steel_job, deflection_limit: 132 * millimeter / 100 }
+  expect lightened(bar(5, 6), cutting, job: looser_job)
+    == ["#####", "..#..", "..#..", "..#..", "..#..", "#####"]
+}
+
+// Without the six middle cells, I = 88 and the stress is 18.41 MPa.
+test "the stress limit stops a cut too" {
+  weak_job = Job { ..steel_job, stress_limit: 185 * megapascal / 10 }
+  expect lightened(bar(5, 6), hollowing, job: weak_job)
+    == ["#####", "#####", "#...#", "#...#", "#####", "#####"]
+}
+
+test "a kept cell stays, and so does something to hold it on" {
+  easy_job = Job { ..steel_job, deflection_limit: 2 * millimeter }
+  expect lightened(bar(5, 5), hollowing, kept: [cell(2, 2)], job: easy_job)
+      .join("").bytes
+      .count(it => it == '#')
+    == 19
+}
+
+test "the wall is measured from the outside, so a hole can be widened" {
+  easy_job = Job { ..steel_job, deflection_limit: 100 * millimeter }
+  pierced = bar(7, 7).minus([cell(3, 3)])
+  expect plan(pierced, [], easy_job, Approach { wall: 2 }).last()?.removed.size == 8
+}
+
+test "nothing is suggested for a section that's empty, in pieces or over a limit" {
+  for section in [Section.of([]), bar(5, 6).plus([cell(9, 9)]), drawn(["#####"])] {
+    expect plan(section, [], steel_job, cutting).is_empty()
+  }
+}
+
+test "the last cell is never removed" {
+  expect lightened(bar(3, 3), cutting, job: Job { ..steel_job, load: newton / 100 }) == ["#"]
+}
+
+test "the suggestion doesn't depend on where the shape is" {
+  angle = bar(3, 9).plus(bar(8, 3).cells)
+  approach = each(hollowing, cutting)
+  moved = angle.moved(each(7, 24), each(0, 23)) else panic("it fits")
+  expect lightened(moved, approach) == lightened(angle, approach)
+  expect lightened(angle, approach) != picture(angle)
+}
+
+test "each cut goes further than the last, and none makes a symmetric arm drift" {
+  cuts = plan(bar(each(6, 7), each(8, 9)), [], steel_job, each(hollowing, cutting))
+  expect cuts.size > 3
+  for i in 1..cuts.size {
+    expect cuts[i].remaining.count() < cuts[i - 1].remaining.count()
+  }
+
+  expect cuts.all(it => Pattern.of(it.remaining).inertia.product == 0)
+}
