@@ -6,6 +6,7 @@ import ./grid { Cell, Mask, all_cells, grid_size }
 import ./job { Job }
 import ./pieces { piece_at }
 import ./section { Section }
+import ./shear { bears_shear }
 
 pub table Method | label: Str {
   hollow         | "Hollow it out"
@@ -48,7 +49,9 @@ pub fn plan(section: Section, kept: [Cell], job: Job, approach: Approach) -> Lis
       invariant every cut in cuts { spares(cut.removed, section, kept) }
 
       twins = candidates.filter(cell => rank(cell, pattern, approach.method) == next_rank)
-      cuts.push(Cut.of(section, copy removed + twins, job) else continue)
+      deeper = Cut.of(section, copy removed + twins, job) else continue
+      if not bears_shear(deeper.remaining, job) { continue }
+      cuts.push(deeper)
       removed.extend(twins)
     }
 

@@ -80,3 +80,10 @@ test "each cut goes further than the last, and none makes a symmetric arm drift"
 
   expect cuts.all(it => Pattern.of(it.remaining).inertia.product == 0)
 }
+
+// A web of one cell would bend well enough here, but its shear would be over 78 MPa.
+test "a short arm with a heavy load keeps two cells of web" {
+  stubby_job = Job { ..steel_job, length: 50 * millimeter, load: 37_000 * newton }
+  expect lightened(bar(5, 6), cutting, job: stubby_job)
+    == ["#####", ".#.#.", ".#.#.", ".#.#.", ".#.#.", "#####"]
+}
