@@ -90,3 +90,13 @@ fn Arm.stress_for(self, lever: Int) -> F64 {
   moment = F64(@job.load) * F64(@job.length) * F64(unit_pressure)
   6.0 * moment * F64(lever) / (F64(@pattern.inertia.determinant()) * F64(@job.cell_side).powi(3))
 }
+
+pub fn Arm.peak_work(self) -> F64 {
+  busiest = @section.cells.max_by(cell => @pattern.lever(cell).abs())
+  @pattern.work(busiest else panic("an arm has some metal"))
+}
+
+// Stresses are rounded to the pascal here, so that a cell that's exactly at the limit isn't marked.
+pub fn Arm.overstressed(self) -> List<Cell> {
+  @section.cells.filter(cell => @stress(cell).abs().round() > F64(@job.stress_limit))
+}

@@ -38,7 +38,7 @@ pub data Job {
   length: Length = 400 * millimeter,
   load: Load = 600 * newton,
   stress_limit: StressLimit = 110 * megapascal,
-  deflection_limit: DeflectionLimit = 8 * millimeter / 10,
+  deflection_limit: DeflectionLimit = millimeter,
 }
 
 // The weight of an arm that has this many cells in its section.

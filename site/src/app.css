@@ -1,0 +1,33 @@
+main {
+  display: grid;
+  grid-template-areas: "header header header" "setup drawing results";
+  /* The board is square, so the window's height limits its width. */
+  grid-template-columns: 17.5rem minmax(0, max(34rem, 100dvh - 15rem)) minmax(22rem, 27rem);
+  justify-content: center;
+  gap: 0.75rem;
+  padding: 0.75rem;
+}
+main > div { display: grid; grid-template-columns: minmax(0, 1fr); align-content: start; gap: 0.75rem }
+
+header { grid-area: header; display: flex; flex-wrap: wrap; align-items: baseline; gap: 0.1rem 1rem }
+h1 { margin: 0; font-size: 1.35rem }
+header p { margin: 0 }
+
+.setup { grid-area: setup }
+.drawing { grid-area: drawing }
+.results { grid-area: results }
+
+@media (width < 72rem) {
+  main {
+    grid-template-areas: "header header" "drawing results" "setup results";
+    grid-template-columns: minmax(0, 1fr) 22rem;
+    grid-template-rows: auto auto 1fr;
+  }
+}
+
+@media (width < 48rem) {
+  main {
+    grid-template-areas: "header" "drawing" "setup" "results";
+    grid-template-columns: minmax(0, 1fr);
+  }
+}

@@ -1,0 +1,42 @@
+// The figures that depend only on the shape and its scale.
+import ./bending { Arm }
+import ./inertia { balance_point }
+import ./units { Units }
+
+pub view Properties(arm: Arm, units: Units) {
+  bounds = arm.section.bounds() else return
+  (side, center, axes) =
+    (F64(arm.job.cell_side), balance_point(arm.section), arm.pattern.inertia.axes())
+  cell_area = units.show_exactly(:area, arm.job.cell_side * arm.job.cell_side)
+
+  <section class="panel" id="properties">
+    <h2>"The section"</h2>
+    <dl class="facts">
+      <Fact label="Size">
+        "{units.show(:length, F64(bounds.width()) * side)} × {units.show(:length, F64(bounds.height()) * side)}"
+      </Fact>
+      <Fact label="Cells">"{arm.section.count().with_commas()} of {cell_area}"</Fact>
+      <Fact label="Area">{units.show_exactly(:area, arm.section.area(arm.job.cell_side))}</Fact>
+      <Fact label="Balance, from left">
+        {units.show(:length, (center.x - F64(bounds.left)) * side)}
+      </Fact>
+      <Fact label="Balance, from base">
+        {units.show(:length, (F64(bounds.bottom + 1) - center.y) * side)}
+      </Fact>
+      <Fact label="I, strong axis">{units.show(:second_moment, axes.strong * side.powi(4))}</Fact>
+      <Fact label="I, weak axis">{units.show(:second_moment, axes.weak * side.powi(4))}</Fact>
+      <Fact label="Strong axis">{describe_tilt(axes.tilt)}</Fact>
+    </dl>
+  </section>
+}
+
+pub view Fact(label: Str, children: view()) {
+  <div><dt>{label}</dt><dd>children()</dd></div>
+}
+
+fn describe_tilt(tilt: F64?) -> Text {
+  degrees = tilt else return "all are equal"
+  if degrees == 0.0 { return "level" }
+  if degrees == 90.0 { return "upright" }
+  "{if degrees > 0.0 { "rises" } else { "falls" }} {degrees.abs().to_fixed(1)}°"
+}
