@@ -1,4 +1,6 @@
+import ./job_form { JobForm }
 import ./properties { Properties }
+import ./results { Results }
 import ./sheet { Sheet }
 import ./stock_picker { StockPicker }
 import ./workshop
@@ -13,10 +15,20 @@ view Page() {
     </header>
     <div class="setup">
       <StockPicker/>
+      <JobForm/>
       if workshop.arm is some(arm) { <Properties arm={arm} units={workshop.units}/> }
     </div>
     <div class="drawing">
       <Sheet/>
+    </div>
+    <div class="results">
+      if workshop.arm is some(arm) {
+        <Results arm={arm} units={workshop.units}/>
+      } else {
+        <p class="panel empty">
+          "There's no metal yet. Paint some on the grid, or pick a shape to start from."
+        </p>
+      }
     </div>
   </main>
 }

@@ -1,0 +1,63 @@
+// How the arm fares under its load, as it's drawn.
+import ./bending { Arm }
+import ./limits { is_stiff_enough, is_strong_enough }
+import ./properties { Fact }
+import ./shear { web_shear }
+import ./units { Units }
+import ./verdict { Verdict, is_stubby }
+
+pub view Results(arm: Arm, units: Units) {
+  live verdict = Verdict.of(arm)
+  live deflection = arm.deflection()
+
+  <section class="panel" id="results">
+    <div class="row">
+      <h2>"Under load"</h2>
+      <span class="badge end {@verdict.tone}" role="status">{@verdict.label}</span>
+    </div>
+    if @verdict == :in_pieces {
+      <p class="alert warning">
+        "Some of the metal isn't joined to the rest by an edge. These figures treat it as one piece, so the real arm would be weaker."
+      </p>
+    }
+    <div class="pair">
+      <Gauge
+        label="Deflection"
+        amount={units.show(:length, @deflection.total())}
+        share={@deflection.total() / F64(arm.job.deflection_limit)}
+        is_over={not is_stiff_enough(arm.pattern.inertia, arm.job)}
+      />
+      <Gauge
+        label="Peak stress"
+        amount={units.show(:stress, arm.peak_stress())}
+        share={arm.peak_stress() / F64(arm.job.stress_limit)}
+        is_over={not is_strong_enough(arm.section, arm.job)}
+      />
+    </div>
+    <dl class="facts pair">
+      <Fact label="Sag">{units.show(:length, @deflection.sag)}</Fact>
+      <Fact label="Weight">{units.show(:mass, arm.kilograms())}</Fact>
+      <Fact label="Drift">{describe_drift(@deflection.drift, units)}</Fact>
+      <Fact label="Web shear">{units.show(:stress, web_shear(arm.section, arm.job))}</Fact>
+    </dl>
+    if is_stubby(arm) {
+      <p class="hint">
+        "This arm is short for its depth, so it will sag more than beam theory says."
+      </p>
+    }
+  </section>
+}
+
+view Gauge(label: Str, amount: Str, share: F64, is_over: Bool) {
+  <div class="gauge" class.over={is_over}>
+    <span class="muted">{label}</span>
+    <strong>{amount}</strong>
+    <div class="track"><div style.width="{(100.0 * min(share, 1.0)).round()}%"></div></div>
+    <span class="hint">"{(100.0 * share).to_fixed(0)}% of your limit"</span>
+  </div>
+}
+
+pub fn describe_drift(drift: F64, units: Units) -> Text {
+  if drift == 0.0 { return "none" }
+  "{units.show(:length, drift.abs())} {if drift < 0.0 { "left" } else { "right" }}"
+}

@@ -1,0 +1,75 @@
+import test_tabs { css, open_tab, role }
+import ./page_helpers { enter }
+
+with test_tabs
+
+// PL³/3EI = 600 × 400³ / (3 × 69,000 × 294,912), and Mc/I = 240,000 × 24 / 294,912.
+test "the first bar sags straight down" {
+  tab = open_tab("/")
+  expect tab.texts(css(".gauge strong")) == ["0.629 mm", "19.5 MPa"]
+  expect tab.texts(css(".gauge .hint")) == ["63% of your limit", "18% of your limit"]
+  expect tab.texts(css("#results dd")) == ["0.629 mm", "1.66 kg", "none", "0.586 MPa"]
+  expect tab.is_visible("Within limits")
+}
+
+// The bar is now 16 × 24 mm, so I = 18,432 mm⁴.
+test "each field feeds the figures" {
+  tab = open_tab("/")
+  tab.type("Material", "Mild steel A36")
+  enter(tab, "Cell size", "1")
+  enter(tab, "Length", "200")
+  enter(tab, "End load", "900")
+  expect tab.texts(css(".gauge strong")) == ["0.651 mm", "117 MPa"]
+  expect tab.texts(css("#results dd")) == ["0.651 mm", "0.603 kg", "none", "3.52 MPa"]
+  expect tab.is_visible("Overstressed") and tab.texts(css(".over strong")) == ["117 MPa"]
+
+  // Only the top and bottom rows are over 110 MPa.
+  expect tab.attribute(css(".overstressed"), "d")?.bytes.count(it => it == 'M') == 32
+
+  enter(tab, "Stress limit", "120")
+  enter(tab, "Deflection limit", "0.65")
+  expect tab.is_visible("Bends too far") and tab.texts(css(".over strong")) == ["0.651 mm"]
+}
+
+test "an angle drifts sideways, and that counts toward its deflection" {
+  tab = open_tab("/")
+  tab.click("Angle")
+  expect tab.texts(css("#results dd"))[..3] == ["0.687 mm", "1.38 kg", "0.509 mm left"]
+  expect tab.texts(css(".gauge strong"))[0] == "0.855 mm"
+}
+
+test "inches show the same arm, and can be typed" {
+  tab = open_tab("/")
+  tab.click("Inch")
+  expect tab.value("Length") == "15.748"
+  expect tab.texts(css(".gauge strong")) == ["0.0248 in", "2.83 ksi"]
+  enter(tab, "Cell size", "0.125")
+  expect tab.is_visible("384 of 0.015625 in²") and tab.is_visible("6 in²")
+  tab.click("Metric")
+  expect tab.value("Length") == "400" and tab.value("Cell size") == "3.175"
+}
+
+test "an entry that's out of range is refused, with the reason" {
+  tab = open_tab("/")
+  enter(tab, "Length", each("0", "-5", "20001", "99999999999999999999999"))
+  expect tab.texts(role(:alert)).has("Length has to be from 1 to 20,000 mm (0.04 to 787 in).")
+  expect tab.value("Length") == "400"
+  enter(tab, "Length", "20000")
+  expect tab.count(css(".refusal")) == 0
+}
+
+test "a field that's left blank or garbled gets its number back" {
+  tab = open_tab("/")
+  tab.type("End load", each("", "heavy"))
+  tab.press("tab")
+  expect tab.value("End load") == "600" and tab.is_visible("19.5 MPa")
+}
+
+test "the page warns of a limit past yield, a stubby arm and a web that shears" {
+  tab = open_tab("/")
+  enter(tab, "Length", "10")
+  enter(tab, "End load", "100000")
+  expect tab.is_visible("Too much shear") and tab.has_text(css("#results"), "short for its depth")
+  enter(tab, "Stress limit", "300")
+  expect tab.is_visible("It bends for good at 276 MPa, under your limit.")
+}

@@ -1,0 +1,26 @@
+// How an arm stands against its job.
+import ./bending { Arm }
+import ./limits { is_stiff_enough, is_strong_enough }
+import ./pieces { holds_together }
+import ./shear { bears_shear }
+
+pub table Verdict | label: Str       | tone: Literal {
+  in_pieces       | "In pieces"      | "warning"
+  overstressed    | "Overstressed"   | "danger"
+  too_flexible    | "Bends too far"  | "danger"
+  thin_web        | "Too much shear" | "danger"
+  sound           | "Within limits"  | "success"
+}
+
+pub fn Verdict.of(arm: Arm) -> Verdict {
+  if not holds_together(arm.section) { return :in_pieces }
+  if not is_strong_enough(arm.section, arm.job) { return :overstressed }
+  if not is_stiff_enough(arm.pattern.inertia, arm.job) { return :too_flexible }
+  if bears_shear(arm.section, arm.job) { :sound } else { :thin_web }
+}
+
+// Beam theory leaves out the sag that comes from shear, which matters in an arm that's this short.
+pub fn is_stubby(arm: Arm) -> Bool {
+  bounds = arm.section.bounds() else panic("an arm has some metal")
+  arm.job.length < 5 * bounds.height() * arm.job.cell_side
+}
