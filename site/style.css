@@ -15,7 +15,7 @@
   --highlight: #ffd84d;
 }
 
-body { background: light-dark(#eceff3, #0b1119) }
+html, body { background: light-dark(#eceff3, #0b1119) }
 
 .panel {
   display: grid;

@@ -1,3 +1,6 @@
+import widgets/tooltips
+import ./commands
+import ./easel
 import ./job_form { JobForm }
 import ./properties { Properties }
 import ./results { Results }
@@ -6,7 +9,7 @@ import ./stock_picker { StockPicker }
 import ./workshop
 
 view Page() {
-  <main>
+  <main on.keydown={commands.hear_key(event)}>
     <header>
       <h1>"Beam Section Sketcher"</h1>
       <p class="muted">
@@ -16,13 +19,13 @@ view Page() {
     <div class="setup">
       <StockPicker/>
       <JobForm/>
-      if workshop.arm is some(arm) { <Properties arm={arm} units={workshop.units}/> }
+      if easel.arm is some(arm) { <Properties arm={arm} units={workshop.units}/> }
     </div>
     <div class="drawing">
       <Sheet/>
     </div>
     <div class="results">
-      if workshop.arm is some(arm) {
+      if easel.arm is some(arm) {
         <Results arm={arm} units={workshop.units}/>
       } else {
         <p class="panel empty">
@@ -30,5 +33,6 @@ view Page() {
         </p>
       }
     </div>
+    <tooltips.Tooltips/>
   </main>
 }

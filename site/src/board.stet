@@ -1,30 +1,45 @@
 // The grid, with the section on it.
 import ./bending { Arm }
+import ./easel
 import ./grid { grid_size }
 import ./heat { Measure, patches }
 import ./marks { Marks }
-import ./outline { fill_path }
+import ./outline { fill_path, outline_path }
 
 pub view Board(arm: Arm?, measure: Measure) {
   <svg
     id="board"
     class="blueprint"
+    class.moving={easel.tool == :move}
     viewBox="0 0 {grid_size} {grid_size}"
     role="img"
     aria-label="Cross section"
+    on.pointerdown={easel.press(event)}
+    on.pointermove={easel.drag(event)}
+    on.pointerup={easel.release(event)}
+    on.pointercancel={easel.cancel()}
+    on.pointerleave={easel.leave(event)}
+    on.contextmenu={event.prevent_default()}
   >
     <defs>
-      <pattern id="ruling" width="1" height="1" patternUnits="userSpaceOnUse">
-        <path d="M0 0h1v1h-1z"/>
-      </pattern>
-      <pattern id="crosses" width="1" height="1" patternUnits="userSpaceOnUse">
-        <path d="M.3 .3l.4 .4M.7 .3l-.4 .4"/>
-      </pattern>
+      <Tile id="ruling" path="M0 0h1v1h-1z"/>
+      <Tile id="crosses" path="M.3 .3l.4 .4M.7 .3l-.4 .4"/>
+      <Tile id="rivets" path="M.5 .5h0"/>
     </defs>
     if arm is some(loaded) { <Cells arm={loaded} measure={measure}/> }
     <rect width={grid_size} height={grid_size} fill="url(#ruling)"/>
+    <path class="kept" d={fill_path(easel.shown.kept.cells)} fill="url(#rivets)"/>
+    <path class="kept-edge" d={outline_path(easel.shown.kept.cells)}/>
     if arm is some(loaded) { <Marks arm={loaded}/> }
+    if easel.cursor is some(cell) {
+      <rect class="cursor" x={cell.column} y={cell.row} width="1" height="1"/>
+    }
   </svg>
+}
+
+// A pattern that repeats in each cell.
+view Tile(id: Literal, path: Str) {
+  <pattern id={id} width="1" height="1" patternUnits="userSpaceOnUse"><path d={path}/></pattern>
 }
 
 view Cells(arm: Arm, measure: Measure) {

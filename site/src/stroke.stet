@@ -10,7 +10,7 @@ pub data Spot { column: Int, row: Int }
 
 pub fn Spot.cell(self) -> Cell? { Cell.at(@column, @row) }
 
-pub type Stroke { tool: Tool, ink: Ink, start: Spot, end: Spot, trail: Section }
+pub type Stroke { tool: Tool, ink: Ink, start: Spot, pub readonly end: Spot, trail: Section }
 
 pub fn Stroke.new(tool: Tool, ink: Ink, start: Spot) -> Stroke {
   Stroke { tool, ink, start, end: start, trail: Section.of(line(start, start)) }

@@ -1,17 +1,27 @@
 // The design that's being worked on.
-import ./bending { Arm }
+import extra/undo
+import ./drawing { Drawing }
 import ./job { Job, Material }
 import ./setting { Setting }
 import ./stock { Stock }
 import ./units { Units }
 
-pub var metal = Stock.bar.section()
+pub var sketch = Drawing { metal: Stock.bar.section() }
 pub var job = Job {}
 pub var units = Units.metric
 
-pub live arm = Arm.of(@metal, @job)
+var history = undo.History<Drawing>.new(max_steps: 200)
 
-pub fn start_from(shape: Stock) { @metal = shape.section() }
+pub live can_undo = @history.can_undo()
+pub live can_redo = @history.can_redo()
+
+pub fn redraw(next: Drawing) { @history.change(edit @sketch, it => it = copy next) }
+
+pub fn step_back() { @history.undo(edit @sketch) }
+
+pub fn step_forward() { @history.redo(edit @sketch) }
+
+pub fn start_from(shape: Stock) { redraw(Drawing { metal: shape.section() }) }
 
 pub fn set_units(choice: Units) { @units = choice }
 

@@ -1,0 +1,81 @@
+import test_tabs { css, open_tab }
+import ./page_helpers { begin_drag, metal_count, paint, point_at_cell }
+
+with test_tabs
+
+test "a shape is painted from nothing, and metal that's painted twice counts once" {
+  tab = open_tab("/")
+  tab.click("Erase")
+  tab.click("Clear")
+  expect tab.has_text(css(".results"), "There's no metal yet.") and tab.is_disabled("Clear")
+  paint(tab, (5, 5), (5, 10))
+  paint(tab, (5, 10), (8, 10))
+  expect tab.texts(css("#properties dd"))[..3] == ["8.00 mm × 12.0 mm", "9 of 4 mm²", "36 mm²"]
+  expect tab.is_visible("rises 22.5°")
+  tab.click("Mirror")
+  expect tab.is_visible("falls 22.5°") and tab.has_text(css("#results"), "mm right")
+}
+
+test "a box is erased as it's dragged, and is one step to undo" {
+  tab = open_tab("/")
+  tab.click("Box")
+  tab.click("Erase")
+  begin_drag(tab, (10, 6), (21, 25))
+  expect metal_count(tab) == 384 - 240
+  point_at_cell(tab, 11, 8)
+  tab.pointer_up()
+  expect metal_count(tab) == 384 - 6
+  tab.click("Undo")
+  expect metal_count(tab) == 384 and tab.is_disabled("Undo")
+  tab.click("Redo")
+  expect metal_count(tab) == 384 - 6
+}
+
+test "the right button erases, and a stroke that changes nothing isn't a step" {
+  tab = open_tab("/")
+  paint(tab, (10, 10), (12, 12))
+  expect tab.is_disabled("Undo")
+  tab.right_click(css("#board"))
+  expect metal_count(tab) == 383
+}
+
+test "moving the shape, even against the edge, changes no figure" {
+  tab = open_tab("/")
+  tab.click("Angle")
+  figures = tab.texts(css("dd, .gauge"))
+  tab.click("Move")
+  paint(tab, (10, 10), (33, 11))
+  expect tab.attribute(css(".balance"), "transform") == "translate(19 20)"
+  expect tab.texts(css("dd, .gauge")) == figures
+}
+
+test "Escape or Undo drops a stroke that's under way, and nothing else" {
+  tab = open_tab("/")
+  tab.click("Angle")
+  begin_drag(tab, (0, 0), (3, 0))
+  expect metal_count(tab) == 324 and tab.is_visible("In pieces")
+  tab.press(each("escape", "ctrl+z"))
+  point_at_cell(tab, 4, 0)
+  tab.pointer_up()
+  expect metal_count(tab) == 320
+}
+
+test "a second finger is ignored, and an interrupted touch leaves nothing" {
+  tab = open_tab("/")
+  tab.finger_down(css("#board"), 1.5, 1.5)
+  tab.finger_down(css("#board"), 30.5, 1.5, finger: 2)
+  tab.finger_move(css("#board"), 30.5, 9.5, finger: 2)
+  tab.finger_up(finger: 2)
+  tab.finger_move(css("#board"), 1.5, 4.5)
+  expect metal_count(tab) == 388
+  tab.cancel_touch()
+  expect metal_count(tab) == 384
+}
+
+test "shortcuts work, but not from inside a field" {
+  tab = open_tab("/")
+  tab.press("t")
+  expect tab.is_visible("upright")
+  tab.press_in("Length", "t")
+  expect tab.is_visible("upright")
+}
