@@ -2,6 +2,7 @@ import widgets/tooltips
 import ./commands
 import ./easel
 import ./job_form { JobForm }
+import ./lighten { Lighten }
 import ./properties { Properties }
 import ./results { Results }
 import ./sheet { Sheet }
@@ -27,6 +28,7 @@ view Page() {
     <div class="results">
       if easel.arm is some(arm) {
         <Results arm={arm} units={workshop.units}/>
+        <Lighten on.preview={sheet.show_cut()}/>
       } else {
         <p class="panel empty">
           "There's no metal yet. Paint some on the grid, or pick a shape to start from."

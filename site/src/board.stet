@@ -1,12 +1,12 @@
 // The grid, with the section on it.
 import ./bending { Arm }
 import ./easel
-import ./grid { grid_size }
+import ./grid { Cell, grid_size }
 import ./heat { Measure, patches }
 import ./marks { Marks }
 import ./outline { fill_path, outline_path }
 
-pub view Board(arm: Arm?, measure: Measure) {
+pub view Board(arm: Arm?, measure: Measure, hatched: [Cell]) {
   <svg
     id="board"
     class="blueprint"
@@ -25,9 +25,12 @@ pub view Board(arm: Arm?, measure: Measure) {
       <Tile id="ruling" path="M0 0h1v1h-1z"/>
       <Tile id="crosses" path="M.3 .3l.4 .4M.7 .3l-.4 .4"/>
       <Tile id="rivets" path="M.5 .5h0"/>
+      <Tile id="hatching" path="M-.5 .5l1-1M0 1l1-1M.5 1.5l1-1"/>
     </defs>
     if arm is some(loaded) { <Cells arm={loaded} measure={measure}/> }
     <rect width={grid_size} height={grid_size} fill="url(#ruling)"/>
+    <path class="hatched" d={fill_path(hatched)} fill="url(#hatching)"/>
+    <path class="hatched-edge" d={outline_path(hatched)}/>
     <path class="kept" d={fill_path(easel.shown.kept.cells)} fill="url(#rivets)"/>
     <path class="kept-edge" d={outline_path(easel.shown.kept.cells)}/>
     if arm is some(loaded) { <Marks arm={loaded}/> }

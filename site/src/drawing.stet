@@ -1,10 +1,19 @@
 // What's on the board. Each change gives a new Drawing, which makes Undo simple.
+import ./cut { Cut }
 import ./grid { Cell, grid_size }
 import ./inertia { Inertia, moving_keeps_stiffness }
 import ./section { Section }
 
 // `kept` is the metal that no suggestion may remove, such as a face that's bolted to something.
-pub data Drawing { metal: Section, kept: Section = Section.of([]) }
+// `uncut` is the metal as it was before the first suggestion was accepted.
+pub data Drawing { metal: Section, kept: Section = Section.of([]), uncut: Section? = none }
+
+// The section that a lighter one is compared with.
+pub fn Drawing.original(self) -> Section { @uncut else @metal }
+
+pub fn Drawing.after(self, cut: Cut) -> Drawing {
+  Drawing { ..self, metal: cut.remaining, uncut: @original() }
+}
 
 pub type Ink = metal | erase | keep
 
@@ -16,8 +25,8 @@ pub fn Drawing.painted(self, cells: [Cell], ink: Ink) -> Drawing {
   }
 
   match ink {
-    :metal => Drawing { metal: @metal.plus(cells), kept: @kept.minus(cells) }
-    :erase => Drawing { metal: @metal.minus(cells), kept: @kept.minus(cells) }
+    :metal => Drawing { ..self, metal: @metal.plus(cells), kept: @kept.minus(cells) }
+    :erase => Drawing { ..self, metal: @metal.minus(cells), kept: @kept.minus(cells) }
     :keep => Drawing { ..self, kept: @kept.plus(cells.filter(cell => @metal.has(cell))) }
   }
 }
@@ -31,6 +40,7 @@ pub fn Drawing.moved(self, right: Int, down: Int) -> Drawing {
   along = down.clamp(-bounds.top, grid_size - 1 - bounds.bottom)
   proof moving_keeps_stiffness(@metal, across, along)
   Drawing {
+    ..self,
     metal: @metal.moved(across, along) else panic("the move was limited to the grid"),
     kept: @kept.moved(across, along) else panic("only metal is kept"),
   }
@@ -39,7 +49,11 @@ pub fn Drawing.moved(self, right: Int, down: Int) -> Drawing {
 pub type Flip = quarter_turn | mirror
 
 pub fn Drawing.flipped(self, flip: Flip) -> Drawing {
-  Drawing { metal: flip.applied(@metal), kept: flip.applied(@kept) }
+  Drawing {
+    metal: flip.applied(@metal),
+    kept: flip.applied(@kept),
+    uncut: @uncut.map(section => flip.applied(section)),
+  }
 }
 
 // The whole grid is flipped, so nothing can fall off it. A turn is clockwise.

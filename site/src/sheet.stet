@@ -1,18 +1,30 @@
 // The middle of the page: the board, and the ways to look at it.
 import widgets/tabs
+import ./bending { Arm }
 import ./board { Board }
 import ./easel
 import ./heat { Measure }
 import ./legend { Legend }
+import ./suggestion
 import ./toolbar { Toolbar }
 import ./workshop
 
-table Layer | label: Str        | measure: Measure {
-  stress    | "Stress"          | :stress
-  work      | "Work for weight" | :work
+table Layer | label: Str             | measure: Measure {
+  stress    | "Stress"               | :stress
+  work      | "Work for weight"      | :work
+  cut       | "Stress after the cut" | :stress
 }
 
 var layer = Layer.stress
+
+// A stroke changes the section as it's drawn, so that's the one to show under the brush.
+live arm: Arm? = if @layer == :cut and not easel.is_drawing {
+  suggestion.lightened
+} else {
+  easel.arm
+}
+
+pub fn show_cut() { @layer = :cut }
 
 pub view Sheet() {
   <section class="panel" aria-label="Drawing">
@@ -27,8 +39,8 @@ pub view Sheet() {
       view label(item) { {item.label} }
     </tabs.Tabs>
     <tabs.Panel id="layers" class="layer">
-      <Board arm={easel.arm} measure={@layer.measure}/>
-      if easel.arm is some(arm) {
+      <Board arm={@arm} measure={@layer.measure} hatched={suggestion.marked}/>
+      if @arm is some(arm) {
         <Legend arm={arm} measure={@layer.measure} units={workshop.units}/>
       }
     </tabs.Panel>

@@ -25,11 +25,11 @@ fn Stock.covers(self, x: F64, y: F64) -> Bool {
     :bar => across < 8.0 and along < 12.0
     :round => x.hypot(y) < 13.0
     :tube => across < 10.0 and along < 13.0 and (across > 6.0 or along > 9.0)
-    :i_beam => across < 10.0 and along < 13.0 and (across < 2.0 or along > 9.0)
+    :i_beam => across < 10.0 and along < 13.0 and (across < 3.0 or along > 8.0)
     :channel => across < 8.0 and along < 13.0 and (x < -3.0 or along > 8.0)
     :tee => across < 12.0 and along < 13.0 and (across < 3.0 or y < -7.0)
     :angle => across < 10.0 and along < 14.0 and (x < -2.0 or y > 6.0)
-    :zed => across < 11.0 and along < 14.0 and (across < 3.0 or (along > 8.0 and x * y > 0.0))
+    :zed => across < 11.0 and along < 15.0 and (across < 4.0 or (along > 9.0 and x * y > 0.0))
   }
 }
 

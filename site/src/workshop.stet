@@ -2,12 +2,14 @@
 import extra/undo
 import ./drawing { Drawing }
 import ./job { Job, Material }
+import ./planner { Approach }
 import ./setting { Setting }
 import ./stock { Stock }
 import ./units { Units }
 
 pub var sketch = Drawing { metal: Stock.bar.section() }
 pub var job = Job {}
+pub var approach = Approach {}
 pub var units = Units.metric
 
 var history = undo.History<Drawing>.new(max_steps: 200)
@@ -22,6 +24,10 @@ pub fn step_back() { @history.undo(edit @sketch) }
 pub fn step_forward() { @history.redo(edit @sketch) }
 
 pub fn start_from(shape: Stock) { redraw(Drawing { metal: shape.section() }) }
+
+pub fn forget_original() { redraw(Drawing { ..@sketch, uncut: none }) }
+
+pub fn set_approach(choice: Approach) { @approach = choice }
 
 pub fn set_units(choice: Units) { @units = choice }
 

@@ -1,0 +1,107 @@
+// The panel that offers a cut.
+import ./bending { Arm }
+import ./comparison { Comparison }
+import ./cut { Cut }
+import ./planner { Approach, Method, thickest_wall }
+import ./suggestion
+import ./verdict { Verdict }
+import ./workshop
+
+pub view Lighten(on.preview) {
+  live drawn = Arm.of(workshop.sketch.metal, workshop.job)
+  live original = Arm.of(workshop.sketch.original(), workshop.job)
+
+  arm = @drawn else return
+
+  <section class="panel" id="lighten">
+    <h2>"Lighten it"</h2>
+    <ApproachPicker approach={workshop.approach}/>
+    if suggestion.cut is some(offered) {
+      <Offer cut={offered} on.preview={on.preview()}/>
+    } else {
+      <p class="alert">{why_no_cut(Verdict.of(arm), workshop.approach.method)}</p>
+    }
+    if @original is some(before)
+        and suggestion.lightened is some(after)
+        and (suggestion.cut is not none or workshop.sketch.uncut is not none) {
+      <Comparison
+        original={before}
+        lightened={after}
+        heading={if suggestion.cut is none { "Now" } else { "After the cut" }}
+        units={workshop.units}
+      />
+    }
+    <div class="row">
+      if suggestion.cut is some(offered) {
+        // The second half of a double click would accept a further cut that nobody had seen.
+        <button class="primary" on.click={if event.click_count < 2 { suggestion.accept() }}>
+          "Remove {offered.removed.size.with_noun("cell", "cells")}"
+        </button>
+      }
+      if workshop.sketch.uncut is not none {
+        <button class="link" on.click={if event.click_count < 2 { workshop.forget_original() }}>
+          "Make this the original"
+        </button>
+      }
+    </div>
+  </section>
+}
+
+view ApproachPicker(approach: Approach) {
+  <div class="row">
+    <div class="segmented" role="group" aria-label="Where to cut">
+      for method in Method.all {
+        <button
+          aria-pressed={method == approach.method}
+          on.click={workshop.set_approach(Approach { ..approach, method })}
+        >
+          {method.label}
+        </button>
+      }
+    </div>
+    if approach.method == :hollow {
+      <select
+        class="end"
+        aria-label="Thinnest wall"
+        value={approach.wall}
+        on.change={workshop.set_approach(Approach { ..approach, wall: value })}
+      >
+        for cells in 1..=thickest_wall {
+          <option value="{cells}">
+            "{workshop.units.show_exactly(:length, cells * workshop.job.cell_side)} wall"
+          </option>
+        }
+      </select>
+    }
+  </div>
+}
+
+view Offer(cut: Cut, on.preview) {
+  live saved = workshop.units.show(:mass, cut.job.kilograms(cut.removed.size))
+
+  <p class="offer">"The hatched cells can go, which saves " <strong>{@saved}</strong> "."</p>
+  if suggestion.cuts.size > 1 {
+    <div class="depth hint">
+      "A little"
+      <input
+        type="range"
+        aria-label="How much to remove"
+        min="1"
+        max={suggestion.cuts.size}
+        value={suggestion.steps}
+        on.input={
+          suggestion.set_steps(value)
+          on.preview()
+        }
+      />
+      "All it can spare"
+    </div>
+  }
+}
+
+table why_no_cut(verdict: Verdict, method: Method) -> Str {
+  :in_pieces | _         => "Join the pieces, or erase the strays, to get a suggestion."
+  :sound     | :hollow   => "The search found no more to hollow out. Try a thinner wall, looser limits, or cutting anywhere."
+  :sound     | :anywhere => "The search found no more to remove within your limits."
+  _          | _         => "The arm is already over a limit. Add metal far from the balance point, thicken its web, or ease the load."
+}

@@ -1,0 +1,75 @@
+import test_tabs { BrowserTab, css, open_tab }
+import ./page_helpers { enter, metal_count, paint }
+
+with test_tabs
+
+fn hatching(tab: BrowserTab) -> Text { tab.attribute(css(".hatched"), "d") else "" }
+
+fn hatched_count(tab: BrowserTab) -> Int { hatching(tab).bytes.count(it => it == 'M') }
+
+// With room to sag, the bar becomes a tube with a 24 × 40 mm hole, and I = 294,912 − 128,000 mm⁴.
+const bar_and_tube: List<Text> = [
+  "Weight", "1.66 kg", "0.622 kg", "−62.5%",
+  "Deflection", "0.629 mm", "1.11 mm", "+76.7%",
+  "Peak stress", "19.5 MPa", "34.5 MPa", "+76.7%",
+  "I, weak axis", "131,072 mm⁴", "84,992 mm⁴", "−35.2%",
+]
+
+fn comparison_in(tab: BrowserTab) -> List<Text> { tab.texts(css(".comparison tbody :is(th, td)")) }
+
+test "a cut is compared with the original, before it's accepted and after" {
+  tab = open_tab("/")
+  enter(tab, "Deflection limit", "2.5")
+  expect comparison_in(tab) == bar_and_tube
+  expect hatched_count(tab) == 240 and tab.texts(css(".offer strong")) == ["1.04 kg"]
+
+  tab.click("Remove 240 cells")
+  expect metal_count(tab) == 144 and hatched_count(tab) == 0
+  expect tab.texts(css(".gauge strong")) == ["1.11 mm", "34.5 MPa"]
+  expect comparison_in(tab) == bar_and_tube
+
+  tab.type("Thinnest wall", "2 mm wall")
+  expect comparison_in(tab)[..3] == ["Weight", "1.66 kg", "0.328 kg"]
+  tab.click("Make this the original")
+  expect comparison_in(tab)[..3] == ["Weight", "0.622 kg", "0.328 kg"]
+}
+
+test "every stock shape is still within its limits after its cut, which can be undone" {
+  set_time_limit(120s)
+  tab = open_tab("/")
+  tab.click(each("Hollow it out", "Cut anywhere"))
+  for shape in ["Bar", "Round", "Tube", "I-beam", "Channel", "Tee", "Angle", "Zed"] {
+    tab.click(shape)
+    (before, hatched) = (metal_count(tab), hatched_count(tab))
+    tab.click("Remove {hatched} cells")
+    expect metal_count(tab) == before - hatched and tab.is_visible("Within limits")
+    tab.click("Undo")
+    expect metal_count(tab) == before
+  }
+}
+
+test "the slider previews a smaller cut, and a double click takes only that" {
+  tab = open_tab("/")
+  tab.type("How much to remove", "2")
+  expect metal_count(tab) == 376 and hatched_count(tab) == 8
+  tab.double_click("Remove 8 cells")
+  expect tab.is_visible("376 of 4 mm²")
+}
+
+test "a kept cell isn't suggested" {
+  tab = open_tab("/")
+  expect hatching(tab).contains("M10 15h")
+  tab.click("Keep")
+  paint(tab, (10, 15), (10, 16))
+  expect tab.attribute(css(".kept"), "d") == "M10 15h1v1h-1zM10 16h1v1h-1z"
+  expect hatched_count(tab) > 100 and not hatching(tab).contains("M10 15h")
+}
+
+test "when there's no cut, the page says why" {
+  tab = open_tab("/")
+  enter(tab, "End load", "6000")
+  expect tab.has_text(css("#lighten"), "already over a limit") and hatched_count(tab) == 0
+  enter(tab, "End load", "600")
+  paint(tab, (7, 3), (7, 3))
+  expect tab.has_text(css("#lighten"), "Join the pieces") and hatched_count(tab) == 0
+}
