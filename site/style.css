@@ -6,9 +6,11 @@
   --font-size: 14px;
   --radius: 8px;
 
+  /* Panels come and go during a stroke, and the board mustn't shift under the pointer. */
+  scrollbar-gutter: stable;
+
   /* The drawings keep their blueprint colors in light mode and dark. */
   --blueprint: #12233a;
-  --blueprint-line: #223a58;
   --blueprint-text: #c2d3e8;
   --metal: #cfd6de;
   --lightened: #5fe0b0;

@@ -5,8 +5,10 @@ import ./job_form { JobForm }
 import ./lighten { Lighten }
 import ./properties { Properties }
 import ./results { Results }
+import ./rose { Rose }
 import ./sheet { Sheet }
 import ./stock_picker { StockPicker }
+import ./suggestion
 import ./workshop
 
 view Page() {
@@ -20,10 +22,17 @@ view Page() {
     <div class="setup">
       <StockPicker/>
       <JobForm/>
-      if easel.arm is some(arm) { <Properties arm={arm} units={workshop.units}/> }
+      if easel.arm is some(arm) {
+        <Rose
+          arm={arm}
+          lightened={if suggestion.marked.is_empty() { none } else { suggestion.lightened }}
+          units={workshop.units}
+        />
+      }
     </div>
     <div class="drawing">
       <Sheet/>
+      if easel.arm is some(arm) { <Properties arm={arm} units={workshop.units}/> }
     </div>
     <div class="results">
       if easel.arm is some(arm) {

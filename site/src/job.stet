@@ -49,3 +49,9 @@ pub fn Job.kilograms(self, cell_count: Int) -> F64 {
 
 // 32 × 48 × 400 mm is 614.4 cm³, at 2.7 g each.
 expect Job {}.kilograms(16 * 24).is_near(1.65888, 1e-9)
+
+// The force that moves the arm's end by a nanometer, for a second moment in cells⁴. It's 3EI/L³.
+pub fn Job.spring_rate(self, second_moment: F64) -> F64 {
+  rigidity = F64(@material.modulus()) * second_moment * F64(@cell_side).powi(4)
+  3.0 * rigidity / (F64(@length).powi(3) * F64(unit_pressure))
+}
