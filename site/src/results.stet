@@ -1,4 +1,5 @@
 // How the arm fares under its load, as it's drawn.
+import ./arm_picture { ArmPicture }
 import ./bending { Arm }
 import ./limits { is_stiff_enough, is_strong_enough }
 import ./properties { Fact }
@@ -15,6 +16,7 @@ pub view Results(arm: Arm, units: Units) {
       <h2>"Under load"</h2>
       <span class="badge end {@verdict.tone}" role="status">{@verdict.label}</span>
     </div>
+    <ArmPicture arm={arm} units={units}/>
     if @verdict == :in_pieces {
       <p class="alert warning">
         "Some of the metal isn't joined to the rest by an edge. These figures treat it as one piece, so the real arm would be weaker."
