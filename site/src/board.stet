@@ -12,8 +12,12 @@ pub view Board(arm: Arm?, measure: Measure, hatched: [Cell]) {
     class="blueprint"
     class.moving={easel.tool == :move}
     viewBox="0 0 {grid_size} {grid_size}"
-    role="img"
+    role="application"
+    tabindex="0"
+    aria-describedby="board-keys"
     aria-label="Cross section"
+    on.keydown={easel.hear_key(event)}
+    on.blur={easel.lose_focus()}
     on.pointerdown={easel.press(event)}
     on.pointermove={easel.drag(event)}
     on.pointerup={easel.release(event)}

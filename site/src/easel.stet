@@ -7,6 +7,7 @@ import ./stroke { Spot, Stroke, Tool }
 import ./workshop
 
 const secondary_button = 2
+const middle = Cell { column: grid_size / 2, row: grid_size / 2 }
 
 pub var tool = Tool.brush
 pub var ink = Ink.metal
@@ -51,6 +52,44 @@ pub fn release(event: PointerEvent) {
 // A finger leaves as soon as it lifts, and its owner still wants to read about that cell.
 pub fn leave(event: PointerEvent) {
   if not event.touch and not @is_drawing { @cursor = none }
+}
+
+// The arrows move the cursor, or with Shift the shape. Space begins a stroke, and then ends it.
+pub fn hear_key(event: KeyEvent) {
+  if @holder is not none or event.ctrl or event.alt or event.meta { return }
+  match event.key {
+    "ArrowLeft" => step(-1, 0, event.shift)
+    "ArrowRight" => step(1, 0, event.shift)
+    "ArrowUp" => step(0, -1, event.shift)
+    "ArrowDown" => step(0, 1, event.shift)
+    " " => if not event.repeat { begin_or_finish() }
+    else => return
+  }
+
+  event.prevent_default()
+}
+
+// A stroke that a pointer holds is left to that pointer.
+pub fn lose_focus() {
+  if @holder is none { cancel() }
+}
+
+fn step(right: Int, down: Int, moves_shape: Bool) {
+  if moves_shape and not @is_drawing {
+    workshop.redraw(workshop.sketch.moved(right, down))
+  } else if (@cursor else middle).shifted(right, down) is some(next) {
+    go_to(Spot.of(next))
+  }
+}
+
+fn begin_or_finish() {
+  if @is_drawing {
+    finish()
+  } else {
+    start = @cursor else middle
+    @cursor = start
+    @pending = Stroke(@tool, @ink, Spot.of(start))
+  }
 }
 
 pub fn cancel() {

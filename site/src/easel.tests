@@ -79,3 +79,28 @@ test "shortcuts work, but not from inside a field" {
   tab.press_in("Length", "t")
   expect tab.is_visible("upright")
 }
+
+test "the keyboard paints a stroke and moves the shape" {
+  tab = open_tab("/")
+  tab.click("Clear")
+  tab.focus(css("#board"))
+  for key in ["space", "right", "right", "space", "down", "shift+up"] { tab.press(key) }
+  expect metal_count(tab) == 3
+  expect tab.attribute(css(".balance"), "transform") == "translate(17.5 15.5)"
+
+  // A stroke that's left open goes when the focus does.
+  tab.press("space")
+  expect metal_count(tab) == 4
+  tab.focus("Length")
+  expect metal_count(tab) == 3
+}
+
+// Row 21's far edge is half way from the middle of the bar to its base.
+test "pointing at a cell gives its stress and its work" {
+  tab = open_tab("/")
+  point_at_cell(tab, 9, 21)
+  expect tab.texts(css(".reading"))
+    == ["This cell: up to 9.77 MPa of compression at the wall, and 0.632 × the average work."]
+  point_at_cell(tab, 1, 21)
+  expect tab.has_text(css(".reading"), "Drag on the grid")
+}

@@ -1,5 +1,6 @@
 // What the board's colors mean.
 import ./bending { Arm }
+import ./grid { Cell }
 import ./heat { Measure }
 import ./units { Units, figure }
 
@@ -26,4 +27,20 @@ pub view Legend(arm: Arm, measure: Measure, units: Units) {
       }
     </span>
   </div>
+}
+
+// The figures for the cell that's being pointed at.
+pub view Reading(arm: Arm?, cursor: Cell?, units: Units) {
+  <p class="reading" aria-live="polite">
+    if arm is some(loaded) and cursor is some(cell) and loaded.section.has(cell) {
+      stress = loaded.stress(cell)
+      kind = if stress < 0.0 { "compression" } else { "tension" }
+      "This cell: up to "
+      <strong>{units.show(:stress, stress.abs())}</strong>
+      " of {kind} at the wall, and "
+      <strong>"{figure(loaded.pattern.work(cell))} ×"</strong> " the average work."
+    } else {
+      "Drag on the grid to paint. Point at a cell to read its stress."
+    }
+  </p>
 }

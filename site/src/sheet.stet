@@ -4,7 +4,7 @@ import ./bending { Arm }
 import ./board { Board }
 import ./easel
 import ./heat { Measure }
-import ./legend { Legend }
+import ./legend { Legend, Reading }
 import ./suggestion
 import ./toolbar { Toolbar }
 import ./workshop
@@ -43,6 +43,10 @@ pub view Sheet() {
       if @arm is some(arm) {
         <Legend arm={arm} measure={@layer.measure} units={workshop.units}/>
       }
+      <Reading arm={@arm} cursor={easel.cursor} units={workshop.units}/>
+      <p id="board-keys" class="hint">
+        "Arrows move the cursor, Space starts and ends a stroke, and Shift with an arrow moves the shape."
+      </p>
     </tabs.Panel>
   </section>
 }

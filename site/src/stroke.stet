@@ -8,6 +8,8 @@ pub type Tool = brush | box | oval | move
 // Like a Cell, but it may be off the grid, as a drag can be.
 pub data Spot { column: Int, row: Int }
 
+pub fn Spot.of(cell: Cell) -> Spot { Spot { column: cell.column, row: cell.row } }
+
 pub fn Spot.cell(self) -> Cell? { Cell.at(@column, @row) }
 
 pub type Stroke { tool: Tool, ink: Ink, start: Spot, pub readonly end: Spot, trail: Section }
