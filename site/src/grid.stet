@@ -1,9 +1,11 @@
 // The square grid that a section is painted on. Columns count to the right, and rows downward.
+import json { Json }
 
 pub const grid_size = 32
 
 pub type Line = Int where 0 <= it < grid_size
 pub data Cell { column: Line, row: Line }
+pub Cell is Json
 
 pub const all_cells: List<Cell> = List.filled_by(grid_size * grid_size, index => Cell {
   column: index % grid_size,

@@ -2,6 +2,7 @@
 //
 // Amounts are whole numbers of very small units. A ten-thousandth of an inch is exactly 2,540 nm,
 // so sizes are exact in inches as well as in millimeters.
+import json { Json }
 
 pub const millimeter = 1_000_000
 pub const newton = 1_000_000
@@ -20,6 +21,8 @@ pub table Material | label: Str             | modulus_gpa: Int | yield_mpa: Int 
   titanium         | "Titanium 6Al-4V"      | 114              | 880            | 4430
   brass            | "Brass 360, half hard" | 97               | 310            | 8500
 }
+
+pub Material is Json
 
 pub fn Material.modulus(self) -> Int { @modulus_gpa * 1000 * megapascal }
 
@@ -40,6 +43,8 @@ pub data Job {
   stress_limit: StressLimit = 110 * megapascal,
   deflection_limit: DeflectionLimit = millimeter,
 }
+
+pub Job is Json
 
 // The weight of an arm that has this many cells in its section.
 pub fn Job.kilograms(self, cell_count: Int) -> F64 {

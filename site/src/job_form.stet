@@ -49,7 +49,7 @@ view Field(setting: Setting) {
         aria-describedby="unit-{setting.name}"
         value={@entry}
         on.focus={@was_refused = false}
-        on.change={@was_refused = not workshop.enter(setting, value)}
+        on.change={@was_refused = not workshop.set_amount(setting, value)}
       />
       <span id="unit-{setting.name}">{workshop.units.symbol(setting.quantity)}</span>
     </span>

@@ -1,5 +1,6 @@
 // Chooses cells to remove, starting with those that do the least work. The search is greedy, so it
 // finds a light section, which may not be the lightest.
+import json { Json }
 import ./bending { Pattern }
 import ./cut { Cut }
 import ./grid { Cell, Mask, all_cells, grid_size }
@@ -13,12 +14,15 @@ pub table Method | label: Str {
   anywhere       | "Cut anywhere"
 }
 
+pub Method is Json
+
 pub const thickest_wall = 4
 
 pub type Wall = Int where 1 <= it <= thickest_wall
 
 // `wall` is how many cells deep the outside is left untouched, when hollowing.
 pub data Approach { method: Method = :hollow, wall: Wall = 2 }
+pub Approach is Json
 
 // Returns a series of cuts, each of which goes a little further than the one before.
 pub fn plan(section: Section, kept: [Cell], job: Job, approach: Approach) -> List<Cut> {

@@ -1,10 +1,13 @@
 // Turns the small whole units of job.stet into those that people read and type.
+import json { Json }
 import ./job { megapascal, millimeter, newton }
 
 pub table Units | label: Str {
   metric        | "Metric"
   inch          | "Inch"
 }
+
+pub Units is Json
 
 pub type Quantity = length | area | second_moment | force | stress | mass | spring_rate
 

@@ -1,41 +1,64 @@
-// The design that's being worked on.
+// The design that's being worked on. It's kept in the browser, and is the same in every tab.
+import storage
 import extra/undo
 import ./drawing { Drawing }
 import ./job { Job, Material }
 import ./planner { Approach }
+import ./saved { SavedDrawing }
 import ./setting { Setting }
 import ./stock { Stock }
 import ./units { Units }
 
-pub var sketch = Drawing { metal: Stock.bar.section() }
-pub var job = Job {}
-pub var approach = Approach {}
-pub var units = Units.metric
-
 var history = undo.History<Drawing>.new(max_steps: 200)
+
+// The history is dropped when another tab draws, or Undo would erase that tab's work.
+live saved_drawing = storage.slot(
+  "drawing",
+  SavedDrawing { metal: Stock.bar.section().cells },
+  on.outside_change: @history.clear(),
+)
+
+live saved_job = storage.slot("job", Job {})
+live saved_approach = storage.slot("approach", Approach {})
+live saved_units = storage.slot("units", Units.metric)
+
+pub live sketch = @saved_drawing.value.restored()
+pub live job = @saved_job.value
+pub live approach = @saved_approach.value
+pub live units = @saved_units.value
 
 pub live can_undo = @history.can_undo()
 pub live can_redo = @history.can_redo()
 
-pub fn redraw(next: Drawing) { @history.change(edit @sketch, it => it = copy next) }
+pub fn redraw(next: Drawing) {
+  if next == @sketch { return }
+  @history.record(@sketch)
+  @saved_drawing.set(SavedDrawing.of(next))
+}
 
-pub fn step_back() { @history.undo(edit @sketch) }
+pub fn step_back() {
+  var current = copy @sketch
+  if @history.undo(edit current) { @saved_drawing.set(SavedDrawing.of(current)) }
+}
 
-pub fn step_forward() { @history.redo(edit @sketch) }
+pub fn step_forward() {
+  var current = copy @sketch
+  if @history.redo(edit current) { @saved_drawing.set(SavedDrawing.of(current)) }
+}
 
 pub fn start_from(shape: Stock) { redraw(Drawing { metal: shape.section() }) }
 
 pub fn forget_original() { redraw(Drawing { ..@sketch, uncut: none }) }
 
-pub fn set_approach(choice: Approach) { @approach = choice }
+pub fn set_approach(choice: Approach) { @saved_approach.set(choice) }
 
-pub fn set_units(choice: Units) { @units = choice }
+pub fn set_units(choice: Units) { @saved_units.set(choice) }
 
-pub fn set_material(material: Material) { @job.material = material }
+pub fn set_material(material: Material) { @saved_job.set(Job { ..@job, material }) }
 
 // Returns false, and changes nothing, if the entry is out of range.
-pub fn enter(setting: Setting, entry: F64) -> Bool {
+pub fn set_amount(setting: Setting, entry: F64) -> Bool {
   amount = @units.from_entry(setting.quantity, entry) else return false
-  @job = setting.changed(@job, amount) else return false
+  @saved_job.set(setting.changed(@job, amount) else return false)
   true
 }

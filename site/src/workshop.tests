@@ -1,0 +1,45 @@
+import test_tabs { css, open_tab }
+import ./page_helpers { enter, metal_count }
+
+with test_tabs
+
+test "the design outlasts a reload" {
+  tab = open_tab("/")
+  tab.click("Angle")
+  enter(tab, "Length", "350")
+  for choice in ["Inch", "Cut anywhere"] { tab.click(choice) }
+  tab.click(css("#lighten .primary"))
+  figures = tab.texts(css("dd, td, [aria-pressed=true]"))
+  tab.reload()
+  expect tab.texts(css("dd, td, [aria-pressed=true]")) == figures
+}
+
+test "two tabs share the design, and one can't undo over the other's work" {
+  first = open_tab("/")
+  second = open_tab("/")
+  first.click("Tee")
+  second.click("Angle")
+  enter(first, "End load", "300")
+  expect metal_count(first) == 320 and first.is_disabled("Undo")
+  expect second.value("End load") == "300"
+}
+
+test "damaged saves do no harm" {
+  tab = open_tab("/")
+  tab.store(:local, "job", `{"length": 0}`)
+  tab.store(
+    :local,
+    "drawing",
+    `{"metal": [{"column": 1, "row": 1}, {"column": 1, "row": 1}], "kept": [{"column": 0, "row": 0}]}`,
+  )
+  tab.reload()
+  expect tab.value("Length") == "400" and tab.is_visible("1 of 4 mm²")
+  expect tab.attribute(css(".kept"), "d") == ""
+}
+
+test "the page still works when nothing can be saved" {
+  tab = open_tab("/")
+  tab.set_storage_full(true)
+  tab.click("Angle")
+  expect metal_count(tab) == 320
+}
