@@ -16,6 +16,7 @@ header p { margin: 0 }
 .setup { grid-area: setup }
 .drawing { grid-area: drawing }
 .results { grid-area: results }
+.caveat { margin: 0 1rem }
 
 @media (width < 72rem) {
   main {
@@ -26,8 +27,11 @@ header p { margin: 0 }
 }
 
 @media (width < 48rem) {
-  main {
-    grid-template-areas: "header" "drawing" "setup" "results";
-    grid-template-columns: minmax(0, 1fr);
-  }
+  main { grid-template: none / minmax(0, 1fr); padding: 0.5rem }
+
+  /* In one column, the board comes first and the reference figures last. */
+  main > div { display: contents }
+  header { order: -2 }
+  .drawing > :global(:first-child) { order: -1 }
+  main :global(:is(#rose, #properties)) { order: 1 }
 }

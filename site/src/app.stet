@@ -43,6 +43,11 @@ view Page() {
           "There's no metal yet. Paint some on the grid, or pick a shape to start from."
         </p>
       }
+      <p class="caveat hint">
+        "The arm is fixed at one end, and the load hangs from the other. The figures leave out "
+        "twisting, buckling, fatigue, sharp corners and the arm's own weight. Thin or open shapes "
+        "can fail in those ways first, so check them before you cut."
+      </p>
     </div>
     <tooltips.Tooltips/>
   </main>

@@ -43,3 +43,9 @@ test "the top is in tension and the bottom in compression, and the middle does l
   expect tab.attribute(css(".cells [x='8'][y='15']"), "fill") == "rgb(93 84 150)"
   expect tab.texts(css(".legend span")) == ["Idle", "2.76 × the average cell's work"]
 }
+
+test "the page fits a phone and a tablet" {
+  tab = open_tab("/")
+  tab.resize(each(360, 820), 800)
+  expect not tab.overflows_horizontally(css("html"))
+}

@@ -13,7 +13,7 @@ pub view Results(arm: Arm, units: Units) {
 
   <section class="panel" id="results">
     <div class="row">
-      <h2>"Under load"</h2>
+      <h2>"Under load, as drawn"</h2>
       <span class="badge end {@verdict.tone}" role="status">{@verdict.label}</span>
     </div>
     <ArmPicture arm={arm} units={units}/>

@@ -19,7 +19,7 @@ pub view Rose(arm: Arm, lightened: Arm?, units: Units) {
     <h2>"Stiffness in every direction"</h2>
     <svg
       class="blueprint"
-      viewBox="-175 -110 350 220"
+      viewBox="-150 -110 300 220"
       role="img"
       aria-label="Stiffness by direction of push"
     >
@@ -29,9 +29,9 @@ pub view Rose(arm: Arm, lightened: Arm?, units: Units) {
       <polygon class="drawn" points={curve(@axes, @axes.strong)}/>
       if lightened is some(after) {
         <polygon class="after" points={curve(after.pattern.inertia.axes(), @axes.strong)}/>
-        <text class="after-label" x="-166" y="-70">"after the cut"</text>
+        <text class="after-label" x="-143" y="101">"after the cut"</text>
       }
-      <text x="-166" y="-88">"as drawn"</text>
+      <text x="-143" y="-92">"as drawn"</text>
       <path class="needle" d="M0 0V{radius}" transform="rotate({-@swing})"/>
       <circle class="tip" cx={@tip.0} cy={@tip.1} r="4.5"/>
     </svg>
