@@ -73,3 +73,18 @@ test "when there's no cut, the page says why" {
   paint(tab, (7, 3), (7, 3))
   expect tab.has_text(css("#lighten"), "Join the pieces") and hatched_count(tab) == 0
 }
+
+test "the whole grid can be lightened, at the extremes of every field" {
+  set_time_limit(120s)
+  tab = open_tab("/")
+  tab.click("Box")
+  paint(tab, (0, 0), (31, 31))
+  enter(tab, "Cell size", "50")
+  enter(tab, "Length", "1")
+  enter(tab, "End load", "0.01")
+  expect tab.is_visible("2,560,000 mm²") and tab.is_visible("Remove 784 cells")
+  enter(tab, "Cell size", "0.01")
+  enter(tab, "Length", "20000")
+  enter(tab, "End load", "1000000")
+  expect tab.is_visible("0.1024 mm²") and tab.is_visible("Overstressed")
+}
