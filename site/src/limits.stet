@@ -72,8 +72,6 @@ pub fn is_strong_enough(section: Section, job: Job) -> Bool {
     every x in cell.column..=cell.column + 1 {
       every y in cell.row..=cell.row + 1 { lever_at(pattern, x, y).abs() <= worst_lever }
     }
-  } by {
-    worst_corner(pattern, cell)
   }
 
   moment(job).mul_int(worst_lever).compare(capacity(pattern.inertia, job)) <= 0

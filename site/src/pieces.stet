@@ -43,16 +43,15 @@ pub fn piece_at(section: Section, start: Cell) -> Mask {
   metal = Mask.of(section.cells)
   var reached = Mask.of([start]), found: List<Cell> = [start], done: Size = 0
   while done < found.size {
-    invariant done <= found.size and reached.has(start)
     invariant every cell: Cell { reached.has(cell) == found.has(cell) }
     invariant every cell in found { section.has(cell) and is_joined(section, start, cell) }
+
+    // Once every cell that was found is done, this says that the piece comes away.
     invariant every i in 0..done { is_surrounded(section, reached, found[i]) }
 
     from = found[done]
     beside = neighbors(from)
     for at, next in beside {
-      invariant done < found.size and found[done] == from and reached.has(start)
-      invariant every cell: Cell { reached.has(cell) == found.has(cell) }
       invariant every cell in found { section.has(cell) and is_joined(section, start, cell) }
       invariant every i in 0..done { is_surrounded(section, reached, found[i]) }
       invariant every i in 0..at {

@@ -41,9 +41,6 @@ pub fn plan(section: Section, kept: [Cell], job: Job, approach: Approach) -> Lis
   // A cell that holds others on may come free once they've gone, so go round until none does.
   var cuts = List<Cut>(), removed = List<Cell>()
   loop {
-    invariant spares(removed, section, kept)
-    invariant every cut in cuts { spares(cut.removed, section, kept) }
-
     count_before = cuts.size
     pattern = Pattern.of(section.minus(removed))
     candidates = removable.minus(removed).cells

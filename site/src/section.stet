@@ -11,8 +11,7 @@ pub fn Section.of(cells: [Cell]) -> Section {
   claim every cell: Cell { result.has(cell) == cells.has(cell) }
 
   var seen = Mask.of([]), distinct = List<Cell>()
-  for at, cell in cells {
-    invariant every other: Cell { distinct.has(other) == cells[..at].has(other) }
+  for cell in cells {
     invariant every other: Cell { seen.has(other) == distinct.has(other) }
 
     if seen.has(cell) { continue }
