@@ -2,7 +2,7 @@ main {
   display: grid;
   grid-template-areas: "header header header" "setup drawing results";
   /* The board is square, so the window's height limits its width. */
-  grid-template-columns: 17.5rem minmax(0, max(34rem, 100dvh - 15rem)) minmax(22rem, 27rem);
+  grid-template-columns: 17.5rem minmax(0, max(38rem, 100dvh - 15rem)) minmax(22rem, 27rem);
   justify-content: center;
   gap: 0.75rem;
   padding: 0.75rem;
@@ -31,7 +31,7 @@ header p { margin: 0 }
 
   /* In one column, the board comes first and the reference figures last. */
   main > div { display: contents }
-  header { order: -2 }
+  header { grid-area: auto; order: -2 }
   .drawing > :global(:first-child) { order: -1 }
   main :global(:is(#rose, #properties)) { order: 1 }
 }

@@ -54,3 +54,10 @@ test "random use never breaks the page" {
   set_time_limit(120s)
   open_tab("/").run_random_steps(60)
 }
+
+test "on a phone, the board comes first and has the whole width" {
+  tab = open_tab("/")
+  tab.resize(390, 800)
+  board = tab.bounding_box(css("#board"))
+  expect board.width > 320.0 and board.y < 300.0
+}
