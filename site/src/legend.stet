@@ -39,6 +39,8 @@ pub view Reading(arm: Arm?, cursor: Cell?, units: Units) {
       <strong>{units.show(:stress, stress.abs())}</strong>
       " of {kind} at the wall, and "
       <strong>"{figure(loaded.pattern.work(cell))} ×"</strong> " the average work."
+    } else if arm is some(loaded) and not loaded.overstressed().is_empty() {
+      "The cells marked × are over your stress limit."
     } else {
       "Drag on the grid to paint. Point at a cell to read its stress."
     }

@@ -25,6 +25,7 @@ test "each field feeds the figures" {
 
   // Only the top and bottom rows are over 110 MPa.
   expect tab.attribute(css(".overstressed"), "d")?.bytes.count(it => it == 'M') == 32
+  expect tab.is_visible("The cells marked × are over your stress limit.")
 
   enter(tab, "Stress limit", "120")
   enter(tab, "Deflection limit", "0.65")
