@@ -1,5 +1,5 @@
 import test_tabs { BrowserTab, css, open_tab }
-import ./page_helpers { enter, metal_count, paint }
+import ./page_helpers { begin_drag, enter, metal_count, paint }
 
 with test_tabs
 
@@ -87,4 +87,20 @@ test "the whole grid can be lightened, at the extremes of every field" {
   enter(tab, "Length", "20000")
   enter(tab, "End load", "1000000")
   expect tab.is_visible("0.1024 mm²") and tab.is_visible("Overstressed")
+}
+
+test "a stroke over the preview shows the section that it's changing" {
+  tab = open_tab("/")
+  tab.click("Stress after the cut")
+  expect metal_count(tab) == 384 - 224
+  begin_drag(tab, (7, 4), (7, 5))
+  expect metal_count(tab) == 386 and hatched_count(tab) == 0
+}
+
+// On its side, the solid bar sags (24/16)² times as far.
+test "the original turns with the section that was cut from it" {
+  tab = open_tab("/")
+  tab.click("Remove 224 cells")
+  tab.click("Turn")
+  expect comparison_in(tab)[4..6] == ["Deflection", "1.42 mm"]
 }
