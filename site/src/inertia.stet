@@ -1,12 +1,33 @@
 // A section's balance point and second moments of area. They're kept as whole numbers, so nothing
 // is rounded until a figure is shown.
-import ./grid { Cell }
-import ./section { Section, is_shift }
+import ./grid { Cell, grid_size }
+import ./moments { ixx, ixy, iyy, resists_bending, squared, x_squared, x_times_y, y_squared }
+import ./section { Section, fits_the_grid, is_shift }
+import ./sums { sum_splits }
+
+part proofs/inertia
 
 // The second moments about the balance point, in cells⁴, each multiplied by 12 × `count` to make it
 // whole. `vertical` resists sagging (Ixx), `sideways` resists swaying (Iyy), and `product` (Ixy,
 // with y downward) couples the two.
-pub data Inertia { count: Int, vertical: Int, sideways: Int, product: Int }
+pub type Inertia {
+  pub readonly count: Int,
+  pub readonly vertical: Int,
+  pub readonly sideways: Int,
+  pub readonly product: Int,
+}
+  // The limits are multiplied out by the determinant, which is only sound if that's positive.
+  claim if @count > 0 {
+    @vertical > 0 and @sideways > 0 and @vertical * @sideways > @product * @product
+  }
+
+  // These keep the determinant and the stresses from overflowing.
+  claim 0 <= @count <= grid_size * grid_size
+  claim 0 <= @vertical <= greatest_moment and 0 <= @sideways <= greatest_moment
+  claim @product.abs() <= greatest_moment
+
+// No section can have more, even if all its cells could be at the grid's two edges.
+const greatest_moment = (3 * (grid_size - 1).pow(2) + 1) * grid_size.pow(4)
 
 pub fn column_sum(cells: [Cell]) -> Int { cells.sum(cell => cell.column) }
 
@@ -20,7 +41,16 @@ fn products(cells: [Cell]) -> Int { cells.sum(cell => cell.column * cell.row) }
 
 // By the parallel axis theorem. The `count * count` is each cell's own 1/12, about its middle.
 pub fn Inertia.of(section: Section) -> Inertia {
+  claim result.count == section.cells.size
+  claim result.count * result.vertical == ixx(section.cells)
+  claim result.count * result.sideways == iyy(section.cells)
+  claim result.count * result.product == ixy(section.cells)
+  claim never panics
+
   cells = section.cells
+  proof fits_the_grid(section)
+  proof parallel_axis(cells)
+  proof moments_are_sound(cells)
   (count, columns, rows) = (section.count(), column_sum(cells), row_sum(cells))
   Inertia {
     count,
@@ -30,7 +60,12 @@ pub fn Inertia.of(section: Section) -> Inertia {
   }
 }
 
-pub fn Inertia.determinant(self) -> Int { @vertical * @sideways - @product * @product }
+pub fn Inertia.determinant(self) -> Int {
+  claim if @count > 0 { result > 0 }
+  claim never panics
+
+  @vertical * @sideways - @product * @product
+}
 
 // Every stiffness and deflection is worked out from an Inertia, which knows nothing of where the
 // section is.
@@ -39,29 +74,6 @@ pub proof fn moving_keeps_stiffness(section: Section, right: Int, down: Int) {
 
   if section.moved(right, down) is some(moved) {
     shifted_sums(section.cells, moved.cells, right, down)
-  }
-}
-
-proof fn shifted_sums(before: [Cell], after: [Cell], right: Int, down: Int) {
-  require is_shift(before, after, right, down)
-
-  spec count = before.size
-  spec columns = column_sum(before)
-  spec rows = row_sum(before)
-  claim column_sum(after) == columns + count * right
-  claim row_sum(after) == rows + count * down
-  claim column_squares(after) == column_squares(before) + (2 * columns + count * right) * right
-  claim row_squares(after) == row_squares(before) + (2 * rows + count * down) * down
-  claim products(after) == products(before) + columns * down + (rows + count * down) * right
-
-  if count > 0 {
-    last = count - 1
-    shifted_sums(before[..last], after[..last], right, down)
-    prove columns == column_sum(before[..last]) + before[last].column
-    prove rows == row_sum(before[..last]) + before[last].row
-    prove products(before) == products(before[..last]) + before[last].column * before[last].row
-    prove products(after)
-      == products(after[..last]) + (before[last].column + right) * (before[last].row + down)
   }
 }
 

@@ -22,6 +22,12 @@ pub fn Section.of(cells: [Cell]) -> Section {
   Section { cells: distinct }
 }
 
+pub proof fn fits_the_grid(section: Section) {
+  claim section.cells.size <= grid_size * grid_size
+
+  pigeonhole_in_range(section.cells, cell => cell.index(), 0, grid_size * grid_size)
+}
+
 pub fn Section.has(self, cell: Cell) -> Bool { @cells.has(cell) }
 
 pub fn Section.count(self) -> Int { @cells.size }
