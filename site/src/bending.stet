@@ -4,15 +4,26 @@
 //     (drift, sag) = load × length³ × (−Ixy, Iyy) / (3E × (Ixx·Iyy − Ixy²))
 //
 // Here x runs to the right of the balance point, and y downward from it.
-import ./grid { Cell }
+import ./grid { Cell, grid_size }
 import ./inertia { Inertia, column_sum, row_sum }
 import ./job { Job, unit_pressure }
 import ./section { Section }
+import ./statics { lever_at }
 
 // The pattern of stress across a section, which depends only on its shape.
-pub data Pattern { inertia: Inertia, column_sum: Int, row_sum: Int }
+pub type Pattern { pub readonly inertia: Inertia, pub readonly column_sum: Int, row_sum: Int }
+  // The balance point is on the grid, so no lever can overflow.
+  claim 0 <= @column_sum <= grid_size * @inertia.count
+    and 0 <= @row_sum <= grid_size * @inertia.count
 
 pub fn Pattern.of(section: Section) -> Pattern {
+  claim result.inertia == Inertia.of(section)
+  claim every cell: Cell {
+    result.lever(cell) == lever_at(section.cells, result.inertia, cell, 0, 0)
+  }
+
+  claim never panics
+
   Pattern {
     inertia: Inertia.of(section),
     column_sum: column_sum(section.cells),
@@ -22,6 +33,8 @@ pub fn Pattern.of(section: Section) -> Pattern {
 
 // Ixy·x − Iyy·y at the middle of a cell, scaled to a whole number. Stress is in proportion to it.
 pub fn Pattern.lever(self, cell: Cell) -> Int {
+  claim never panics
+
   x = @inertia.count * cell.column - @column_sum
   y = @inertia.count * cell.row - @row_sum
   2 * (@inertia.product * x - @inertia.sideways * y)
@@ -29,6 +42,8 @@ pub fn Pattern.lever(self, cell: Cell) -> Int {
 
 // The size of the lever at whichever of the cell's corners is farthest from the neutral axis.
 pub fn Pattern.corner_lever(self, cell: Cell) -> Int {
+  claim never panics
+
   @lever(cell).abs()
     + (@inertia.count * @inertia.product).abs()
     + (@inertia.count * @inertia.sideways).abs()
@@ -61,10 +76,17 @@ pub fn Deflection.of(inertia: Inertia, job: Job) -> Deflection {
   }
 }
 
-// A section at work on a job. It always has some metal.
+// A section at work on a job.
 pub type Arm { pub readonly section: Section, pub readonly job: Job, pub readonly pattern: Pattern }
+  claim not @section.is_empty() and @pattern == Pattern.of(@section)
 
 pub fn Arm.of(section: Section, job: Job) -> Arm? {
+  claim if result is some(arm) {
+    arm.section == section and arm.job == job
+  } else {
+    section.is_empty()
+  }
+
   if section.is_empty() { return none }
   Arm { section, job, pattern: Pattern.of(section) }
 }

@@ -1,11 +1,14 @@
 // Whether a section is within a job's limits. This is decided in whole numbers of any size, by
 // multiplying out the formulas in bending.stet, so that rounding can never let a section through.
+// Their divisors are all positive, so that doesn't turn a comparison around.
 import big { Integer }
 import ./bending { Pattern }
 import ./grid { Cell }
 import ./inertia { Inertia }
 import ./job { Job, unit_pressure }
+import ./moments { squared }
 import ./section { Section }
+import ./statics { determinant_of, lever_at }
 
 pub spec fn meets_limits(section: Section, job: Job) -> Bool {
   meets_stress_limit(section, job) and meets_deflection_limit(Inertia.of(section), job)
@@ -13,21 +16,15 @@ pub spec fn meets_limits(section: Section, job: Job) -> Bool {
 
 // No corner of any cell is over the limit, in tension or in compression.
 pub spec fn meets_stress_limit(section: Section, job: Job) -> Bool {
-  pattern = Pattern.of(section)
-  every cell in section.cells {
-    every x in cell.column..=cell.column + 1 {
-      every y in cell.row..=cell.row + 1 {
-        bears(lever_at(pattern, x, y).abs(), pattern.inertia, job)
-      }
-    }
-  }
+  every cell in section.cells { bears(worst_corner(section, cell), Inertia.of(section), job) }
 }
 
-// Ixy·x − Iyy·y where two grid lines cross, in the same scale as `Pattern.lever`.
-spec fn lever_at(pattern: Pattern, x: Int, y: Int) -> Int {
-  count = pattern.inertia.count
-  pattern.inertia.product * (2 * count * x - 2 * pattern.column_sum - count)
-    - pattern.inertia.sideways * (2 * count * y - 2 * pattern.row_sum - count)
+spec fn worst_corner(section: Section, cell: Cell) -> Int {
+  (cells, inertia) = (section.cells, Inertia.of(section))
+  max(
+    max(lever_at(cells, inertia, cell, -1, -1).abs(), lever_at(cells, inertia, cell, 1, -1).abs()),
+    max(lever_at(cells, inertia, cell, -1, 1).abs(), lever_at(cells, inertia, cell, 1, 1).abs()),
+  )
 }
 
 spec fn bears(lever: Int, inertia: Inertia, job: Job) -> Bool {
@@ -37,7 +34,7 @@ spec fn bears(lever: Int, inertia: Inertia, job: Job) -> Bool {
 spec fn moment_of(job: Job) -> Int { 6 * unit_pressure * job.load * job.length }
 
 spec fn capacity_of(inertia: Inertia, job: Job) -> Int {
-  cubed(job.cell_side) * inertia.determinant() * job.stress_limit
+  cubed(job.cell_side) * determinant_of(inertia) * job.stress_limit
 }
 
 // The end's whole movement, its sag and drift together, is within the limit. Both sides are
@@ -53,11 +50,14 @@ spec fn push_of(inertia: Inertia, job: Job) -> Int {
 }
 
 spec fn allowance_of(inertia: Inertia, job: Job) -> Int {
-  cubed(job.cell_side) * job.cell_side * job.material.modulus() * inertia.determinant()
+  cubed(job.cell_side) * job.cell_side * job.material.modulus() * determinant_of(inertia)
     * job.deflection_limit
 }
 
-spec fn squared(number: Int) -> Int { number * number }
+pub proof fn divisors_are_positive(inertia: Inertia, job: Job) {
+  require inertia.count > 0
+  claim capacity_of(inertia, job) > 0 and allowance_of(inertia, job) > 0
+}
 
 spec fn cubed(number: Int) -> Int { number * number * number }
 
@@ -67,24 +67,23 @@ pub fn is_strong_enough(section: Section, job: Job) -> Bool {
   pattern = Pattern.of(section)
   worst = section.cells.max_by(cell => pattern.corner_lever(cell)) else return true
   worst_lever = pattern.corner_lever(worst)
-  proof worst_corner(pattern, worst)
   prove every cell in section.cells {
-    every x in cell.column..=cell.column + 1 {
-      every y in cell.row..=cell.row + 1 { lever_at(pattern, x, y).abs() <= worst_lever }
-    }
+    pattern.corner_lever(cell) == worst_corner(section, cell)
+  } by {
+    finds_worst_corner(section, cell)
+  }
+
+  prove every cell in section.cells {
+    moment_of(job) * worst_corner(section, cell) <= moment_of(job) * worst_lever
+  } by {
+    mul_monotonic(worst_corner(section, cell), worst_lever, moment_of(job))
   }
 
   moment(job).mul_int(worst_lever).compare(capacity(pattern.inertia, job)) <= 0
 }
 
-// `corner_lever` is the greatest of the levers at the cell's four corners.
-proof fn worst_corner(pattern: Pattern, cell: Cell) {
-  spec x = cell.column
-  spec y = cell.row
-  claim pattern.corner_lever(cell) == max(
-    max(lever_at(pattern, x, y).abs(), lever_at(pattern, x + 1, y).abs()),
-    max(lever_at(pattern, x, y + 1).abs(), lever_at(pattern, x + 1, y + 1).abs()),
-  )
+proof fn finds_worst_corner(section: Section, cell: Cell) {
+  claim Pattern.of(section).corner_lever(cell) == worst_corner(section, cell)
 }
 
 fn moment(job: Job) -> Integer {
