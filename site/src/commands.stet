@@ -55,6 +55,6 @@ pub fn run(command: Command) {
 
 // Only metal makes a mark on an empty grid.
 fn start_afresh() {
-  workshop.redraw(Drawing { metal: Section.of([]) })
+  workshop.redraw(Drawing.of(Section.of([])))
   easel.choose_ink(:metal)
 }

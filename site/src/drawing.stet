@@ -2,17 +2,33 @@
 import ./cut { Cut }
 import ./grid { Cell, grid_size }
 import ./inertia { Inertia, moving_keeps_stiffness }
-import ./section { Section }
+import ./section { Section, is_shift }
 
 // `kept` is the metal that no suggestion may remove, such as a face that's bolted to something.
 // `uncut` is the metal as it was before the first suggestion was accepted.
-pub data Drawing { metal: Section, kept: Section = Section.of([]), uncut: Section? = none }
+pub type Drawing {
+  pub readonly metal: Section,
+  pub readonly kept: Section,
+  pub readonly uncut: Section?,
+}
+  // Only metal is kept.
+  claim every cell in @kept.cells { @metal.has(cell) }
+
+pub fn Drawing.of(metal: Section, uncut: Section? = none) -> Drawing {
+  claim result.metal == metal and result.kept.is_empty() and result.uncut == uncut
+
+  Drawing { metal, kept: Section.of([]), uncut }
+}
 
 // The section that a lighter one is compared with.
 pub fn Drawing.original(self) -> Section { @uncut else @metal }
 
+// Makes the metal as it is now the one to compare with.
+pub fn Drawing.without_original(self) -> Drawing { Drawing { ..self, uncut: none } }
+
 pub fn Drawing.after(self, cut: Cut) -> Drawing {
-  Drawing { ..self, metal: cut.remaining, uncut: @original() }
+  kept = Section.of(@kept.cells.filter(cell => cut.remaining.has(cell)))
+  Drawing { metal: cut.remaining, kept, uncut: @original() }
 }
 
 pub type Ink = metal | erase | keep
@@ -24,6 +40,13 @@ pub fn Drawing.painted(self, cells: [Cell], ink: Ink) -> Drawing {
       == if cells.has(cell) and ink != :keep { ink == :metal } else { @metal.has(cell) }
   }
 
+  claim every cell: Cell {
+    result.kept.has(cell)
+      == if cells.has(cell) { ink == :keep and @metal.has(cell) } else { @kept.has(cell) }
+  }
+
+  claim result.uncut == @uncut
+
   match ink {
     :metal => Drawing { ..self, metal: @metal.plus(cells), kept: @kept.minus(cells) }
     :erase => Drawing { ..self, metal: @metal.minus(cells), kept: @kept.minus(cells) }
@@ -34,6 +57,19 @@ pub fn Drawing.painted(self, cells: [Cell], ink: Ink) -> Drawing {
 // Moves the shape as far as it can go without leaving the grid.
 pub fn Drawing.moved(self, right: Int, down: Int) -> Drawing {
   claim Inertia.of(result.metal) == Inertia.of(@metal)
+  claim never panics
+
+  // The metal and the kept cells go together.
+  claim if @metal.bounds() is some(bounds) {
+    across = reach(bounds.left, bounds.right, right)
+    along = reach(bounds.top, bounds.bottom, down)
+    is_shift(@metal.cells, result.metal.cells, across, along)
+      and is_shift(@kept.cells, result.kept.cells, across, along)
+  } else {
+    result == self
+  }
+
+  claim result.uncut == @uncut
 
   bounds = @metal.bounds() else return self
   across = right.clamp(-bounds.left, grid_size - 1 - bounds.right)
@@ -46,9 +82,18 @@ pub fn Drawing.moved(self, right: Int, down: Int) -> Drawing {
   }
 }
 
+// How far metal that spans the lines `first` to `last` goes: all the way, or else up to the edge.
+pub spec fn reach(first: Int, last: Int, wanted: Int) -> Int {
+  if first + wanted < 0 { return -first }
+  if last + wanted >= grid_size { grid_size - 1 - last } else { wanted }
+}
+
 pub type Flip = quarter_turn | mirror
 
 pub fn Drawing.flipped(self, flip: Flip) -> Drawing {
+  claim flip.takes(@metal, result.metal) and flip.takes(@kept, result.kept)
+  claim flip.takes(@original(), result.original())
+
   Drawing {
     metal: flip.applied(@metal),
     kept: flip.applied(@kept),
@@ -56,8 +101,20 @@ pub fn Drawing.flipped(self, flip: Flip) -> Drawing {
   }
 }
 
+// Each cell of `after` is the one that `before` had in the place that it came from.
+pub spec fn Flip.takes(self, before: Section, after: Section) -> Bool {
+  every cell: Cell {
+    after.has(cell) == before.has(match self {
+      :quarter_turn => Cell { column: cell.row, row: grid_size - 1 - cell.column }
+      :mirror => Cell { column: grid_size - 1 - cell.column, row: cell.row }
+    })
+  }
+}
+
 // The whole grid is flipped, so nothing can fall off it. A turn is clockwise.
 fn Flip.applied(self, section: Section) -> Section {
+  claim @takes(section, result)
+
   Section.of(section.cells.map(cell => match self {
     :quarter_turn => Cell { column: grid_size - 1 - cell.row, row: cell.column }
     :mirror => Cell { column: grid_size - 1 - cell.column, row: cell.row }

@@ -1,7 +1,7 @@
 import ./helpers { cell, drawn, picture }
 
 fn hook() -> Drawing {
-  Drawing { metal: drawn(["#.", "#.", "##"]) }.painted([cell(0, 0), cell(1, 0)], :keep)
+  Drawing.of(drawn(["#.", "#.", "##"])).painted([cell(0, 0), cell(1, 0)], :keep)
 }
 
 test "only metal can be kept, and painting or erasing it releases it" {
@@ -19,4 +19,17 @@ test "a shape turns clockwise, and mirrors from left to right" {
   expect picture(hook().flipped(:quarter_turn).metal) == ["###", "#.."]
   expect picture(hook().flipped(:mirror).metal) == [".#", ".#", "##"]
   expect hook().flipped(:mirror).kept.cells == [cell(31, 0)]
+}
+
+test "a move that fits goes just as far as it's asked" {
+  moved = hook().moved(4, 7).moved(-1, -2)
+  expect moved.metal.cells == [cell(3, 5), cell(3, 6), cell(3, 7), cell(4, 7)]
+  expect moved.kept.cells == [cell(3, 5)]
+}
+
+test "four turns or two mirrorings change nothing" (metal: List<Cell>, kept: List<Cell>) {
+  drawing = Drawing.of(Section.of(metal + kept)).painted(kept, :keep)
+  half_turned = drawing.flipped(:quarter_turn).flipped(:quarter_turn)
+  expect half_turned.flipped(:quarter_turn).flipped(:quarter_turn) == drawing
+  expect drawing.flipped(:mirror).flipped(:mirror) == drawing
 }

@@ -13,6 +13,13 @@ pub fn SavedDrawing.of(drawing: Drawing) -> SavedDrawing {
 
 // Saved text may have been edited, so its cells are painted afresh and not trusted.
 pub fn SavedDrawing.restored(self) -> Drawing {
-  bare = Drawing { metal: Section.of(@metal), uncut: @uncut.map(cells => Section.of(cells)) }
+  bare = Drawing.of(Section.of(@metal), uncut: @uncut.map(cells => Section.of(cells)))
   bare.painted(@kept, :keep)
+}
+
+// The page reads every change back from what it saved, so saving mustn't alter a drawing.
+pub proof fn restores_what_was_saved(drawing: Drawing) {
+  spec restored = SavedDrawing.of(drawing).restored()
+  claim restored.metal == drawing.metal and restored.uncut == drawing.uncut
+  claim every cell: Cell { restored.kept.has(cell) == drawing.kept.has(cell) }
 }

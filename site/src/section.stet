@@ -9,10 +9,12 @@ pub type Section { pub readonly cells: List<Cell> }
 
 pub fn Section.of(cells: [Cell]) -> Section {
   claim every cell: Cell { result.has(cell) == cells.has(cell) }
+  claim if cells.all_distinct(cell => cell) { result.cells == cells }
 
   var seen = Mask.of([]), distinct = List<Cell>()
-  for cell in cells {
+  for at, cell in cells {
     invariant every other: Cell { seen.has(other) == distinct.has(other) }
+    invariant if cells.all_distinct(it => it) { distinct == cells[..at] }
 
     if seen.has(cell) { continue }
     seen.add(cell)
@@ -78,6 +80,17 @@ pub fn Bounds.width(self) -> Int { @right - @left + 1 }
 pub fn Bounds.height(self) -> Int { @bottom - @top + 1 }
 
 pub fn Section.bounds(self) -> Bounds? {
+  claim (result is none) == @cells.is_empty()
+  claim if result is some(bounds) {
+    (every cell in @cells {
+      bounds.left <= cell.column <= bounds.right and bounds.top <= cell.row <= bounds.bottom
+    })
+      and (any cell in @cells { cell.column == bounds.left })
+      and (any cell in @cells { cell.column == bounds.right })
+      and (any cell in @cells { cell.row == bounds.top })
+      and (any cell in @cells { cell.row == bounds.bottom })
+  }
+
   columns = @cells.map(cell => cell.column)
   rows = @cells.map(cell => cell.row)
   Bounds {

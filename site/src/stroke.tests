@@ -3,7 +3,7 @@ import ./pieces { holds_together }
 
 fn dragged(tool: Tool, from: (Int, Int), to: (Int, Int)) -> Section {
   stroke = Stroke(tool, :metal, Spot { column: from.0, row: from.1 })
-  stroke.extended(Spot { column: to.0, row: to.1 }).applied(Drawing { metal: bar(0, 0) }).metal
+  stroke.extended(Spot { column: to.0, row: to.1 }).applied(Drawing.of(bar(0, 0))).metal
 }
 
 test "a brush stroke joins its two ends with one piece of metal" (from: Cell, to: Cell) {

@@ -46,9 +46,9 @@ pub fn step_forward() {
   if @history.redo(edit current) { @saved_drawing.set(SavedDrawing.of(current)) }
 }
 
-pub fn start_from(shape: Stock) { redraw(Drawing { metal: shape.section() }) }
+pub fn start_from(shape: Stock) { redraw(Drawing.of(shape.section())) }
 
-pub fn forget_original() { redraw(Drawing { ..@sketch, uncut: none }) }
+pub fn forget_original() { redraw(@sketch.without_original()) }
 
 pub fn set_approach(choice: Approach) { @saved_approach.set(choice) }
 
