@@ -18,9 +18,7 @@ pub type Pattern { pub readonly inertia: Inertia, pub readonly column_sum: Int, 
 
 pub fn Pattern.of(section: Section) -> Pattern {
   claim result.inertia == Inertia.of(section)
-  claim every cell: Cell {
-    result.lever(cell) == lever_at(section.cells, result.inertia, cell, 0, 0)
-  }
+  claim every cell: Cell { result.lever(cell) == lever_at(section.cells, cell, 0, 0) }
 
   claim never panics
 

@@ -1,7 +1,9 @@
 // A section's balance point and second moments of area. They're kept as whole numbers, so nothing
 // is rounded until a figure is shown.
 import ./grid { Cell, grid_size }
-import ./moments { ixx, ixy, iyy, resists_bending, squared, x_squared, x_times_y, y_squared }
+import ./moments {
+  Moments, ixx, ixy, iyy, resists_bending, squared, x_squared, x_times_y, y_squared,
+}
 import ./section { Section, fits_the_grid, is_shift }
 import ./sums { sum_splits }
 
@@ -41,15 +43,12 @@ fn products(cells: [Cell]) -> Int { cells.sum(cell => cell.column * cell.row) }
 
 // By the parallel axis theorem. The `count * count` is each cell's own 1/12, about its middle.
 pub fn Inertia.of(section: Section) -> Inertia {
-  claim result.count == section.cells.size
-  claim result.count * result.vertical == ixx(section.cells)
-  claim result.count * result.sideways == iyy(section.cells)
-  claim result.count * result.product == ixy(section.cells)
+  claim result.moments() == Moments.of(section.cells)
   claim never panics
 
   cells = section.cells
   proof fits_the_grid(section)
-  proof parallel_axis(cells)
+  proof divides_evenly(cells)
   proof moments_are_sound(cells)
   (count, columns, rows) = (section.count(), column_sum(cells), row_sum(cells))
   Inertia {
@@ -58,6 +57,33 @@ pub fn Inertia.of(section: Section) -> Inertia {
     sideways: 12 * (count * column_squares(cells) - columns * columns) + count * count,
     product: 12 * (count * products(cells) - columns * rows),
   }
+}
+
+pub spec fn Inertia.moments(self) -> Moments {
+  Moments { count: @count, vertical: @vertical, sideways: @sideways, product: @product }
+}
+
+// The divisions that define the moments lose nothing.
+pub proof fn moments_are_exact(cells: [Cell]) {
+  spec moments = Moments.of(cells)
+  claim moments.count == cells.size
+  claim cells.size * moments.vertical == ixx(cells)
+  claim cells.size * moments.sideways == iyy(cells)
+  claim cells.size * moments.product == ixy(cells)
+
+  parallel_axis(cells)
+  divides_evenly(cells)
+}
+
+pub proof fn determinant_is_positive(cells: [Cell]) {
+  require cells.size > 0
+
+  spec moments = Moments.of(cells)
+  claim moments.determinant() > 0
+
+  moments_are_exact(cells)
+  resists_bending(cells)
+  scales_down(cells.size, moments.vertical, moments.sideways, moments.product)
 }
 
 pub fn Inertia.determinant(self) -> Int {

@@ -4,59 +4,64 @@
 import big { Integer }
 import ./bending { Pattern }
 import ./grid { Cell }
-import ./inertia { Inertia }
+import ./inertia { Inertia, determinant_is_positive }
 import ./job { Job, unit_pressure }
-import ./moments { squared }
+import ./moments { Moments, squared }
 import ./section { Section }
-import ./statics { determinant_of, lever_at }
+import ./statics { lever_at }
 
 pub spec fn meets_limits(section: Section, job: Job) -> Bool {
-  meets_stress_limit(section, job) and meets_deflection_limit(Inertia.of(section), job)
+  meets_stress_limit(section, job) and meets_deflection_limit(Moments.of(section.cells), job)
 }
 
 // No corner of any cell is over the limit, in tension or in compression.
 pub spec fn meets_stress_limit(section: Section, job: Job) -> Bool {
-  every cell in section.cells { bears(worst_corner(section, cell), Inertia.of(section), job) }
+  every cell in section.cells {
+    bears(worst_corner(section.cells, cell), Moments.of(section.cells), job)
+  }
 }
 
-spec fn worst_corner(section: Section, cell: Cell) -> Int {
-  (cells, inertia) = (section.cells, Inertia.of(section))
+spec fn worst_corner(cells: [Cell], cell: Cell) -> Int {
   max(
-    max(lever_at(cells, inertia, cell, -1, -1).abs(), lever_at(cells, inertia, cell, 1, -1).abs()),
-    max(lever_at(cells, inertia, cell, -1, 1).abs(), lever_at(cells, inertia, cell, 1, 1).abs()),
+    max(lever_at(cells, cell, -1, -1).abs(), lever_at(cells, cell, 1, -1).abs()),
+    max(lever_at(cells, cell, -1, 1).abs(), lever_at(cells, cell, 1, 1).abs()),
   )
 }
 
-spec fn bears(lever: Int, inertia: Inertia, job: Job) -> Bool {
-  moment_of(job) * lever <= capacity_of(inertia, job)
+spec fn bears(lever: Int, moments: Moments, job: Job) -> Bool {
+  moment_of(job) * lever <= capacity_of(moments, job)
 }
 
 spec fn moment_of(job: Job) -> Int { 6 * unit_pressure * job.load * job.length }
 
-spec fn capacity_of(inertia: Inertia, job: Job) -> Int {
-  cubed(job.cell_side) * determinant_of(inertia) * job.stress_limit
+spec fn capacity_of(moments: Moments, job: Job) -> Int {
+  cubed(job.cell_side) * moments.determinant() * job.stress_limit
 }
 
 // The end's whole movement, its sag and drift together, is within the limit. Both sides are
 // squared, to do without a square root.
-pub spec fn meets_deflection_limit(inertia: Inertia, job: Job) -> Bool {
-  force = push_of(inertia, job)
-  squared(force * inertia.sideways) + squared(force * inertia.product)
-    <= squared(allowance_of(inertia, job))
+pub spec fn meets_deflection_limit(moments: Moments, job: Job) -> Bool {
+  force = push_of(moments, job)
+  squared(force * moments.sideways) + squared(force * moments.product)
+    <= squared(allowance_of(moments, job))
 }
 
-spec fn push_of(inertia: Inertia, job: Job) -> Int {
-  cubed(job.length) * job.load * inertia.count * (4 * unit_pressure)
+spec fn push_of(moments: Moments, job: Job) -> Int {
+  cubed(job.length) * job.load * moments.count * (4 * unit_pressure)
 }
 
-spec fn allowance_of(inertia: Inertia, job: Job) -> Int {
-  cubed(job.cell_side) * job.cell_side * job.material.modulus() * determinant_of(inertia)
+spec fn allowance_of(moments: Moments, job: Job) -> Int {
+  cubed(job.cell_side) * job.cell_side * job.material.modulus() * moments.determinant()
     * job.deflection_limit
 }
 
-pub proof fn divisors_are_positive(inertia: Inertia, job: Job) {
-  require inertia.count > 0
-  claim capacity_of(inertia, job) > 0 and allowance_of(inertia, job) > 0
+pub proof fn divisors_are_positive(section: Section, job: Job) {
+  require not section.is_empty()
+
+  spec moments = Moments.of(section.cells)
+  claim capacity_of(moments, job) > 0 and allowance_of(moments, job) > 0
+
+  determinant_is_positive(section.cells)
 }
 
 spec fn cubed(number: Int) -> Int { number * number * number }
@@ -68,22 +73,22 @@ pub fn is_strong_enough(section: Section, job: Job) -> Bool {
   worst = section.cells.max_by(cell => pattern.corner_lever(cell)) else return true
   worst_lever = pattern.corner_lever(worst)
   prove every cell in section.cells {
-    pattern.corner_lever(cell) == worst_corner(section, cell)
+    pattern.corner_lever(cell) == worst_corner(section.cells, cell)
   } by {
     finds_worst_corner(section, cell)
   }
 
   prove every cell in section.cells {
-    moment_of(job) * worst_corner(section, cell) <= moment_of(job) * worst_lever
+    moment_of(job) * worst_corner(section.cells, cell) <= moment_of(job) * worst_lever
   } by {
-    mul_monotonic(worst_corner(section, cell), worst_lever, moment_of(job))
+    mul_monotonic(worst_corner(section.cells, cell), worst_lever, moment_of(job))
   }
 
   moment(job).mul_int(worst_lever).compare(capacity(pattern.inertia, job)) <= 0
 }
 
 proof fn finds_worst_corner(section: Section, cell: Cell) {
-  claim Pattern.of(section).corner_lever(cell) == worst_corner(section, cell)
+  claim Pattern.of(section).corner_lever(cell) == worst_corner(section.cells, cell)
 }
 
 fn moment(job: Job) -> Integer {
@@ -93,13 +98,13 @@ fn moment(job: Job) -> Integer {
 }
 
 fn capacity(inertia: Inertia, job: Job) -> Integer {
-  claim result.value() == capacity_of(inertia, job)
+  claim result.value() == capacity_of(inertia.moments(), job)
 
   cube(job.cell_side).mul_int(inertia.determinant()).mul_int(job.stress_limit)
 }
 
 pub fn is_stiff_enough(inertia: Inertia, job: Job) -> Bool {
-  claim result == meets_deflection_limit(inertia, job)
+  claim result == meets_deflection_limit(inertia.moments(), job)
 
   force = push(inertia, job)
   is_within(
@@ -116,13 +121,13 @@ fn is_within(sag: Integer, drift: Integer, radius: Integer) -> Bool {
 }
 
 fn push(inertia: Inertia, job: Job) -> Integer {
-  claim result.value() == push_of(inertia, job)
+  claim result.value() == push_of(inertia.moments(), job)
 
   cube(job.length).mul_int(job.load).mul_int(inertia.count).mul_int(4 * unit_pressure)
 }
 
 fn allowance(inertia: Inertia, job: Job) -> Integer {
-  claim result.value() == allowance_of(inertia, job)
+  claim result.value() == allowance_of(inertia.moments(), job)
 
   rigidity = cube(job.cell_side).mul_int(job.cell_side).mul_int(job.material.modulus())
   rigidity.mul_int(inertia.determinant()).mul_int(job.deflection_limit)

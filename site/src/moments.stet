@@ -5,6 +5,27 @@
 import ./grid { Cell }
 import ./sums { sum_splits }
 
+// The three second moments, in cells⁴, each multiplied by 12 × `count`.
+pub spec data Moments { count: Int, vertical: Int, sideways: Int, product: Int }
+
+pub spec fn Moments.of(cells: [Cell]) -> Moments {
+  opaque
+
+  count = cells.size
+  if count == 0 {
+    return Moments { count, vertical: 0, sideways: 0, product: 0 }
+  }
+
+  Moments {
+    count,
+    vertical: ixx(cells) / count,
+    sideways: iyy(cells) / count,
+    product: ixy(cells) / count,
+  }
+}
+
+pub spec fn Moments.determinant(self) -> Int { @vertical * @sideways - @product * @product }
+
 // How far a cell's middle is to the right of the balance point.
 pub spec fn x_of(cell: Cell, cells: [Cell]) -> Int {
   cells.size * cell.column - cells.sum(it => it.column)

@@ -61,6 +61,27 @@ proof fn parallel_axis(cells: [Cell]) {
   )
 }
 
+proof fn divides_evenly(cells: [Cell]) {
+  claim Moments.of(cells) == Moments {
+    count: cells.size,
+    vertical: vertical_of(cells),
+    sideways: sideways_of(cells),
+    product: product_of(cells),
+  }
+
+  if cells.size > 0 {
+    parallel_axis(cells)
+    cancels(cells.size, vertical_of(cells))
+    cancels(cells.size, sideways_of(cells))
+    cancels(cells.size, product_of(cells))
+  }
+}
+
+proof fn cancels(n: Int, a: Int) {
+  require n > 0
+  claim n * a / n == a
+}
+
 proof fn moments_are_sound(cells: [Cell]) {
   require cells.size <= grid_size * grid_size
 
