@@ -28,5 +28,19 @@ pub fn Cut.of(section: Section, removed: [Cell], job: Job) -> Cut? {
 }
 
 pub spec fn is_safe(remaining: Section, job: Job) -> Bool {
+  opaque
+
   is_one_piece(remaining) and meets_limits(remaining, job)
+}
+
+// The cut was made from `section`, and leaves all of it that it doesn't remove.
+pub spec fn Cut.is_from(self, section: Section, kept: [Cell]) -> Bool {
+  spares(@removed, section, kept) and every cell: Cell {
+    @remaining.has(cell) == (section.has(cell) and not @removed.has(cell))
+  }
+}
+
+// Only metal is removed, and none that was marked to keep.
+pub spec fn spares(removed: [Cell], section: Section, kept: [Cell]) -> Bool {
+  every cell in removed { section.has(cell) and not kept.has(cell) }
 }

@@ -1,7 +1,8 @@
 // What's on the board. Each change gives a new Drawing, which makes Undo simple.
-import ./cut { Cut }
+import ./cut { Cut, is_safe }
 import ./grid { Cell, grid_size }
 import ./inertia { Inertia, moving_keeps_stiffness }
+import ./job { Job }
 import ./section { Section, is_shift }
 
 // `kept` is the metal that no suggestion may remove, such as a face that's bolted to something.
@@ -27,8 +28,21 @@ pub fn Drawing.original(self) -> Section { @uncut else @metal }
 pub fn Drawing.without_original(self) -> Drawing { Drawing { ..self, uncut: none } }
 
 pub fn Drawing.after(self, cut: Cut) -> Drawing {
-  kept = Section.of(@kept.cells.filter(cell => cut.remaining.has(cell)))
-  Drawing { metal: cut.remaining, kept, uncut: @original() }
+  proved require cut.is_from(@metal, @kept.cells)
+  claim result.is_cut_from(self, cut.removed, cut.job)
+
+  Drawing { ..self, metal: cut.remaining, uncut: @original() }
+}
+
+// Just the metal that wasn't hatched is left, and it's safe. What's kept, and the original, are as
+// they were.
+pub spec fn Drawing.is_cut_from(self, before: Drawing, hatched: [Cell], job: Job) -> Bool {
+  (every cell: Cell {
+    @metal.has(cell) == (before.metal.has(cell) and not hatched.has(cell))
+  })
+    and is_safe(@metal, job)
+    and @kept == before.kept
+    and @original() == before.original()
 }
 
 pub type Ink = metal | erase | keep

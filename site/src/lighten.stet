@@ -34,7 +34,11 @@ pub view Lighten(on.preview) {
     <div class="row">
       if suggestion.cut is some(offered) {
         // The second half of a double click would accept a further cut that nobody had seen.
-        <button class="primary" on.click={if event.click_count < 2 { suggestion.accept() }}>
+        <button
+          class="primary"
+          disabled={suggestion.marked.is_empty()}
+          on.click={if event.click_count < 2 { suggestion.accept() }}
+        >
           "Remove {offered.removed.size.with_noun("cell", "cells")}"
         </button>
       }

@@ -104,3 +104,35 @@ test "the original turns with the section that was cut from it" {
   tab.click("Turn")
   expect comparison_in(tab)[4..6] == ["Deflection", "1.42 mm"]
 }
+
+// One hand could hold a stroke open while the other pressed Enter on the button.
+test "Remove takes nothing during a stroke, when nothing is hatched" {
+  tab = open_tab("/")
+  begin_drag(tab, (7, 4), (7, 5))
+  expect hatched_count(tab) == 0 and tab.is_disabled(css("#lighten .primary"))
+  tab.pointer_up()
+  expect metal_count(tab) == 386 and not tab.is_disabled(css("#lighten .primary"))
+}
+
+// Says whether the board draws metal at each of the hatched cells.
+fn metal_under(tab: BrowserTab, path: Str) -> List<Bool> {
+  path.split('z').list().filter_map(square => {
+    (column, row) = (try (try square.strip_prefix("M")).strip_suffix("h1v1h-1")).cut(' ')
+    tab.count(css(".cells [x='{column}'][y='{try row}']")) == 1
+  })
+}
+
+test "Remove takes just the hatched cells, after another tab has changed the drawing and the job" {
+  (tab, other) = (open_tab("/"), open_tab("/"))
+  tab.type("How much to remove", "9")
+  tab.click("Stress")  // The slider switched to a preview, which leaves the hatched metal out.
+  stale = hatching(tab)
+  other.click("Angle")
+  enter(other, "End load", "650")
+  (path, count) = (hatching(tab), hatched_count(tab))
+  expect path != stale and count >= 9 and metal_under(tab, path) == List.filled(count, true)
+
+  tab.click("Remove {count} cells")
+  expect metal_under(tab, path) == List.filled(count, false) and metal_count(tab) == 320 - count
+  expect metal_count(other) == 320 - count and other.is_visible("Within limits")
+}

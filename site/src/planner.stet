@@ -2,7 +2,7 @@
 // finds a light section, which may not be the lightest.
 import json { Json }
 import ./bending { Pattern }
-import ./cut { Cut }
+import ./cut { Cut, spares }
 import ./grid { Cell, Mask, all_cells, grid_size }
 import ./job { Job }
 import ./pieces { piece_at }
@@ -30,7 +30,7 @@ pub fn plan(section: Section, kept: [Cell], job: Job, approach: Approach) -> Lis
     cut.job == job and cut.remaining == section.minus(cut.removed)
   }
 
-  claim every cut in result { spares(cut.removed, section, kept) }
+  claim every cut in result { cut.is_from(section, kept) }
 
   if Cut.of(section, [], job) is none { return [] }
   var removable = section.minus(kept)
@@ -58,11 +58,6 @@ pub fn plan(section: Section, kept: [Cell], job: Job, approach: Approach) -> Lis
 
     if cuts.size == count_before { return cuts }
   }
-}
-
-// Only metal is removed, and none that was marked to keep.
-pub spec fn spares(removed: [Cell], section: Section, kept: [Cell]) -> Bool {
-  every cell in removed { section.has(cell) and not kept.has(cell) }
 }
 
 // The laziest cells come first. Among those, hollowing works outward from the middle, and cutting
