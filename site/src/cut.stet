@@ -6,6 +6,7 @@ import ./job { Job }
 import ./limits { is_stiff_enough, is_strong_enough, meets_limits }
 import ./pieces { holds_together, is_one_piece }
 import ./section { Section }
+import ./shear { bears_shear, meets_shear_limit }
 
 pub type Cut {
   pub readonly job: Job,
@@ -14,6 +15,7 @@ pub type Cut {
 }
   claim is_one_piece(@remaining)
   claim meets_limits(@remaining, @job)
+  claim meets_shear_limit(@remaining, @job)
 
 pub fn Cut.of(section: Section, removed: [Cell], job: Job) -> Cut? {
   claim (result is not none) == is_safe(section.minus(removed), job)
@@ -24,13 +26,14 @@ pub fn Cut.of(section: Section, removed: [Cell], job: Job) -> Cut? {
   remaining = section.minus(removed)
   if not is_stiff_enough(Inertia.of(remaining), job) { return none }
   if not is_strong_enough(remaining, job) or not holds_together(remaining) { return none }
+  if not bears_shear(remaining, job) { return none }
   Cut { job, removed, remaining }
 }
 
 pub spec fn is_safe(remaining: Section, job: Job) -> Bool {
   opaque
 
-  is_one_piece(remaining) and meets_limits(remaining, job)
+  is_one_piece(remaining) and meets_limits(remaining, job) and meets_shear_limit(remaining, job)
 }
 
 // The cut was made from `section`, and leaves all of it that it doesn't remove.

@@ -2,12 +2,11 @@
 // finds a light section, which may not be the lightest.
 import json { Json }
 import ./bending { Pattern }
-import ./cut { Cut, spares }
+import ./cut { Cut, is_safe, spares }
 import ./grid { Cell, Mask, all_cells, grid_size }
 import ./job { Job }
 import ./pieces { piece_at }
 import ./section { Section }
-import ./shear { bears_shear }
 
 pub table Method | label: Str {
   hollow         | "Hollow it out"
@@ -31,6 +30,7 @@ pub fn plan(section: Section, kept: [Cell], job: Job, approach: Approach) -> Lis
   }
 
   claim every cut in result { cut.is_from(section, kept) }
+  claim if not is_safe(section.minus([]), job) { result.is_empty() }
 
   if Cut.of(section, [], job) is none { return [] }
   var removable = section.minus(kept)
@@ -51,7 +51,6 @@ pub fn plan(section: Section, kept: [Cell], job: Job, approach: Approach) -> Lis
 
       twins = candidates.filter(cell => rank(cell, pattern, approach.method) == next_rank)
       deeper = Cut.of(section, copy removed + twins, job) else continue
-      if not bears_shear(deeper.remaining, job) { continue }
       cuts.push(deeper)
       removed.extend(twins)
     }

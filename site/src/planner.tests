@@ -87,3 +87,10 @@ test "a short arm with a heavy load keeps two cells of web" {
   expect lightened(bar(5, 6), cutting, job: stubby_job)
     == ["#####", ".#.#.", ".#.#.", ".#.#.", ".#.#.", "#####"]
 }
+
+// The neck's shear is 58.2 MPa, and 57.7 is allowed. Trimming the cap would ease that.
+test "nothing is suggested for an arm that has too much shear already" {
+  mushroom = drawn(["#######", "...#...", "..###..", "..###..", "..###..", "..###..", "..###.."])
+  stubby_job = Job { ..steel_job, length: 10 * millimeter, load: 32_000 * newton }
+  expect plan(mushroom, [], stubby_job, cutting).size == 0
+}

@@ -1,13 +1,61 @@
 // Bending alone would let a web be cut as thin as you like, but the web also has to stop the metal
 // above it from sliding over the metal below. This estimates that shear stress, by the usual VQ/It.
+import big { Integer }
 import ./bending { Pattern }
-import ./grid { Mask, grid_size }
+import ./grid { Cell, Mask, grid_size }
+import ./inertia { Inertia }
 import ./job { Job, unit_pressure }
+import ./moments { Moments, squared }
 import ./section { Section }
+import ./statics { lever_at }
 
-// By von Mises, metal yields in shear at 1/√3 of the stress that it takes in tension.
+part proofs/shear
+
+// Along each horizontal grid line, the joints share the pull of all the metal above them. By von
+// Mises, metal yields in shear at 1/√3 of the stress that it takes in tension, so both sides are
+// squared.
+pub spec fn meets_shear_limit(section: Section, job: Job) -> Bool {
+  every row in 0..grid_size {
+    joints = joints_under(section.cells, section.cells, row)
+    joints == 0
+      or holds(
+        pull_down_to(section.cells, section.cells, row).abs(),
+        joints,
+        Moments.of(section.cells),
+        job,
+      )
+  }
+}
+
+spec fn joints_under(part: [Cell], cells: [Cell], row: Int) -> Int {
+  part.count(
+    cell => cell.row == row and cells.any(it => it.column == cell.column and it.row == row + 1)
+  )
+}
+
+spec fn pull_down_to(part: [Cell], cells: [Cell], row: Int) -> Int {
+  part.sum(cell => if cell.row <= row { lever_at(cells, cell, 0, 0) } else { 0 })
+}
+
+spec fn holds(pull: Int, joints: Int, moments: Moments, job: Job) -> Bool {
+  opaque
+
+  3 * squared(force_of(job) * pull) <= squared(strength_of(moments, job) * joints)
+}
+
+spec fn force_of(job: Job) -> Int { 6 * unit_pressure * job.load }
+
+spec fn strength_of(moments: Moments, job: Job) -> Int {
+  job.stress_limit * moments.determinant() * job.cell_side * job.cell_side
+}
+
 pub fn bears_shear(section: Section, job: Job) -> Bool {
-  web_shear(section, job) * (3.0).sqrt() <= F64(job.stress_limit)
+  claim result == meets_shear_limit(section, job)
+
+  pattern = Pattern.of(section)
+  seam = Seam.busiest(section, pattern)
+  proof busiest_decides(seam, section, job)
+  seam.bears(pattern.inertia, job)
 }
 
 // The greatest average shear stress along any horizontal grid line, in pascals.
@@ -15,24 +63,71 @@ pub fn web_shear(section: Section, job: Job) -> F64 {
   require not section.is_empty()
 
   pattern = Pattern.of(section)
-  force = 6.0 * F64(unit_pressure) * F64(job.load) * peak_pull(section, pattern)
+  seam = Seam.busiest(section, pattern)
+  force = 6.0 * F64(unit_pressure) * F64(job.load) * F64(seam.pull) / F64(seam.joints)
   force / (F64(pattern.inertia.determinant()) * F64(job.cell_side).powi(2))
 }
 
-// The joints under each row share the pull of all the metal above them.
-fn peak_pull(section: Section, pattern: Pattern) -> F64 {
+// A horizontal grid line, with the pull on it and the number of joints that share that pull.
+data Seam { pull: Int, joints: Int } where pull >= 0 and joints > 0
+
+fn Seam.bears(self, inertia: Inertia, job: Job) -> Bool {
+  claim result == holds(@pull, @joints, inertia.moments(), job)
+
+  force = Integer.from_int(6 * unit_pressure).mul_int(job.load).mul_int(@pull)
+  allowed = strength(inertia, job).mul_int(@joints)
+  force.mul(force).mul_int(3).compare(allowed.mul(allowed)) <= 0
+}
+
+fn strength(inertia: Inertia, job: Job) -> Integer {
+  claim result.value() == strength_of(inertia.moments(), job)
+
+  Integer.from_int(job.stress_limit)
+    .mul_int(inertia.determinant())
+    .mul_int(job.cell_side)
+    .mul_int(job.cell_side)
+}
+
+// The seam that has the most pull on each joint. If there are no joints, it has no pull.
+fn Seam.busiest(section: Section, pattern: Pattern) -> Seam {
+  proved require pattern == Pattern.of(section)
+  spec cells = section.cells
+  claim result.is_busiest(cells, grid_size)
+
   metal = Mask.of(section.cells)
   var pulls = [0; grid_size], joints = [0; grid_size]
-  for cell in section.cells {
+  for at, cell in section.cells {
+    invariant every row in 0..grid_size { joints[row] == joints_under(cells[..at], cells, row) }
+    invariant every row in 0..grid_size {
+      pulls[row]
+        == pull_down_to(cells[..at], cells, row) - pull_down_to(cells[..at], cells, row - 1)
+    }
+
     pulls[cell.row] += pattern.lever(cell)
     if cell.shifted(0, 1) is some(below) and metal.has(below) { joints[cell.row] += 1 }
   }
 
-  var pull = 0, peak = 0.0
+  var pull = 0, busiest = Seam { pull: 0, joints: 1 }
   for row in 0..grid_size {
+    invariant pull == pull_down_to(cells, cells, row - 1)
+    invariant busiest.is_busiest(cells, row)
+
     pull += pulls[row]
-    if joints[row] > 0 { peak = max(peak, F64(pull.abs()) / F64(joints[row])) }
+    if joints[row] > 0 and pull.abs() * busiest.joints > busiest.pull * joints[row] {
+      busiest = Seam { pull: pull.abs(), joints: joints[row] }
+    }
   }
 
-  peak
+  busiest
+}
+
+// It's one of the seams under the first `rows` rows, and none of those is busier.
+spec fn Seam.is_busiest(self, cells: [Cell], rows: Int) -> Bool {
+  (every row in 0..rows {
+    joints = joints_under(cells, cells, row)
+    joints == 0 or pull_down_to(cells, cells, row).abs() * @joints <= @pull * joints
+  })
+    and (@pull == 0 or any row in 0..rows {
+      @pull == pull_down_to(cells, cells, row).abs() and @joints == joints_under(cells, cells, row)
+    })
 }

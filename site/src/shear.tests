@@ -14,3 +14,13 @@ test "an I-beam's web takes VQ/It" {
   expect web_shear(beam, heavy_job).is_near(78.13e6, 0.01e6)
   expect not bears_shear(beam, heavy_job)
 }
+
+// 18.5 MPa × √3 is 32,042,939.9 Pa.
+test "the shear limit is kept to the pascal" {
+  expect bears_shear(bar(5, 6), Job { ..heavy_job, stress_limit: 32_042_940 })
+  expect not bears_shear(bar(5, 6), Job { ..heavy_job, stress_limit: 32_042_939 })
+}
+
+test "a single row has no web to shear" {
+  expect web_shear(bar(5, 1), heavy_job) == 0.0 and bears_shear(bar(5, 1), heavy_job)
+}

@@ -1,5 +1,6 @@
 // How an arm stands against its job.
 import ./bending { Arm }
+import ./cut { is_safe }
 import ./limits { is_stiff_enough, is_strong_enough }
 import ./pieces { holds_together }
 import ./shear { bears_shear }
@@ -13,6 +14,9 @@ pub table Verdict | label: Str       | tone: Literal {
 }
 
 pub fn Verdict.of(arm: Arm) -> Verdict {
+  // The page says "Within limits" by just the rule that a suggestion has to meet.
+  claim (result == :sound) == is_safe(arm.section, arm.job)
+
   if not holds_together(arm.section) { return :in_pieces }
   if not is_strong_enough(arm.section, arm.job) { return :overstressed }
   if not is_stiff_enough(arm.pattern.inertia, arm.job) { return :too_flexible }

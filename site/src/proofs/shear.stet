@@ -1,0 +1,50 @@
+part of shear
+
+proof fn busiest_decides(seam: Seam, section: Section, job: Job) {
+  spec cells = section.cells
+  spec moments = Moments.of(cells)
+
+  require seam.is_busiest(cells, grid_size)
+
+  claim meets_shear_limit(section, job) == holds(seam.pull, seam.joints, moments, job)
+
+  if holds(seam.pull, seam.joints, moments, job) {
+    prove every row in 0..grid_size {
+      if joints_under(cells, cells, row) > 0 {
+        holds(pull_down_to(cells, cells, row).abs(), joints_under(cells, cells, row), moments, job)
+      }
+    } by {
+      quieter_holds(
+        pull_down_to(cells, cells, row).abs(),
+        joints_under(cells, cells, row),
+        seam.pull,
+        seam.joints,
+        force_of(job),
+        strength_of(moments, job),
+      )
+    }
+  } else {
+    prove seam.pull != 0
+  }
+}
+
+// A seam that has less pull on each joint than one that holds, holds too.
+proof fn quieter_holds(
+  pull: Int,
+  joints: Int,
+  most_pull: Int,
+  its_joints: Int,
+  force: Int,
+  strength: Int,
+) {
+  require pull >= 0 and joints > 0 and its_joints > 0 and pull * its_joints <= most_pull * joints
+  require 3 * squared(force * most_pull) <= squared(strength * its_joints)
+  claim 3 * squared(force * pull) <= squared(strength * joints)
+
+  product_grows(pull * its_joints, pull * its_joints, most_pull * joints, most_pull * joints)
+  mul_monotonic(squared(pull * its_joints), squared(most_pull * joints), 3 * squared(force))
+  mul_monotonic(3 * squared(force * most_pull), squared(strength * its_joints), squared(joints))
+  prove 3 * squared(force * pull) * squared(its_joints)
+    <= squared(strength * joints) * squared(its_joints)
+  prove squared(its_joints) > 0
+}
