@@ -2,9 +2,10 @@
 import ./bending { Arm }
 import ./comparison { Comparison }
 import ./cut { Cut }
-import ./planner { Approach, Method, thickest_wall }
+import ./planner { Approach, Method }
 import ./suggestion
 import ./verdict { Verdict }
+import ./wall { thickest_wall }
 import ./workshop
 
 pub view Lighten(on.preview) {

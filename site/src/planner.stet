@@ -2,11 +2,11 @@
 // finds a light section, which may not be the lightest.
 import json { Json }
 import ./bending { Pattern }
-import ./cut { Cut, is_safe, spares }
-import ./grid { Cell, Mask, all_cells, grid_size }
+import ./cut { Cut, is_safe }
+import ./grid { Cell }
 import ./job { Job }
-import ./pieces { piece_at }
 import ./section { Section }
+import ./wall { Wall, is_in_wall, outer_wall }
 
 pub table Method | label: Str {
   hollow         | "Hollow it out"
@@ -14,10 +14,6 @@ pub table Method | label: Str {
 }
 
 pub Method is Json
-
-pub const thickest_wall = 4
-
-pub type Wall = Int where 1 <= it <= thickest_wall
 
 // `wall` is how many cells deep the outside is left untouched, when hollowing.
 pub data Approach { method: Method = :hollow, wall: Wall = 2 }
@@ -30,7 +26,12 @@ pub fn plan(section: Section, kept: [Cell], job: Job, approach: Approach) -> Lis
   }
 
   claim every cut in result { cut.is_from(section, kept) }
-  claim if not is_safe(section.minus([]), job) { result.is_empty() }
+  claim if not is_safe(section, job) { result.is_empty() }
+  claim if approach.method == :hollow {
+    every cut in result {
+      every cell in cut.removed { not is_in_wall(cell, section, approach.wall) }
+    }
+  }
 
   if Cut.of(section, [], job) is none { return [] }
   var removable = section.minus(kept)
@@ -46,8 +47,10 @@ pub fn plan(section: Section, kept: [Cell], job: Job, approach: Approach) -> Lis
     candidates = removable.minus(removed).cells
     ranks = Set.of(candidates.map(cell => rank(cell, pattern, approach.method))).keys()
     for next_rank in ranks.sorted() {
-      invariant spares(removed, section, kept)
-      invariant every cut in cuts { spares(cut.removed, section, kept) }
+      invariant every cell in removed { removable.has(cell) }
+      invariant every cut in cuts {
+        every cell in cut.removed { removable.has(cell) }
+      }
 
       twins = candidates.filter(cell => rank(cell, pattern, approach.method) == next_rank)
       deeper = Cut.of(section, copy removed + twins, job) else continue
@@ -65,36 +68,4 @@ pub fn plan(section: Section, kept: [Cell], job: Job, approach: Approach) -> Lis
 fn rank(cell: Cell, pattern: Pattern, method: Method) -> (Int, Int) {
   off_center = (pattern.inertia.count * cell.column - pattern.column_sum).abs()
   (pattern.lever(cell).abs(), if method == :hollow { off_center } else { -off_center })
-}
-
-// The metal that's within `depth` cells of the open air, which doesn't include enclosed holes.
-fn outer_wall(section: Section, depth: Wall) -> List<Cell> {
-  air = open_air(section)
-  section.cells.filter(cell => is_near(cell, air, depth))
-}
-
-fn is_near(cell: Cell, air: Mask, depth: Wall) -> Bool {
-  for down in -depth..=depth {
-    for right in -depth..=depth {
-      nearby = cell.shifted(right, down) else return true
-      if air.has(nearby) { return true }
-    }
-  }
-
-  false
-}
-
-fn open_air(section: Section) -> Mask {
-  empty = Section.of(all_cells).minus(section.cells)
-  edges = [0, grid_size - 1]
-  var air = Mask.of([])
-  for cell in empty.cells {
-    if air.has(cell) or not (edges.has(cell.column) or edges.has(cell.row)) { continue }
-    region = piece_at(empty, cell)
-    for other in empty.cells {
-      if region.has(other) { air.add(other) }
-    }
-  }
-
-  air
 }

@@ -51,9 +51,23 @@ pub fn Section.plus(self, added: [Cell]) -> Section {
 
 pub fn Section.minus(self, removed: [Cell]) -> Section {
   claim every cell: Cell { result.has(cell) == (@has(cell) and not removed.has(cell)) }
+  claim if removed.is_empty() { result == self }
 
   gone = Mask.of(removed)
   Section.of(@cells.filter(cell => not gone.has(cell)))
+}
+
+// The rest of the grid.
+pub fn Section.inverse(self) -> Section {
+  claim every cell: Cell { result.has(cell) == not @has(cell) }
+
+  whole = List.filled_by(grid_size * grid_size, index => Cell {
+    column: index % grid_size,
+    row: index / grid_size,
+  })
+
+  prove every cell: Cell { whole[cell.index()] == cell }
+  Section.of(whole).minus(@cells)
 }
 
 // Returns none if any cell would leave the grid, so that a move never trims the shape.
