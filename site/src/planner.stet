@@ -1,12 +1,16 @@
 // Chooses cells to remove, starting with those that do the least work. The search is greedy, so it
 // finds a light section, which may not be the lightest.
 import json { Json }
-import ./bending { Pattern }
 import ./cut { Cut, is_safe }
 import ./grid { Cell }
 import ./job { Job }
+import ./mirror { Mirror, mirrors_of, symmetry_stops_drift }
+import ./moments { Moments }
 import ./section { Section }
+import ./twins { images_are_twins, is_group_of, twin_groups }
 import ./wall { Wall, is_in_wall, outer_wall }
+
+part proofs/planner
 
 pub table Method | label: Str {
   hollow         | "Hollow it out"
@@ -33,28 +37,72 @@ pub fn plan(section: Section, kept: [Cell], job: Job, approach: Approach) -> Lis
     }
   }
 
-  if Cut.of(section, [], job) is none { return [] }
-  var removable = section.minus(kept)
-  if approach.method == :hollow {
-    removable = removable.minus(outer_wall(section, approach.wall))
+  // A symmetric arm doesn't start to drift, whichever cells are kept.
+  claim if any mirror: Mirror { mirror.fits(section.cells) } {
+    every cut in result { Moments.of(cut.remaining.cells).product == 0 }
   }
+
+  if Cut.of(section, [], job) is none { return [] }
+  removable = removable_metal(section, kept, approach)
+  cuts = search(section, removable, job, approach.method)
+  prove every cut in cuts {
+    if any mirror: Mirror { mirror.fits(section.cells) } {
+      Moments.of(cut.remaining.cells).product == 0
+    }
+  } by {
+    stays_straight(cut, removable, section)
+  }
+
+  cuts
+}
+
+// It's metal that's neither kept nor part of the wall.
+pub spec fn is_free(cell: Cell, section: Section, kept: [Cell], approach: Approach) -> Bool {
+  section.has(cell)
+    and not kept.has(cell)
+    and not (approach.method == :hollow and is_in_wall(cell, section, approach.wall))
+}
+
+// In a symmetric section, the mirror image of a kept cell has to stay too. If there are two
+// mirrors, one is enough, so this goes by the one that lets more go.
+fn removable_metal(section: Section, kept: [Cell], approach: Approach) -> Section {
+  require not section.is_empty()
+  claim every cell in result.cells { is_free(cell, section, kept, approach) }
+  claim if any mirror: Mirror { mirror.fits(section.cells) } {
+    any mirror: Mirror { mirror.fits(section.cells) and mirror.fits(result.cells) }
+  }
+
+  var free = section.minus(kept)
+  if approach.method == :hollow { free = free.minus(outer_wall(section, approach.wall)) }
+  mirror = mirrors_of(section).max_by(it => it.paired(free).count()) else return free
+  mirror.paired(free)
+}
+
+fn search(section: Section, removable: Section, job: Job, method: Method) -> List<Cut> {
+  claim every cut in result {
+    cut.job == job and cut.remaining == section.minus(cut.removed)
+  }
+
+  claim every cut in result { stays_within(cut.removed, removable, section) }
 
   // A cell that holds others on may come free once they've gone, so go round until none does.
   var cuts = List<Cut>(), removed = List<Cell>()
   loop {
-    count_before = cuts.size
-    pattern = Pattern.of(section.minus(removed))
-    candidates = removable.minus(removed).cells
-    ranks = Set.of(candidates.map(cell => rank(cell, pattern, approach.method))).keys()
-    for next_rank in ranks.sorted() {
-      invariant every cell in removed { removable.has(cell) }
-      invariant every cut in cuts {
-        every cell in cut.removed { removable.has(cell) }
-      }
+    invariant stays_within(removed, removable, section)
+    invariant every cut in cuts { stays_within(cut.removed, removable, section) }
 
-      twins = candidates.filter(cell => rank(cell, pattern, approach.method) == next_rank)
-      deeper = Cut.of(section, copy removed + twins, job) else continue
-      cuts.push(deeper)
+    count_before = cuts.size
+    (left, candidates) = (section.minus(removed), removable.minus(removed))
+    groups = twin_groups(candidates, left, method == :hollow)
+    prove every group in groups { stays_within(group, removable, section) } by {
+      group_stays_within(group, removed, removable, section, candidates, left)
+    }
+
+    for twins in groups {
+      invariant stays_within(removed, removable, section)
+      invariant every cut in cuts { stays_within(cut.removed, removable, section) }
+
+      cuts.push(Cut.of(section, copy removed + twins, job) else continue)
       removed.extend(twins)
     }
 
@@ -62,10 +110,10 @@ pub fn plan(section: Section, kept: [Cell], job: Job, approach: Approach) -> Lis
   }
 }
 
-// The laziest cells come first. Among those, hollowing works outward from the middle, and cutting
-// works inward to leave a web. Mirror twins have the same rank and go together, since taking just
-// one of them would make a symmetric arm drift.
-fn rank(cell: Cell, pattern: Pattern, method: Method) -> (Int, Int) {
-  off_center = (pattern.inertia.count * cell.column - pattern.column_sum).abs()
-  (pattern.lever(cell).abs(), if method == :hollow { off_center } else { -off_center })
+// The cells are all removable, and have any symmetry that the removable metal shares with the
+// section.
+spec fn stays_within(cells: [Cell], removable: Section, section: Section) -> Bool {
+  (every cell in cells { removable.has(cell) }) and every mirror: Mirror {
+    if mirror.fits(section.cells) and mirror.fits(removable.cells) { mirror.fits(cells) }
+  }
 }

@@ -1,5 +1,6 @@
 import ./helpers { bar, cell, drawn, picture }
 import ./job { megapascal, millimeter, newton }
+import ./bending { Pattern }
 
 // A solid bar of 5 × 6 cells has I = 90 cells⁴, sags by 1 mm and has a stress of 18 MPa.
 const steel_job = Job {
@@ -93,4 +94,18 @@ test "nothing is suggested for an arm that has too much shear already" {
   mushroom = drawn(["#######", "...#...", "..###..", "..###..", "..###..", "..###..", "..###.."])
   stubby_job = Job { ..steel_job, length: 10 * millimeter, load: 32_000 * newton }
   expect plan(mushroom, [], stubby_job, cutting).size == 0
+}
+
+test "keeping a cell on one side of a symmetric arm doesn't make it drift" {
+  tee = drawn(["#######", "#######", "..###..", "..###..", "..###..", "..###..", "..###.."])
+  easy_job = Job { ..steel_job, deflection_limit: 9 * millimeter }
+  cuts = plan(each(tee, bar(7, 7)), [cell(2, 2)], easy_job, cutting)
+  expect cuts.size > 3
+  expect cuts.count(it => Pattern.of(it.remaining).inertia.product != 0) == 0
+}
+
+// The bar has two mirrors, and the one from top to bottom leaves more that can go.
+test "keeping one face of a bar doesn't keep the opposite face too" {
+  expect lightened(bar(5, 6), cutting, kept: bar(1, 6).cells)
+    == ["#####", "##.#.", "#....", "#....", "##.#.", "#####"]
 }
