@@ -1,5 +1,5 @@
 // Whether a section holds together. Cells are joined by a whole edge, and never by just a corner.
-import ./grid { Cell, Mask }
+import ./grid { Cell, Mask, grid_size }
 import ./section { Section }
 
 pub spec fn shares_edge(a: Cell, b: Cell) -> Bool {
@@ -48,12 +48,16 @@ pub fn piece_at(section: Section, start: Cell) -> Mask {
 
     // Once every cell that was found is done, this says that the piece comes away.
     invariant every i in 0..done { is_surrounded(section, reached, found[i]) }
+    invariant found.all_distinct(cell => cell)
+    decreases grid_size * grid_size - done
 
+    proof pigeonhole_in_range(found, cell => cell.index(), 0, grid_size * grid_size)
     from = found[done]
     beside = neighbors(from)
     for at, next in beside {
       invariant every cell in found { section.has(cell) and is_joined(section, start, cell) }
       invariant every i in 0..done { is_surrounded(section, reached, found[i]) }
+      invariant found.all_distinct(cell => cell)
       invariant every i in 0..at {
         if section.has(beside[i]) { reached.has(beside[i]) }
       }

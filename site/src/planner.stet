@@ -4,13 +4,11 @@ import json { Json }
 import ./cut { Cut, is_safe }
 import ./grid { Cell }
 import ./job { Job }
-import ./mirror { Mirror, mirrors_of, symmetry_stops_drift }
+import ./mirror { Mirror, mirrors_of }
 import ./moments { Moments }
+import ./search { goes_deeper, is_finished, search, stays_straight }
 import ./section { Section }
-import ./twins { images_are_twins, is_group_of, twin_groups }
 import ./wall { Wall, is_in_wall, outer_wall }
-
-part proofs/planner
 
 pub table Method | label: Str {
   hollow         | "Hollow it out"
@@ -42,9 +40,21 @@ pub fn plan(section: Section, kept: [Cell], job: Job, approach: Approach) -> Lis
     every cut in result { Moments.of(cut.remaining.cells).product == 0 }
   }
 
+  // The plan only ends when nothing more can go. So it's empty only if nothing can go at all.
+  claim if is_safe(section, job) {
+    is_finished(
+      result.last()?.remaining else section,
+      removable_metal(section, kept, approach),
+      job,
+    )
+  }
+
+  claim goes_deeper(result)
+  claim terminates
+
   if Cut.of(section, [], job) is none { return [] }
   removable = removable_metal(section, kept, approach)
-  cuts = search(section, removable, job, approach.method)
+  cuts = search(section, removable, job, approach.method == :hollow)
   prove every cut in cuts {
     if any mirror: Mirror { mirror.fits(section.cells) } {
       Moments.of(cut.remaining.cells).product == 0
@@ -72,48 +82,19 @@ fn removable_metal(section: Section, kept: [Cell], approach: Approach) -> Sectio
     any mirror: Mirror { mirror.fits(section.cells) and mirror.fits(result.cells) }
   }
 
+  // Only the image of a cell that isn't free is held back.
+  claim every cell in section.cells {
+    if is_free(cell, section, kept, approach) and not result.has(cell) {
+      any mirror: Mirror {
+        mirror.fits(section.cells) and any image in section.cells {
+          mirror.swaps(cell, image) and not is_free(image, section, kept, approach)
+        }
+      }
+    }
+  }
+
   var free = section.minus(kept)
   if approach.method == :hollow { free = free.minus(outer_wall(section, approach.wall)) }
   mirror = mirrors_of(section).max_by(it => it.paired(free).count()) else return free
   mirror.paired(free)
-}
-
-fn search(section: Section, removable: Section, job: Job, method: Method) -> List<Cut> {
-  claim every cut in result {
-    cut.job == job and cut.remaining == section.minus(cut.removed)
-  }
-
-  claim every cut in result { stays_within(cut.removed, removable, section) }
-
-  // A cell that holds others on may come free once they've gone, so go round until none does.
-  var cuts = List<Cut>(), removed = List<Cell>()
-  loop {
-    invariant stays_within(removed, removable, section)
-    invariant every cut in cuts { stays_within(cut.removed, removable, section) }
-
-    count_before = cuts.size
-    (left, candidates) = (section.minus(removed), removable.minus(removed))
-    groups = twin_groups(candidates, left, method == :hollow)
-    prove every group in groups { stays_within(group, removable, section) } by {
-      group_stays_within(group, removed, removable, section, candidates, left)
-    }
-
-    for twins in groups {
-      invariant stays_within(removed, removable, section)
-      invariant every cut in cuts { stays_within(cut.removed, removable, section) }
-
-      cuts.push(Cut.of(section, copy removed + twins, job) else continue)
-      removed.extend(twins)
-    }
-
-    if cuts.size == count_before { return cuts }
-  }
-}
-
-// The cells are all removable, and have any symmetry that the removable metal shares with the
-// section.
-spec fn stays_within(cells: [Cell], removable: Section, section: Section) -> Bool {
-  (every cell in cells { removable.has(cell) }) and every mirror: Mirror {
-    if mirror.fits(section.cells) and mirror.fits(removable.cells) { mirror.fits(cells) }
-  }
 }

@@ -51,7 +51,7 @@ pub fn Section.plus(self, added: [Cell]) -> Section {
 
 pub fn Section.minus(self, removed: [Cell]) -> Section {
   claim every cell: Cell { result.has(cell) == (@has(cell) and not removed.has(cell)) }
-  claim if removed.is_empty() { result == self }
+  claim result.cells == @cells.filter(cell => not removed.has(cell))
 
   gone = Mask.of(removed)
   Section.of(@cells.filter(cell => not gone.has(cell)))

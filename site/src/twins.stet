@@ -26,11 +26,19 @@ pub spec fn is_group_of(cell: Cell, group: [Cell], candidates: Section, section:
 // nearest the middle if `is_outward`, or else the farthest.
 pub fn twin_groups(candidates: Section, section: Section, is_outward: Bool) -> List<List<Cell>> {
   claim every group in result {
-    group.size > 0 and is_group_of(group[0], group, candidates, section)
+    group.size > 0
+      and group.all_distinct(it => it)
+      and is_group_of(group[0], group, candidates, section)
   }
 
   claim every cell in candidates.cells {
     any group in result { is_group_of(cell, group, candidates, section) }
+  }
+
+  claim every j in 0..result.size {
+    every i in 0..j {
+      every cell in result[i] { not result[j].has(cell) }
+    }
   }
 
   pattern = Pattern.of(section)
@@ -47,9 +55,11 @@ pub fn twin_groups(candidates: Section, section: Section, is_outward: Bool) -> L
     any cell in candidates.cells { rank(cell, pattern, is_outward) == it }
   }
 
+  prove ranks.all_distinct(it => it)
   var groups = List<List<Cell>>()
   for at, next in ranks {
     invariant groups.size == at
+    invariant every group in groups { group.all_distinct(it => it) }
     invariant every i in 0..at {
       every cell: Cell {
         groups[i].has(cell)
