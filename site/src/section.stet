@@ -54,7 +54,7 @@ pub fn Section.minus(self, removed: [Cell]) -> Section {
   claim result.cells == @cells.filter(cell => not removed.has(cell))
 
   gone = Mask.of(removed)
-  Section.of(@cells.filter(cell => not gone.has(cell)))
+  Section { cells: @cells.filter(cell => not gone.has(cell)) }
 }
 
 // The rest of the grid.

@@ -113,6 +113,8 @@ fn Seam.busiest(section: Section, pattern: Pattern) -> Seam {
     invariant busiest.is_busiest(cells, row)
 
     pull += pulls[row]
+
+    // No section's pull reaches 10¹⁷, and a row has at most 32 joints, so these products fit.
     if joints[row] > 0 and pull.abs() * busiest.joints > busiest.pull * joints[row] {
       busiest = Seam { pull: pull.abs(), joints: joints[row] }
     }
