@@ -1,44 +1,10 @@
 import ./bending { Arm }
+import ./designs { Design }
 import ./grid { all_cells }
+import ./model { Air, Model, first_piece, has_hole }
 import ./planner { Approach, Method, plan }
-
-data Response { stress: F64, deflection: F64 }
-
-// A plain model in meters, newtons and pascals, which shares no formula with the page. It splits
-// the load along the principal axes, and bends the arm about each one separately.
-fn model(cells: [Cell], job: Job) -> Response {
-  (side, length, load) = (F64(job.cell_side) / 1e9, F64(job.length) / 1e9, F64(job.load) / 1e6)
-  mean_column = F64(cells.sum(it => it.column)) / F64(cells.size)
-  mean_row = F64(cells.sum(it => it.row)) / F64(cells.size)
-  middles =
-    cells.map(it => ((F64(it.column) - mean_column) * side, (F64(it.row) - mean_row) * side))
-
-  var spread = 0.0, skew = 0.0
-  for (x, y) in middles {
-    spread += x * x - y * y
-    skew += 2.0 * x * y
-  }
-
-  (cos, sin) = ((skew.atan2(spread) / 2.0).cos(), (skew.atan2(spread) / 2.0).sin())
-
-  var first = 0.0, second = 0.0
-  for (x, y) in middles {
-    first += ((x * cos + y * sin) * side).powi(2) + side.powi(4) / 12.0
-    second += ((y * cos - x * sin) * side).powi(2) + side.powi(4) / 12.0
-  }
-
-  var peak = 0.0
-  for (middle_x, middle_y) in middles {
-    for (right, down) in [(-0.5, -0.5), (0.5, -0.5), (-0.5, 0.5), (0.5, 0.5)] {
-      (x, y) = (middle_x + right * side, middle_y + down * side)
-      peak =
-        max(peak, (sin * (x * cos + y * sin) / first + cos * (y * cos - x * sin) / second).abs())
-    }
-  }
-
-  give = load * length.powi(3) / (3e9 * F64(job.material.modulus_gpa))
-  Response { stress: load * length * peak, deflection: give * (sin / first).hypot(cos / second) }
-}
+import ./shear { web_shear }
+import ./verdict { Verdict }
 
 type Reach = Int where 0 <= it <= 3
 
@@ -54,23 +20,113 @@ test "a plain model agrees with each suggested cut, and finds it within the limi
     )
   )
   loose_job = Job { cell_side: 10_000_000 }
-  solid = model(section.cells, loose_job)
+  solid = Model.of(section.cells, loose_job)
   job = Job {
     ..loose_job,
-    stress_limit: (solid.stress * if is_stress_tight { 1.3 } else { 9.0 }).to_int_clamped(),
+    stress_limit: (solid.stress() * if is_stress_tight { 1.3 } else { 9.0 }).to_int_clamped(),
     deflection_limit: (
-      solid.deflection * if is_stress_tight { 9e9 } else { 1.3e9 }
+      solid.deflection() * if is_stress_tight { 9e9 } else { 1.3e9 }
     ).to_int_clamped(),
   }
 
   cuts = plan(section, [], job, Approach { method, wall: 1 })
   expect not cuts.is_empty()
   for cut in cuts {
-    expected = model(cut.remaining.cells, job)
+    expected = Model.of(cut.remaining.cells, job)
     arm = Arm.of(cut.remaining, job) else panic("a cut leaves some metal")
-    expect arm.peak_stress().is_near(expected.stress, 0.01)
-    expect arm.deflection().total().is_near(expected.deflection * 1e9, 0.01)
-    expect expected.stress <= F64(job.stress_limit) + 0.01
-    expect expected.deflection * 1e9 <= F64(job.deflection_limit) + 0.01
+    expect arm.peak_stress().is_near(expected.stress(), 0.01)
+    expect arm.deflection().total().is_near(expected.deflection() * 1e9, 0.01)
+    expect expected.stress() <= F64(job.stress_limit) + 0.01
+    expect expected.deflection() * 1e9 <= F64(job.deflection_limit) + 0.01
   }
+}
+
+const rounding = 1e-9
+
+fn agrees(figure: F64, expected: F64, scale: F64) -> Bool {
+  figure.is_near(expected, scale * rounding)
+}
+
+fn check_figures(arm: Arm, model: Model) {
+  (stress, deflection) = (model.stress(), model.deflection() * 1e9)
+  expect agrees(arm.peak_stress(), stress, stress)
+  expect agrees(arm.deflection().sag, model.sag() * 1e9, deflection)
+  expect agrees(arm.deflection().drift, model.drift() * 1e9, deflection)
+  expect agrees(web_shear(arm.section, arm.job), model.shear(), model.shear())
+}
+
+test "the model agrees with the figures and the verdict for any design" (seed: u64) {
+  Design { section, job, .. } = Design.drawn(seed)
+  (arm, model) = (Arm.of(section, job) else panic("it's empty"), Model.of(section.cells, job))
+  check_figures(arm, model)
+  expect (Verdict.of(arm) == :sound) == (model.usage(job) <= 1.0)
+
+  (axes, scale) = (arm.pattern.inertia.axes(), (F64(job.cell_side) / 1e9).powi(4))
+  expect agrees(axes.strong * scale, model.first, model.first)
+  expect agrees(axes.weak * scale, model.second, model.first)
+
+  peak = model.stress()
+  var total_energy = 0.0
+  for cell in section.cells { total_energy += model.energy_in(cell) }
+  for cell in section.cells {
+    work = model.energy_in(cell) * F64(section.count()) / total_energy
+    expect agrees(arm.pattern.work(cell), work, 1.0 + work)
+    expect agrees(arm.stress(cell).abs(), model.stress_in(cell), peak)
+    expect arm.stress(cell) * model.tension(cell) >= -peak * peak * rounding
+  }
+}
+
+// Returns the model of the lightest arm in the plan, if there is one.
+fn check_plan(design: Design) -> Model? {
+  Design { section, kept, job, approach, is_mirrored } = design
+  cuts = plan(section, kept, job, approach)
+  if Model.of(section.cells, job).usage(job) > 1.0 { expect cuts.is_empty() }
+
+  for cut in cuts {
+    left = cut.remaining.cells
+    model = Model.of(left, job)
+    check_figures(Arm.of(cut.remaining, job) else panic("a cut leaves some metal"), model)
+    expect model.usage(job) <= 1.0 + rounding
+    expect first_piece(left).size == left.size == section.count() - cut.removed.size
+    if is_mirrored { expect agrees(model.drift(), 0.0, model.sag()) }
+  }
+
+  deepest = try cuts.last()
+  air = Air.around(section.cells)
+  for cell in deepest.removed {
+    expect section.has(cell) and not kept.has(cell) and not deepest.remaining.has(cell)
+    if approach.method == :hollow { expect not air.is_within(approach.wall, cell) }
+  }
+
+  Model.of(deepest.remaining.cells, job)
+}
+
+test "the model finds that every cut of any design keeps all the rules" (seed: u64) {
+  set_time_limit(300s)
+  _ = check_plan(Design.drawn(seed))
+}
+
+// Without this, the test above could pass on plans that were empty, or nowhere near a limit.
+test "designs of every kind are cut, and each of the limits stops some" {
+  set_time_limit(300s)
+  var seen = Set<Text>()
+  for seed in 0..40 {
+    design = Design.drawn(u64(seed))
+    Design { section, kept, job, approach, is_mirrored } = design
+    lightest = check_plan(design) else continue
+    seen.add(job.material.name)
+    seen.add(approach.method.name)
+    if has_hole(section.cells) { seen.add("hole") }
+    if section.count() > 800 { seen.add("large") }
+    if is_mirrored and kept.any(it => section.has(it)) { seen.add("mirrored and kept") }
+    if lightest.stress() > 0.99 * F64(job.stress_limit) { seen.add("stress") }
+    if lightest.shear() * (3.0).sqrt() > 0.95 * F64(job.stress_limit) { seen.add("shear") }
+    if lightest.deflection() * 1e9 > 0.99 * F64(job.deflection_limit) { seen.add("deflection") }
+  }
+
+  expect seen.keys().sorted() == [
+    "alloy_steel", "aluminum_6061", "aluminum_7075", "anywhere", "brass", "deflection", "hole",
+    "hollow", "large", "mild_steel", "mirrored and kept", "shear", "stainless", "stress",
+    "titanium",
+  ]
 }

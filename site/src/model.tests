@@ -1,0 +1,160 @@
+// A plain model in meters, newtons and pascals, which shares no formula with the page. It splits
+// the load along the principal axes, and bends the arm about each one separately.
+import ./grid { Cell }
+import ./job { Job }
+
+pub type Model {
+  cells: List<Cell>,
+  side: F64,
+  length: F64,
+  load: F64,
+  modulus: F64,
+  mean_column: F64,
+  mean_row: F64,
+  cos: F64,
+  sin: F64,
+  pub readonly first: F64,
+  pub readonly second: F64,
+}
+
+pub fn Model.of(cells: [Cell], job: Job) -> Model {
+  side = F64(job.cell_side) / 1e9
+  mean_column = F64(cells.sum(it => it.column)) / F64(cells.size)
+  mean_row = F64(cells.sum(it => it.row)) / F64(cells.size)
+  middles =
+    cells.map(it => ((F64(it.column) - mean_column) * side, (F64(it.row) - mean_row) * side))
+
+  var spread = 0.0, skew = 0.0
+  for (x, y) in middles {
+    spread += x * x - y * y
+    skew += 2.0 * x * y
+  }
+
+  (cos, sin) = ((skew.atan2(spread) / 2.0).cos(), (skew.atan2(spread) / 2.0).sin())
+
+  var first = 0.0, second = 0.0
+  for (x, y) in middles {
+    first += ((x * cos + y * sin) * side).powi(2) + side.powi(4) / 12.0
+    second += ((y * cos - x * sin) * side).powi(2) + side.powi(4) / 12.0
+  }
+
+  (length, load, modulus) =
+    (F64(job.length) / 1e9, F64(job.load) / 1e6, 1e9 * F64(job.material.modulus_gpa))
+  Model { cells, side, length, load, modulus, mean_column, mean_row, cos, sin, first, second }
+}
+
+// The tension at the wall, `right` and `down` cells from the middle of a cell.
+pub fn Model.tension(self, cell: Cell, right: F64 = 0.0, down: F64 = 0.0) -> F64 {
+  x = (F64(cell.column) + right - @mean_column) * @side
+  y = (F64(cell.row) + down - @mean_row) * @side
+  -@load * @length
+    * (@sin * (x * @cos + y * @sin) / @first + @cos * (y * @cos - x * @sin) / @second)
+}
+
+pub fn Model.stress_in(self, cell: Cell) -> F64 {
+  var peak = 0.0
+  for (right, down) in [(-0.5, -0.5), (0.5, -0.5), (-0.5, 0.5), (0.5, 0.5)] {
+    peak = max(peak, @tension(cell, right: right, down: down).abs())
+  }
+
+  peak
+}
+
+pub fn Model.stress(self) -> F64 {
+  var peak = 0.0
+  for cell in @cells { peak = max(peak, @stress_in(cell)) }
+  peak
+}
+
+// In proportion to the energy that a cell stores. Gauss's four points integrate σ² exactly.
+pub fn Model.energy_in(self, cell: Cell) -> F64 {
+  near = 0.5 / (3.0).sqrt()
+  var energy = 0.0
+  for (right, down) in [(-near, -near), (near, -near), (-near, near), (near, near)] {
+    energy += @tension(cell, right: right, down: down).powi(2)
+  }
+
+  energy
+}
+
+fn Model.give(self) -> F64 { @load * @length.powi(3) / (3.0 * @modulus) }
+
+pub fn Model.sag(self) -> F64 { @give() * (@sin * @sin / @first + @cos * @cos / @second) }
+
+pub fn Model.drift(self) -> F64 { @give() * @sin * @cos * (1.0 / @first - 1.0 / @second) }
+
+pub fn Model.deflection(self) -> F64 { @give() * (@sin / @first).hypot(@cos / @second) }
+
+// The force in the metal above a grid line grows from nothing at the load to its most at the wall,
+// and all of it comes across that line.
+pub fn Model.shear(self) -> F64 {
+  metal = places_of(@cells)
+  var force = 0.0, peak = 0.0
+  for row in 0..32 {
+    var width = 0.0
+    for column in 0..32 {
+      if not metal[place(column, row)] { continue }
+      force += @tension(Cell { column, row }) * @side * @side
+      if metal[place(column, row + 1)] { width += @side }
+    }
+
+    if width > 0.0 { peak = max(peak, force.abs() / (width * @length)) }
+  }
+
+  peak
+}
+
+// The greatest share of any of its limits that the arm uses.
+pub fn Model.usage(self, job: Job) -> F64 {
+  stress = max(@stress(), @shear() * (3.0).sqrt())
+  max(stress / F64(job.stress_limit), @deflection() * 1e9 / F64(job.deflection_limit))
+}
+
+// The model's grid has a margin of empty places around it, so it has no edges to think about.
+const margin = 5
+const span = 32 + 2 * margin
+
+fn place(column: Int, row: Int) -> Int { (row + margin) * span + column + margin }
+
+fn places_of(cells: [Cell]) -> List<Bool> {
+  var metal = List.filled(span * span, false)
+  for cell in cells { metal[place(cell.column, cell.row)] = true }
+  metal
+}
+
+// The places that can be reached from `start` without going between metal and air.
+fn flood(metal: [Bool], start: Int) -> List<Bool> {
+  var reached = List.filled(span * span, false), waiting: List<Int> = [start]
+  while waiting.pop() is some(at) {
+    if metal.get(at) != metal[start] or reached[at] { continue }
+    reached[at] = true
+    waiting.extend([at - 1, at + 1, at - span, at + span])
+  }
+
+  reached
+}
+
+pub fn first_piece(cells: [Cell]) -> List<Cell> {
+  start = cells.first() else return []
+  reached = flood(places_of(cells), place(start.column, start.row))
+  cells.filter(it => reached[place(it.column, it.row)])
+}
+
+pub fn has_hole(cells: [Cell]) -> Bool {
+  flood(places_of(cells), 0).count(it => it) + cells.size < span * span
+}
+
+// The empty places that the open air reaches.
+pub type Air { reached: List<Bool> }
+
+pub fn Air.around(cells: [Cell]) -> Air { Air { reached: flood(places_of(cells), 0) } }
+
+pub fn Air.is_within(self, depth: Int, cell: Cell) -> Bool {
+  for down in -depth..=depth {
+    for right in -depth..=depth {
+      if @reached[place(cell.column + right, cell.row + down)] { return true }
+    }
+  }
+
+  false
+}
