@@ -72,7 +72,6 @@ pub proof fn moments_are_exact(cells: [Cell]) {
   claim cells.size * moments.product == ixy(cells)
 
   parallel_axis(cells)
-  divides_evenly(cells)
 }
 
 pub proof fn determinant_is_positive(cells: [Cell]) {
@@ -83,7 +82,6 @@ pub proof fn determinant_is_positive(cells: [Cell]) {
 
   moments_are_exact(cells)
   resists_bending(cells)
-  scales_down(cells.size, moments.vertical, moments.sideways, moments.product)
 }
 
 pub fn Inertia.determinant(self) -> Int {

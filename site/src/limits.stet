@@ -78,12 +78,6 @@ pub fn is_strong_enough(section: Section, job: Job) -> Bool {
     finds_worst_corner(section, cell)
   }
 
-  prove every cell in section.cells {
-    moment_of(job) * worst_corner(section.cells, cell) <= moment_of(job) * worst_lever
-  } by {
-    mul_monotonic(worst_corner(section.cells, cell), worst_lever, moment_of(job))
-  }
-
   moment(job).mul_int(worst_lever).compare(capacity(pattern.inertia, job)) <= 0
 }
 

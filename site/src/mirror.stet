@@ -1,9 +1,7 @@
 // Mirror symmetry, from left to right or from top to bottom. An arm that has it sags straight down.
 import ./grid { Cell, Mask, grid_size }
-import ./moments { Moments, ixy, x_of, x_times_y, y_of }
-import ./inertia { moments_are_exact }
+import ./moments { Moments, x_of, x_times_y, y_of }
 import ./section { Section }
-import ./sums { sum_splits }
 
 part proofs/mirror
 
@@ -85,8 +83,6 @@ pub proof fn symmetry_stops_drift(section: Section, mirror: Mirror) {
 
   balances_on_mirror(section, mirror)
   cancels_out(cells, mirror, it => x_times_y(it, cells))
-  prove ixy(cells) == 0
-  moments_are_exact(cells)
 }
 
 pub spec fn are_opposite(a: Cell, b: Cell, cells: [Cell]) -> Bool {

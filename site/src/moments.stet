@@ -110,7 +110,8 @@ pub proof fn resists_bending(cells: [Cell]) {
     0,
   )
   prove own > 0
-  prove cells.sum(it => 12 * squared(a * x_of(it, cells) - b * y_of(it, cells)) + own) > 0
+
+  // That's a sum of squares and more, so it's positive, and it comes to Iyy times the determinant.
   prove b * (ixx(cells) * b - a * a) > 0
 }
 

@@ -44,11 +44,12 @@ pub fn piece_at(section: Section, start: Cell) -> Mask {
   var reached = Mask.of([start]), found: List<Cell> = [start], done: Size = 0
   while done < found.size {
     invariant every cell: Cell { reached.has(cell) == found.has(cell) }
+
+    // Nothing is found that isn't joined to the start.
     invariant every cell in found { section.has(cell) and is_joined(section, start, cell) }
 
     // Once every cell that was found is done, this says that the piece comes away.
     invariant every i in 0..done { is_surrounded(section, reached, found[i]) }
-    invariant found.all_distinct(cell => cell)
     decreases grid_size * grid_size - done
 
     proof pigeonhole_in_range(found, cell => cell.index(), 0, grid_size * grid_size)

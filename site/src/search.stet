@@ -21,13 +21,8 @@ pub fn search(section: Section, removable: Section, job: Job, is_outward: Bool) 
   // A cell that holds others on may come free once they've gone, so go round until none does.
   var cuts = List<Cut>(), removed = List<Cell>()
   loop {
-    invariant stays_within(removed, removable, section)
-    invariant every cut in cuts { stays_within(cut.removed, removable, section) }
     invariant goes_deeper(cuts)
     invariant removed == (cuts.last()?.removed else [])
-    invariant every cut in cuts {
-      cut.job == job and cut.remaining == section.minus(cut.removed)
-    }
 
     decreases grid_size * grid_size - cuts.size
 
@@ -44,15 +39,11 @@ pub fn search(section: Section, removable: Section, job: Job, is_outward: Bool) 
       invariant every cut in cuts { stays_within(cut.removed, removable, section) }
       invariant goes_deeper(cuts)
       invariant removed == (cuts.last()?.removed else [])
-      invariant every cut in cuts {
-        cut.job == job and cut.remaining == section.minus(cut.removed)
-      }
 
       invariant every i in at..groups.size {
         every cell in groups[i] { not removed.has(cell) }
       }
 
-      invariant cuts.size >= count_before
       invariant if cuts.size == count_before {
         removed == removed_before and every i in 0..at { is_needed(groups[i], left, job) }
       }

@@ -12,9 +12,8 @@ pub fn Section.of(cells: [Cell]) -> Section {
   claim if cells.all_distinct(cell => cell) { result.cells == cells }
 
   var seen = Mask.of([]), distinct = List<Cell>()
-  for at, cell in cells {
+  for cell in cells {
     invariant every other: Cell { seen.has(other) == distinct.has(other) }
-    invariant if cells.all_distinct(it => it) { distinct == cells[..at] }
 
     if seen.has(cell) { continue }
     seen.add(cell)

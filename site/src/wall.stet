@@ -79,7 +79,6 @@ fn open_air(section: Section) -> Mask {
   edges = [0, grid_size - 1]
   var air = Mask.of([])
   for at, cell in empty.cells {
-    invariant spreads(air, section)
     invariant every other: Cell {
       if air.has(other) { is_open_air(other, section) }
     }
@@ -92,10 +91,6 @@ fn open_air(section: Section) -> Mask {
     region = piece_at(empty, cell)
     prove every flood: Mask {
       if is_flood(flood, section) { flood.has(cell) and comes_away(empty, flood) }
-    }
-
-    prove every other: Cell {
-      if region.has(other) { is_open_air(other, section) }
     }
 
     spec before = air

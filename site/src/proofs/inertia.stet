@@ -71,9 +71,11 @@ proof fn divides_evenly(cells: [Cell]) {
 
   if cells.size > 0 {
     parallel_axis(cells)
+
+    // Each of the three is a multiple of the count.
+    cancels(cells.size, product_of(cells))
     cancels(cells.size, vertical_of(cells))
     cancels(cells.size, sideways_of(cells))
-    cancels(cells.size, product_of(cells))
   }
 }
 
@@ -108,8 +110,6 @@ proof fn moments_are_sound(cells: [Cell]) {
 proof fn scales_down(n: Int, a: Int, b: Int, c: Int) {
   require n > 0 and n * a > 0 and n * b > 0 and (n * a) * (n * b) > (n * c) * (n * c)
   claim a > 0 and b > 0 and a * b > c * c
-
-  prove (n * n) * (a * b - c * c) > 0
 }
 
 proof fn product_is_bounded(a: Int, b: Int, c: Int) {
@@ -127,11 +127,11 @@ proof fn spread_is_bounded(cells: [Cell], line: fn(Cell) -> Int) {
   claim 12 * (n * squares - total * total) + n * n <= greatest_moment
 
   spec last = grid_size - 1
-  sum_le(cells, it => line(it) * line(it), it => last * line(it))
   sum_scaled(cells, last, line, it => last * line(it))
   mul_monotonic(squares, last * total, n)
+
+  // The spread is greatest when the mean is half way across.
   prove squared(last * n - 2 * total) >= 0
-  prove n * n <= grid_size * grid_size * grid_size * grid_size
 }
 
 proof fn shifted_sums(before: [Cell], after: [Cell], right: Int, down: Int) {

@@ -13,32 +13,8 @@ proof fn balances_on_mirror(section: Section, mirror: Mirror) {
 
   if mirror.is_upright {
     cancels_out(cells, mirror, it => 2 * it.column - mirror.total)
-    sum_splits(
-      cells,
-      it => 2 * it.column - mirror.total,
-      2,
-      it => it.column,
-      0,
-      _ => 0,
-      0,
-      _ => 0,
-      -mirror.total,
-    )
-    prove 2 * cells.sum(it => it.column) == cells.size * mirror.total
   } else {
     cancels_out(cells, mirror, it => 2 * it.row - mirror.total)
-    sum_splits(
-      cells,
-      it => 2 * it.row - mirror.total,
-      2,
-      it => it.row,
-      0,
-      _ => 0,
-      0,
-      _ => 0,
-      -mirror.total,
-    )
-    prove 2 * cells.sum(it => it.row) == cells.size * mirror.total
   }
 }
 
@@ -57,14 +33,9 @@ proof fn cancels_out(cells: [Cell], mirror: Mirror, f: fn(Cell) -> Int) {
   if cells.last() is some(last) {
     spec rest = cells[..cells.size - 1]
     if rest.find_where(it => mirror.swaps(last, it)) is some(at) {
-      prove every it: Cell {
-        rest.without(at).has(it) == (cells.has(it) and it != last and it != rest[at])
-      }
-
       cancels_out(rest.without(at), mirror, f)
       sum_without(rest, at, f)
     } else {
-      prove mirror.swaps(last, last)
       cancels_out(rest, mirror, f)
     }
   }

@@ -23,8 +23,6 @@ proof fn busiest_decides(seam: Seam, section: Section, job: Job) {
         strength_of(moments, job),
       )
     }
-  } else {
-    prove seam.pull != 0
   }
 }
 
