@@ -40,7 +40,7 @@ pub fn plan(section: Section, kept: [Cell], job: Job, approach: Approach) -> Lis
     every cut in result { Moments.of(cut.remaining.cells).product == 0 }
   }
 
-  // The plan only ends when nothing more can go. So it's empty only if nothing can go at all.
+  // The plan only ends when no group of twins can go, so it's never empty if one can.
   claim if is_safe(section, job) {
     is_finished(
       result.last()?.remaining else section,

@@ -2,7 +2,7 @@
 import ./bending { Arm }
 import ./cut { Cut }
 import ./easel
-import ./planner { plan }
+import ./planner { is_free, plan }
 import ./workshop
 
 pub live cuts =
@@ -28,6 +28,13 @@ fn hatched_cut() -> Cut? {
       and offered.is_from(workshop.sketch.metal, workshop.sketch.kept.cells)
   } else {
     @cuts.is_empty()
+  }
+
+  // It leaves the wall that's chosen now.
+  claim if @cut is some(offered) {
+    every cell in offered.removed {
+      is_free(cell, workshop.sketch.metal, workshop.sketch.kept.cells, workshop.approach)
+    }
   }
 
   // Whatever is hatched is that cut, on the drawing that the board shows.
