@@ -85,6 +85,7 @@ pub proof fn determinant_is_positive(cells: [Cell]) {
 }
 
 pub fn Inertia.determinant(self) -> Int {
+  claim result == @moments().determinant()
   claim if @count > 0 { result > 0 }
   claim never panics
 

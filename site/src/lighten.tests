@@ -136,3 +136,21 @@ test "Remove takes just the hatched cells, after another tab has changed the dra
   expect metal_under(tab, path) == List.filled(count, false) and metal_count(tab) == 320 - count
   expect metal_count(other) == 320 - count and other.is_visible("Within limits")
 }
+
+test "a slider that's pushed to its end stays there when the plan grows" {
+  tab = open_tab("/")
+  tab.type("How much to remove", "2")
+  tab.type("How much to remove", tab.attribute("How much to remove", "max") else "")
+  expect hatched_count(tab) == 224
+  enter(tab, "Deflection limit", "2.5")
+  expect hatched_count(tab) == 240
+}
+
+test "a tee that's kept on one side still sags straight down after its cut" {
+  tab = open_tab("/")
+  for choice in ["Tee", "Cut anywhere", "Keep"] { tab.click(choice) }
+  paint(tab, (13, 10), (13, 16))
+  expect hatched_count(tab) > 20
+  tab.click(css("#lighten .primary"))
+  expect tab.texts(css("#results dd"))[2] == "none" and tab.is_visible("Within limits")
+}
