@@ -1,3 +1,4 @@
+import ./cut { Cut }
 import ./helpers { bar, drawn }
 import ./job { millimeter, newton }
 
@@ -13,6 +14,23 @@ test "an I-beam's web takes VQ/It" {
   beam = drawn(["#####", "..#..", "..#..", "..#..", "..#..", "#####"])
   expect web_shear(beam, heavy_job).is_near(78.13e6, 0.01e6)
   expect not bears_shear(beam, heavy_job)
+}
+
+// Three or five joints cross each grid line, but the fins are dead ends, so the web takes it all.
+// Q = 27,000 + 4,000 + 3,000 mm³ for a flange, its fins and half the web, and I = 1,992,500 mm⁴.
+test "a fin that hangs from one flange doesn't share the web's shear" {
+  finned = drawn([
+    "#########",
+    "..#.#.#..",
+    "#.#.#.#.#",
+    "#.#.#.#.#",
+    "#.#.#.#.#",
+    "#...#...#",
+    "#########",
+  ])
+  stubby_job = Job { ..heavy_job, length: 50 * millimeter, load: 50_000 * newton }
+  expect Cut.of(bar(9, 7), bar(9, 7).minus(finned.cells).cells, stubby_job) is none
+  expect web_shear(finned, stubby_job).is_near(85.32e6, 0.01e6)
 }
 
 // 18.5 MPa × √3 is 32,042,939.9 Pa.
