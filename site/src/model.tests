@@ -85,23 +85,73 @@ pub fn Model.drift(self) -> F64 { @give() * @sin * @cos * (1.0 / @first - 1.0 / 
 
 pub fn Model.deflection(self) -> F64 { @give() * (@sin / @first).hypot(@cos / @second) }
 
-// The force in the metal above a grid line grows from nothing at the load to its most at the wall,
-// and all of it comes across that line.
+// The force in any part of the section grows from nothing at the load to its most at the wall, and
+// all of it comes across the joints round that part. This makes the joints stronger until they can
+// pass all the tension to the metal that's in compression.
 pub fn Model.shear(self) -> F64 {
   metal = places_of(@cells)
-  var force = 0.0, peak = 0.0
-  for row in 0..32 {
-    var width = 0.0
-    for column in 0..32 {
-      if not metal[place(column, row)] { continue }
-      force += @tension(Cell { column, row }) * @side * @side
-      if metal[place(column, row + 1)] { width += @side }
+  var forces = List.filled(span * span, 0.0), strength = 0.0
+  for cell in @cells { forces[place(cell.column, cell.row)] = @tension(cell) * @side * @side }
+  loop {
+    part = stranded(metal, forces, strength)
+    var force = 0.0, joints = 0
+    for at in 0..span * span {
+      if not part[at] { continue }
+      force += forces[at]
+      joints += steps.count(step => metal[at + step] and not part[at + step])
     }
 
-    if width > 0.0 { peak = max(peak, force.abs() / (width * @length)) }
+    if joints == 0 or force / F64(joints) <= strength { return strength / (@side * @length) }
+    strength = force / F64(joints)
+  }
+}
+
+// Passes tension to the nearest compression, one path at a time, and returns the metal that's left
+// with no way to get rid of it.
+fn stranded(metal: [Bool], take forces: List<F64>, strength: F64) -> List<Bool> {
+  var spare = List.filled(span * span, [strength; 4]), stuck = List.filled(span * span, false)
+  var seen_on = List.filled(span * span, 0), came_by = List.filled(span * span, 0), trip = 0
+  for start in 0..span * span {
+    while forces[start] > 0.0 and not stuck[start] {
+      trip += 1
+      seen_on[start] = trip
+      var reached: List<Int> = [start], done = 0
+      while reached.get(done) is some(at) and forces[at] >= 0.0 {
+        for way, step in steps {
+          next = at + step
+          if metal[next] and not stuck[next] and seen_on[next] != trip and spare[at][way] > 0.0 {
+            seen_on[next] = trip
+            came_by[next] = way
+            reached.push(next)
+          }
+        }
+
+        done += 1
+      }
+
+      end = reached.get(done) else {
+        for at in reached { stuck[at] = true }
+        continue
+      }
+
+      var path = List<(Int, Int)>(), at = end, amount = min(forces[start], -forces[end])
+      while at != start {
+        way = came_by[at]
+        at -= steps[way]
+        path.push((at, way))
+        amount = min(amount, spare[at][way])
+      }
+
+      forces[start] -= amount
+      forces[end] += amount
+      for (from, way) in path {
+        spare[from][way] -= amount
+        spare[from + steps[way]][3 - way] += amount
+      }
+    }
   }
 
-  peak
+  stuck
 }
 
 // The greatest share of any of its limits that the arm uses.
@@ -113,6 +163,9 @@ pub fn Model.usage(self, job: Job) -> F64 {
 // The model's grid has a margin of empty places around it, so it has no edges to think about.
 const margin = 5
 const span = 32 + 2 * margin
+
+// These lead to the places beside one. Way 3 − n is the opposite of way n.
+const steps = [-span, -1, 1, span]
 
 fn place(column: Int, row: Int) -> Int { (row + margin) * span + column + margin }
 

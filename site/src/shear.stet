@@ -11,20 +11,29 @@ import ./statics { lever_at }
 
 part proofs/shear
 
-// Along each horizontal grid line, the joints share the pull of all the metal above them. By von
-// Mises, metal yields in shear at 1/√3 of the stress that it takes in tension, so both sides are
-// squared.
+// No part of the section, whatever its shape, pulls harder than the joints round it can hold. By
+// von Mises, metal yields in shear at 1/√3 of the stress that it takes in tension, so both sides
+// are squared.
 pub spec fn meets_shear_limit(section: Section, job: Job) -> Bool {
-  every row in 0..grid_size {
-    joints = joints_under(section.cells, section.cells, row)
-    joints == 0
-      or holds(
-        pull_down_to(section.cells, section.cells, row).abs(),
-        joints,
-        Moments.of(section.cells),
-        job,
-      )
+  cells = section.cells
+  every part: Mask {
+    holds(pull_of(part, cells).abs(), joints_round(part, cells, cells), Moments.of(cells), job)
   }
+}
+
+spec fn pull_of(part: Mask, cells: [Cell]) -> Int {
+  cells.sum(cell => if part.has(cell) { lever_at(cells, cell, 0, 0) } else { 0 })
+}
+
+// The joints that have the part on just one side. Each belongs to the cell that's above it or to
+// its left, and this counts those of `owners`.
+spec fn joints_round(part: Mask, owners: [Cell], cells: [Cell]) -> Int {
+  owners.sum(cell => crossing(part, cell, 1, 0, cells) + crossing(part, cell, 0, 1, cells))
+}
+
+spec fn crossing(part: Mask, cell: Cell, right: Int, down: Int, cells: [Cell]) -> Int {
+  next = cell.shifted(right, down) else return 0
+  if cells.has(next) and part.has(next) != part.has(cell) { 1 } else { 0 }
 }
 
 spec fn joints_under(part: [Cell], cells: [Cell], row: Int) -> Int {
