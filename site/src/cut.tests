@@ -1,9 +1,11 @@
 import ./bending { Arm }
 import ./designs { Design }
 import ./grid { all_cells }
+import ./job { millimeter, newton }
 import ./model { Air, Model, first_piece, has_hole }
 import ./planner { Approach, Method, plan }
-import ./shear { web_shear }
+import ./shear { worst_shear }
+import ./stock { Stock }
 import ./verdict { Verdict }
 
 type Reach = Int where 0 <= it <= 3
@@ -52,7 +54,8 @@ fn check_figures(arm: Arm, model: Model) {
   expect agrees(arm.peak_stress(), stress, stress)
   expect agrees(arm.deflection().sag, model.sag() * 1e9, deflection)
   expect agrees(arm.deflection().drift, model.drift() * 1e9, deflection)
-  expect agrees(web_shear(arm.section, arm.job), model.shear(), model.shear())
+  shear = model.shear()
+  expect worst_shear(arm.section, arm.job) is some(figure) and agrees(figure, shear, shear)
 }
 
 test "the model agrees with the figures and the verdict for any design" (seed: u64) {
@@ -104,6 +107,19 @@ fn check_plan(design: Design) -> Model? {
 test "the model finds that every cut of any design keeps all the rules" (seed: u64) {
   set_time_limit(300s)
   _ = check_plan(Design.drawn(seed))
+}
+
+test "every cut of a short, heavily loaded stock shape keeps all the rules" {
+  set_time_limit(120s)
+  design = Design {
+    section: each(Stock.angle, Stock.tee, Stock.zed).section(),
+    kept: [],
+    job: Job { length: 60 * millimeter, load: 12_000 * newton },
+    approach: Approach { method: each(Method.hollow, Method.anywhere), wall: 1 },
+    is_mirrored: false,
+  }
+
+  expect check_plan(design) is not none
 }
 
 // Without this, the test above could pass on plans that were empty, or nowhere near a limit.

@@ -91,7 +91,10 @@ pub fn Model.deflection(self) -> F64 { @give() * (@sin / @first).hypot(@cos / @s
 pub fn Model.shear(self) -> F64 {
   metal = places_of(@cells)
   var forces = List.filled(span * span, 0.0), strength = 0.0
-  for cell in @cells { forces[place(cell.column, cell.row)] = @tension(cell) * @side * @side }
+  for cell in @cells {
+    forces[place(cell.column, cell.row)] = @tension(cell) * @side * @side
+  }
+
   loop {
     part = stranded(metal, forces, strength)
     var force = 0.0, joints = 0

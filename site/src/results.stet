@@ -3,7 +3,7 @@ import ./arm_picture { ArmPicture }
 import ./bending { Arm }
 import ./limits { is_stiff_enough, is_strong_enough }
 import ./properties { Fact }
-import ./shear { web_shear }
+import ./shear { worst_shear }
 import ./units { Units }
 import ./verdict { Verdict, is_stubby }
 
@@ -40,7 +40,7 @@ pub view Results(arm: Arm, units: Units) {
       <Fact label="Sag">{units.show(:length, @deflection.sag)}</Fact>
       <Fact label="Weight">{units.show(:mass, arm.kilograms())}</Fact>
       <Fact label="Drift">{describe_drift(@deflection.drift, units)}</Fact>
-      <Fact label="Web shear">{units.show(:stress, web_shear(arm.section, arm.job))}</Fact>
+      <Fact label="Shear">{describe_shear(arm, units)}</Fact>
     </dl>
     if is_stubby(arm) {
       <p class="hint">
@@ -62,4 +62,9 @@ view Gauge(label: Str, amount: Str, share: F64, is_over: Bool) {
 pub fn describe_drift(drift: F64, units: Units) -> Text {
   if drift == 0.0 { return "none" }
   "{units.show(:length, drift.abs())} {if drift < 0.0 { "left" } else { "right" }}"
+}
+
+fn describe_shear(arm: Arm, units: Units) -> Text {
+  shear = worst_shear(arm.section, arm.job) else return "not joined"
+  units.show(:stress, shear)
 }

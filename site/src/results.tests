@@ -1,5 +1,5 @@
 import test_tabs { css, open_tab, role }
-import ./page_helpers { enter }
+import ./page_helpers { enter, paint }
 
 with test_tabs
 
@@ -73,4 +73,10 @@ test "the page warns of a limit past yield, a stubby arm and a web that shears" 
   expect tab.is_visible("Too much shear") and tab.has_text(css("#results"), "short for its depth")
   enter(tab, "Stress limit", "300")
   expect tab.is_visible("It bends for good at 276 MPa, under your limit.")
+}
+
+test "no shear is given for metal that isn't joined on" {
+  tab = open_tab("/")
+  paint(tab, (2, 2), (2, 2))
+  expect tab.is_visible("In pieces") and tab.texts(css("#results dd"))[3] == "not joined"
 }

@@ -1,29 +1,32 @@
 part of shear
 
-proof fn busiest_decides(seam: Seam, section: Section, job: Job) {
+proof fn unbeaten_decides(seam: Seam, section: Section, job: Job) {
   spec cells = section.cells
   spec moments = Moments.of(cells)
 
-  require seam.is_busiest(cells, grid_size)
+  require seam.joints > 0
+    and seam.is_unbeaten(cells)
+    and holds(seam.pull, seam.joints, moments, job)
 
-  claim meets_shear_limit(section, job) == holds(seam.pull, seam.joints, moments, job)
+  claim meets_shear_limit(section, job)
 
-  if holds(seam.pull, seam.joints, moments, job) {
-    prove every row in 0..grid_size {
-      if joints_under(cells, cells, row) > 0 {
-        holds(pull_down_to(cells, cells, row).abs(), joints_under(cells, cells, row), moments, job)
-      }
-    } by {
-      quieter_holds(
-        pull_down_to(cells, cells, row).abs(),
-        joints_under(cells, cells, row),
-        seam.pull,
-        seam.joints,
-        force_of(job),
-        strength_of(moments, job),
-      )
-    }
+  prove every part: Mask {
+    holds(pull_of(part, cells).abs(), joints_round(part, cells, cells), moments, job)
+  } by {
+    quieter_holds(
+      pull_of(part, cells).abs(),
+      joints_round(part, cells, cells),
+      seam.pull,
+      seam.joints,
+      force_of(job),
+      strength_of(moments, job),
+    )
   }
+}
+
+proof fn needs_a_joint(seam: Seam, moments: Moments, job: Job) {
+  require seam.pull > 0 and holds(seam.pull, seam.joints, moments, job)
+  claim seam.joints > 0
 }
 
 // A seam that has less pull on each joint than one that holds, holds too.
@@ -35,7 +38,7 @@ proof fn quieter_holds(
   force: Int,
   strength: Int,
 ) {
-  require pull >= 0 and joints > 0 and its_joints > 0 and pull * its_joints <= most_pull * joints
+  require pull >= 0 and joints >= 0 and its_joints > 0 and pull * its_joints <= most_pull * joints
   require 3 * squared(force * most_pull) <= squared(strength * its_joints)
   claim 3 * squared(force * pull) <= squared(strength * joints)
 

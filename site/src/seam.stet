@@ -1,0 +1,161 @@
+// A seam is the joints round some part of a section. They carry all of that part's pull, as shear.
+// flow.stet looks for a seam that's too busy, and this checks whatever it answers.
+import ./bending { Pattern }
+import ./flow { Flows, share_out }
+import ./grid { Cell, Mask, grid_size }
+import ./section { Section }
+import ./statics { lever_at }
+
+part proofs/seam
+
+pub spec fn pull_of(part: Mask, cells: [Cell]) -> Int {
+  cells.sum(cell => if part.has(cell) { lever_at(cells, cell, 0, 0) } else { 0 })
+}
+
+// The joints that have the part on just one side. Each belongs to the cell that's above it or to
+// its left, and this counts those of `owners`.
+pub spec fn joints_round(part: Mask, owners: [Cell], cells: [Cell]) -> Int {
+  owners.sum(cell => crossing(part, cell, 1, 0, cells) + crossing(part, cell, 0, 1, cells))
+}
+
+spec fn crossing(part: Mask, cell: Cell, right: Int, down: Int, cells: [Cell]) -> Int {
+  next = cell.shifted(right, down) else return 0
+  if cells.has(next) and part.has(next) != part.has(cell) { 1 } else { 0 }
+}
+
+pub data Seam { pull: Int, joints: Int } where pull >= 0 and joints >= 0
+
+pub spec fn Seam.is_round(self, part: Mask, cells: [Cell]) -> Bool {
+  @pull == pull_of(part, cells).abs() and @joints == joints_round(part, cells, cells)
+}
+
+// No seam of the section has more pull on each joint than this one.
+pub spec fn Seam.is_unbeaten(self, cells: [Cell]) -> Bool {
+  every part: Mask {
+    pull_of(part, cells).abs() * @joints <= @pull * joints_round(part, cells, cells)
+  }
+}
+
+// Returns a seam of the section that has more pull on each joint than this one, if there is one.
+pub fn Seam.beaten_in(self, section: Section, pattern: Pattern) -> Seam? {
+  proved require pattern == Pattern.of(section)
+  claim if result is some(busier) {
+    (any part: Mask { busier.is_round(part, section.cells) })
+      and busier.pull * @joints > @pull * busier.joints
+  } else {
+    @is_unbeaten(section.cells)
+  }
+
+  // The pulls are multiplied by `joints`, so that each joint's strength is a whole number.
+  cells = section.cells
+  var pulls = List.filled(grid_size * grid_size, 0)
+  for at, cell in cells {
+    invariant pulls.size == grid_size * grid_size
+    invariant every i in 0..at {
+      pulls[cells[i].index()] == lever_at(cells, cells[i], 0, 0) * @joints
+    }
+
+    pulls[cell.index()] = pattern.lever(cell) * @joints
+  }
+
+  match share_out(section, pulls, @pull) {
+    :carried(flows) => {
+      if not balances(section, pulls, flows, @pull) { panic("the flows carry every pull") }
+      prove every part: Mask { total(part, cells, pulls) == pull_of(part, cells) * @joints } by {
+        totals_scale(part, cells, cells, pulls, @joints)
+      }
+
+      none
+    }
+    :stranded(part) => {
+      seam = Seam.round(part, section, pattern)
+      if seam.pull * @joints <= @pull * seam.joints { panic("a stranded part is overloaded") }
+      seam
+    }
+  }
+}
+
+fn Seam.round(part: Mask, section: Section, pattern: Pattern) -> Seam {
+  proved require pattern == Pattern.of(section)
+  claim result.is_round(part, section.cells)
+
+  metal = Mask.of(section.cells)
+  var pull = 0, joints = 0
+  for at, cell in section.cells {
+    invariant joints == joints_round(part, section.cells[..at], section.cells)
+
+    if part.has(cell) { pull += pattern.lever(cell) }
+    if is_crossed(part, cell, 1, 0, metal) { joints += 1 }
+    if is_crossed(part, cell, 0, 1, metal) { joints += 1 }
+  }
+
+  Seam { pull: pull.abs(), joints }
+}
+
+fn is_crossed(part: Mask, cell: Cell, right: Int, down: Int, metal: Mask) -> Bool {
+  cell.shifted(right, down) is some(next) and metal.has(next) and part.has(next) != part.has(cell)
+}
+
+// Whether the flows take away every cell's pull, with no more than `strength` in any joint.
+fn balances(section: Section, pulls: [Int], flows: Flows, strength: Int) -> Bool {
+  require pulls.size == grid_size * grid_size and strength >= 0
+  spec cells = section.cells
+  claim if result {
+    every part: Mask {
+      total(part, cells, pulls).abs() <= strength * joints_round(part, cells, cells)
+    }
+  }
+
+  metal = Mask.of(section.cells)
+  var left: List<Int> = pulls
+  for at, cell in section.cells {
+    invariant left.size == grid_size * grid_size
+    invariant every part: Mask {
+      (total(part, cells, left) - total(part, cells, pulls)).abs()
+        <= strength * joints_round(part, cells[..at], cells)
+    }
+
+    pass_on(edit left, cell, 1, 0, flows, strength, section, metal)
+    pass_on(edit left, cell, 0, 1, flows, strength, section, metal)
+  }
+
+  section.cells.all(cell => left[cell.index()] == 0)
+}
+
+// A joint changes a part's total only if the part is on just one side of it.
+fn pass_on(
+  edit pulls: List<Int>,
+  cell: Cell,
+  right: Int,
+  down: Int,
+  flows: Flows,
+  strength: Int,
+  section: Section,
+  metal: Mask,
+) {
+  spec cells = section.cells
+  proved require pulls.size == grid_size * grid_size and strength >= 0 and section.has(cell)
+  proved require every other: Cell { metal.has(other) == section.has(other) }
+  claim pulls.size == grid_size * grid_size
+  claim every part: Mask {
+    (total(part, cells, pulls) - total(part, cells, old pulls)).abs()
+      <= strength * crossing(part, cell, right, down, cells)
+  }
+
+  next = cell.shifted(right, down) else return
+  if not metal.has(next) { return }
+  amount = flows.between(cell.index(), next.index()).clamp(-strength, strength)
+  spec before = pulls
+  pulls[cell.index()] -= amount
+  spec halfway = pulls
+  pulls[next.index()] += amount
+  prove every part: Mask {
+    total(part, cells, pulls)
+      == total(part, cells, before)
+        - (if part.has(cell) { amount } else { 0 })
+        + (if part.has(next) { amount } else { 0 })
+  } by {
+    total_changes(part, cells, before, halfway, cell)
+    total_changes(part, cells, halfway, pulls, next)
+  }
+}
