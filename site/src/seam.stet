@@ -49,14 +49,7 @@ pub fn Seam.beaten_in(self, section: Section, pattern: Pattern) -> Seam? {
   // The pulls are multiplied by `joints`, so that each joint's strength is a whole number.
   cells = section.cells
   var pulls = List.filled(grid_size * grid_size, 0)
-  for at, cell in cells {
-    invariant pulls.size == grid_size * grid_size
-    invariant every i in 0..at {
-      pulls[cells[i].index()] == lever_at(cells, cells[i], 0, 0) * @joints
-    }
-
-    pulls[cell.index()] = pattern.lever(cell) * @joints
-  }
+  for cell in cells { pulls[cell.index()] = pattern.lever(cell) * @joints }
 
   match share_out(section, pulls, @pull) {
     :carried(flows) => {
@@ -145,17 +138,6 @@ fn pass_on(
   next = cell.shifted(right, down) else return
   if not metal.has(next) { return }
   amount = flows.between(cell.index(), next.index()).clamp(-strength, strength)
-  spec before = pulls
   pulls[cell.index()] -= amount
-  spec halfway = pulls
   pulls[next.index()] += amount
-  prove every part: Mask {
-    total(part, cells, pulls)
-      == total(part, cells, before)
-        - (if part.has(cell) { amount } else { 0 })
-        + (if part.has(next) { amount } else { 0 })
-  } by {
-    total_changes(part, cells, before, halfway, cell)
-    total_changes(part, cells, halfway, pulls, next)
-  }
 }

@@ -42,6 +42,7 @@ pub fn bears_shear(section: Section, job: Job) -> Bool {
 
   // Each seam that's found has fewer joints than the one before.
   for _ in 0..2 * grid_size * grid_size {
+    // This seam holds, so the whole section does if no seam beats it.
     invariant safe.joints > 0 and holds(safe.pull, safe.joints, Moments.of(section.cells), job)
 
     busier = safe.beaten_in(section, pattern) else {

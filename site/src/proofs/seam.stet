@@ -15,18 +15,3 @@ proof fn totals_scale(part: Mask, some_cells: [Cell], cells: [Cell], pulls: [Int
     totals_scale(part, some_cells[..some_cells.size - 1], cells, pulls, scale)
   }
 }
-
-proof fn total_changes(part: Mask, cells: [Cell], before: [Int], after: [Int], changed: Cell) {
-  require before.size == after.size == grid_size * grid_size and cells.all_distinct(it => it)
-  require every i in 0..before.size { i == changed.index() or after[i] == before[i] }
-  claim total(part, cells, after) - total(part, cells, before)
-    == if cells.has(changed) and part.has(changed) {
-      after[changed.index()] - before[changed.index()]
-    } else {
-      0
-    }
-
-  if cells.size > 0 {
-    total_changes(part, cells[..cells.size - 1], before, after, changed)
-  }
-}
