@@ -72,6 +72,15 @@ test "a second finger is ignored, and an interrupted touch leaves nothing" {
   expect metal_count(tab) == 384
 }
 
+test "a palm that the browser rejects doesn't take the stroke with it" {
+  tab = open_tab("/")
+  begin_drag(tab, (1, 1), (5, 1))
+  tab.finger_down(css("#board"), 30.5, 30.5)
+  tab.cancel_touch()
+  tab.pointer_up()
+  expect metal_count(tab) == 389
+}
+
 test "shortcuts work, but not from inside a field" {
   tab = open_tab("/")
   tab.press("t")
