@@ -81,6 +81,36 @@ test "a palm that the browser rejects doesn't take the stroke with it" {
   expect metal_count(tab) == 389
 }
 
+type Stray = press | slide | slide_off | lift | reject
+
+test "nothing that another pointer does changes a stroke" (strays: [Stray; 5]) {
+  set_time_limit(120s)
+  tab = open_tab("/")
+  begin_drag(tab, (1, 1), (1, 1))
+  var is_down = false
+  for at, stray in strays {
+    if not is_down { tab.finger_down(css("#board"), 30.5, 30.5) }
+    match stray {
+      :press => {}
+      :slide => tab.finger_move(css("#board"), 28.5, F64(at) + 20.5)
+      :slide_off => tab.finger_move(css("#board"), 33.0, F64(at) + 20.5)
+      :lift => tab.finger_up()
+      :reject => tab.cancel_touch()
+    }
+
+    is_down = stray is not (:lift | :reject)
+    point_at_cell(tab, 2 + at, 1)
+    expect metal_count(tab) == 386 + at
+  }
+
+  // It's saved whole, as one step.
+  tab.pointer_up()
+  expect metal_count(tab) == 390
+  if is_down { tab.finger_up() }
+  tab.click("Undo")
+  expect metal_count(tab) == 384 and tab.is_disabled("Undo")
+}
+
 test "shortcuts work, but not from inside a field" {
   tab = open_tab("/")
   tab.press("t")
