@@ -21,7 +21,7 @@ pub view Board(arm: Arm?, measure: Measure, hatched: [Cell]) {
     on.pointerdown={easel.press(event)}
     on.pointermove={easel.drag(event)}
     on.pointerup={easel.release(event)}
-    on.pointercancel={easel.cancel()}
+    on.pointercancel={easel.interrupt(event)}
     on.pointerleave={easel.leave(event)}
     on.contextmenu={event.prevent_default()}
   >

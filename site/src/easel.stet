@@ -49,6 +49,10 @@ pub fn release(event: PointerEvent) {
   if @holder == event.id { finish() }
 }
 
+pub fn interrupt(event: PointerEvent) {
+  if @holder == event.id { cancel() }
+}
+
 // A finger leaves as soon as it lifts, and its owner still wants to read about that cell.
 pub fn leave(event: PointerEvent) {
   if not event.touch and not @is_drawing { @cursor = none }

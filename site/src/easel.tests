@@ -83,8 +83,9 @@ test "a palm that the browser rejects doesn't take the stroke with it" {
 
 type Stray = press | slide | slide_off | lift | reject
 
-test "nothing that another pointer does changes a stroke" (strays: [Stray; 5]) {
+test "nothing that another pointer does changes a stroke" {
   set_time_limit(120s)
+  strays = [each(Stray.all), each(Stray.all)]
   tab = open_tab("/")
   begin_drag(tab, (1, 1), (1, 1))
   var is_down = false
@@ -105,7 +106,7 @@ test "nothing that another pointer does changes a stroke" (strays: [Stray; 5]) {
 
   // It's saved whole, as one step.
   tab.pointer_up()
-  expect metal_count(tab) == 390
+  expect metal_count(tab) == 385 + strays.size
   if is_down { tab.finger_up() }
   tab.click("Undo")
   expect metal_count(tab) == 384 and tab.is_disabled("Undo")
