@@ -52,6 +52,7 @@ pub fn plan(section: Section, kept: [Cell], job: Job, approach: Approach) -> Lis
   claim goes_deeper(result)
   claim terminates
 
+  prove section.minus([]) == section
   if Cut.of(section, [], job) is none { return [] }
   removable = removable_metal(section, kept, approach)
   cuts = search(section, removable, job, approach.method == :hollow)
