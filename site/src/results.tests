@@ -80,3 +80,20 @@ test "no shear is given for metal that isn't joined on" {
   paint(tab, (2, 2), (2, 2))
   expect tab.is_visible("In pieces") and tab.texts(css("#results dd"))[3] == "not joined"
 }
+
+// Bending alone gives 0.990 mm, and 15.8 MPa × 250 mm × 2.6 / 69,000 MPa is 0.149 mm more.
+test "a thin web gives in shear too, and that takes this I over the limit" {
+  tab = open_tab("/")
+  enter(tab, "Length", "250")
+  enter(tab, "End load", "2500")
+  for choice in ["Cut anywhere", "Clear", "Box"] { tab.click(choice) }
+  paint(tab, (8, 4), (23, 6))
+  paint(tab, (14, 7), (17, 7))
+  paint(tab, (15, 8), (16, 23))
+  paint(tab, (14, 24), (17, 24))
+  paint(tab, (8, 25), (23, 27))
+  expect tab.is_visible("Bends too far") and tab.texts(css(".over strong")) == ["1.14 mm"]
+  expect tab.texts(css("#results dd"))[3..] == ["15.8 MPa", "0.149 mm"]
+  expect tab.has_text(css("#lighten"), "already over a limit")
+  expect tab.count(css("#lighten .primary")) == 0
+}
