@@ -54,7 +54,7 @@ fn check_figures(arm: Arm, model: Model) {
   expect agrees(arm.peak_stress(), stress, stress)
   expect agrees(arm.deflection().sag, model.sag() * 1e9, deflection)
   expect agrees(arm.deflection().drift, model.drift() * 1e9, deflection)
-  shear = model.shear()
+  shear = model.shear
   expect worst_shear(arm.section, arm.job) is some(figure) and agrees(figure, shear, shear)
 }
 
@@ -136,7 +136,7 @@ test "designs of every kind are cut, and each of the limits stops some" {
     if section.count() > 800 { seen.add("large") }
     if is_mirrored and kept.any(it => section.has(it)) { seen.add("mirrored and kept") }
     if lightest.stress() > 0.99 * F64(job.stress_limit) { seen.add("stress") }
-    if lightest.shear() * (3.0).sqrt() > 0.95 * F64(job.stress_limit) { seen.add("shear") }
+    if lightest.shear * (3.0).sqrt() > 0.95 * F64(job.stress_limit) { seen.add("shear") }
     if lightest.deflection() * 1e9 > 0.99 * F64(job.deflection_limit) { seen.add("deflection") }
   }
 

@@ -69,7 +69,7 @@ fn job_for(cells: [Cell], height: Int, edit rng: random.Rng) -> Job {
   load = 1e6 * between(edit rng, 1e6, 5e8) / Model.of(cells, trial).stress()
   loaded = Job { ..trial, load: load.to_int_clamped(10_000, 1_000_000_000_000) }
   model = Model.of(cells, loaded)
-  stress = max(model.stress(), model.shear() * (3.0).sqrt()) * between(edit rng, 0.9, 3.0)
+  stress = max(model.stress(), model.shear * (3.0).sqrt()) * between(edit rng, 0.9, 3.0)
   deflection = model.deflection() * 1e9 * between(edit rng, 0.9, 3.0)
   Job {
     ..loaded,

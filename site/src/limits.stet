@@ -3,15 +3,16 @@
 // Their divisors are all positive, so that doesn't turn a comparison around.
 import big { Integer }
 import ./bending { Pattern }
-import ./grid { Cell }
+import ./grid { Cell, Mask }
 import ./inertia { Inertia, determinant_is_positive }
 import ./job { Job, unit_pressure }
 import ./moments { Moments, squared }
+import ./seam { joints_round, pull_of }
 import ./section { Section }
 import ./statics { lever_at }
 
 pub spec fn meets_limits(section: Section, job: Job) -> Bool {
-  meets_stress_limit(section, job) and meets_deflection_limit(Moments.of(section.cells), job)
+  meets_stress_limit(section, job) and meets_deflection_limit(section, job)
 }
 
 // No corner of any cell is over the limit, in tension or in compression.
@@ -38,12 +39,28 @@ spec fn capacity_of(moments: Moments, job: Job) -> Int {
   cubed(job.cell_side) * moments.determinant() * job.stress_limit
 }
 
-// The end's whole movement, its sag and drift together, is within the limit. Both sides are
-// squared, to do without a square root.
-pub spec fn meets_deflection_limit(moments: Moments, job: Job) -> Bool {
-  force = push_of(moments, job)
-  squared(force * moments.sideways) + squared(force * moments.product)
-    <= squared(allowance_of(moments, job))
+// The end stays within the limit by bending alone, and also with the sag that comes from the shear
+// round any part of the section, whatever its shape.
+pub spec fn meets_deflection_limit(section: Section, job: Job) -> Bool {
+  cells = section.cells
+  ends_within(0, 1, Moments.of(cells), job) and every part: Mask {
+    ends_within(pull_of(part, cells).abs(), joints_round(part, cells, cells), Moments.of(cells), job)
+  }
+}
+
+// The end's whole movement is within the limit, when the shear is that of `pull` on `joints`.
+// That's its sag, from bending and from shear, together with its drift. Both sides are squared, to
+// do without a square root.
+spec fn ends_within(pull: Int, joints: Int, moments: Moments, job: Job) -> Bool {
+  force = push_of(moments, job) * (5 * joints)
+  squared(force * moments.sideways + slip_of(job) * pull) + squared(force * moments.product)
+    <= squared(allowance_of(moments, job) * (5 * joints))
+}
+
+// Sag from shear is shear × length × 2.6 / E. This has the 13 of 13/5, and the rest is multiplied
+// by the 5.
+spec fn slip_of(job: Job) -> Int {
+  13 * 6 * unit_pressure * job.load * job.length * job.cell_side * job.cell_side
 }
 
 spec fn push_of(moments: Moments, job: Job) -> Int {
@@ -98,7 +115,7 @@ fn capacity(inertia: Inertia, job: Job) -> Integer {
 }
 
 pub fn is_stiff_enough(inertia: Inertia, job: Job) -> Bool {
-  claim result == meets_deflection_limit(inertia.moments(), job)
+  claim result == ends_within(0, 1, inertia.moments(), job)
 
   force = push(inertia, job)
   is_within(

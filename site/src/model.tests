@@ -15,6 +15,7 @@ pub type Model {
   sin: F64,
   pub readonly first: F64,
   pub readonly second: F64,
+  pub readonly shear: F64 = 0.0,
 }
 
 pub fn Model.of(cells: [Cell], job: Job) -> Model {
@@ -40,7 +41,8 @@ pub fn Model.of(cells: [Cell], job: Job) -> Model {
 
   (length, load, modulus) =
     (F64(job.length) / 1e9, F64(job.load) / 1e6, 1e9 * F64(job.material.modulus_gpa))
-  Model { cells, side, length, load, modulus, mean_column, mean_row, cos, sin, first, second }
+  bent = Model { cells, side, length, load, modulus, mean_column, mean_row, cos, sin, first, second }
+  Model { ..bent, shear: bent.find_shear() }
 }
 
 // The tension at the wall, `right` and `down` cells from the middle of a cell.
@@ -79,16 +81,20 @@ pub fn Model.energy_in(self, cell: Cell) -> F64 {
 
 fn Model.give(self) -> F64 { @load * @length.powi(3) / (3.0 * @modulus) }
 
-pub fn Model.sag(self) -> F64 { @give() * (@sin * @sin / @first + @cos * @cos / @second) }
+pub fn Model.sag_from_shear(self) -> F64 { @shear * @length / (@modulus / 2.6) }
+
+pub fn Model.sag(self) -> F64 {
+  @give() * (@sin * @sin / @first + @cos * @cos / @second) + @sag_from_shear()
+}
 
 pub fn Model.drift(self) -> F64 { @give() * @sin * @cos * (1.0 / @first - 1.0 / @second) }
 
-pub fn Model.deflection(self) -> F64 { @give() * (@sin / @first).hypot(@cos / @second) }
+pub fn Model.deflection(self) -> F64 { @sag().hypot(@drift()) }
 
 // The force in any part of the section grows from nothing at the load to its most at the wall, and
 // all of it comes across the joints round that part. This makes the joints stronger until they can
 // pass all the tension to the metal that's in compression.
-pub fn Model.shear(self) -> F64 {
+fn Model.find_shear(self) -> F64 {
   metal = places_of(@cells)
   var forces = List.filled(span * span, 0.0), strength = 0.0
   for cell in @cells {
@@ -159,7 +165,7 @@ fn stranded(metal: [Bool], take forces: List<F64>, strength: F64) -> List<Bool> 
 
 // The greatest share of any of its limits that the arm uses.
 pub fn Model.usage(self, job: Job) -> F64 {
-  stress = max(@stress(), @shear() * (3.0).sqrt())
+  stress = max(@stress(), @shear * (3.0).sqrt())
   max(stress / F64(job.stress_limit), @deflection() * 1e9 / F64(job.deflection_limit))
 }
 
