@@ -3,11 +3,14 @@
 //     stress = load × length × (Ixy·x − Iyy·y) / (Ixx·Iyy − Ixy²)
 //     (drift, sag) = load × length³ × (−Ixy, Iyy) / (3E × (Ixx·Iyy − Ixy²))
 //
-// Here x runs to the right of the balance point, and y downward from it.
+// Here x runs to the right of the balance point, and y downward from it. Shear adds to the sag, by
+// an estimate of its greatest stress × length / G.
 import ./grid { Cell, grid_size }
 import ./inertia { Inertia, column_sum, row_sum }
 import ./job { Job, unit_pressure }
+import ./seam { Seam, worst_seam }
 import ./section { Section }
+import ./shear { shear_across }
 import ./statics { lever_at }
 
 // The pattern of stress across a section, which depends only on its shape.
@@ -65,7 +68,7 @@ pub data Deflection { sag: F64, drift: F64 }
 
 pub fn Deflection.total(self) -> F64 { @sag.hypot(@drift) }
 
-pub fn Deflection.of(inertia: Inertia, job: Job) -> Deflection {
+pub fn Deflection.from_bending(inertia: Inertia, job: Job) -> Deflection {
   push = F64(job.load) * F64(job.length).powi(3) * F64(unit_pressure) * F64(4 * inertia.count)
   resistance = F64(job.material.modulus()) * F64(inertia.determinant()) * F64(job.cell_side).powi(4)
   Deflection {
@@ -74,9 +77,15 @@ pub fn Deflection.of(inertia: Inertia, job: Job) -> Deflection {
   }
 }
 
-// A section at work on a job.
-pub type Arm { pub readonly section: Section, pub readonly job: Job, pub readonly pattern: Pattern }
+// A section at work on a job. `seam` is where it has the most shear.
+pub type Arm {
+  pub readonly section: Section,
+  pub readonly job: Job,
+  pub readonly pattern: Pattern,
+  pub readonly seam: Seam,
+}
   claim not @section.is_empty() and @pattern == Pattern.of(@section)
+  claim @seam.is_worst(@section.cells)
 
 pub fn Arm.of(section: Section, job: Job) -> Arm? {
   claim if result is some(arm) {
@@ -86,12 +95,26 @@ pub fn Arm.of(section: Section, job: Job) -> Arm? {
   }
 
   if section.is_empty() { return none }
-  Arm { section, job, pattern: Pattern.of(section) }
+  pattern = Pattern.of(section)
+  Arm { section, job, pattern, seam: worst_seam(section, pattern) }
 }
 
 pub fn Arm.kilograms(self) -> F64 { @job.kilograms(@section.count()) }
 
-pub fn Arm.deflection(self) -> Deflection { Deflection.of(@pattern.inertia, @job) }
+// The greatest average shear stress across any seam, in pascals. It's none if some metal that's
+// pulled on isn't joined to the rest.
+pub fn Arm.shear(self) -> F64? { shear_across(@seam, @pattern.inertia, @job) }
+
+// In nanometers.
+pub fn Arm.sag_from_shear(self) -> F64? {
+  @shear().map(shear => shear * F64(@job.length) / @job.material.shear_modulus())
+}
+
+// Metal that isn't joined has no shear to go by, so that arm's sag is from bending alone.
+pub fn Arm.deflection(self) -> Deflection {
+  bent = Deflection.from_bending(@pattern.inertia, @job)
+  Deflection { ..bent, sag: bent.sag + (@sag_from_shear() else 0.0) }
+}
 
 // The stress at the cell's hardest-worked corner, at the fixed end, in pascals. Tension is
 // positive.

@@ -10,10 +10,12 @@ const steel_job = Job {
 
 fn arm_of(section: Section) -> Arm { Arm.of(section, steel_job) else panic("it's empty") }
 
-// I = 30 × 60³ / 12 = 540,000 mm⁴, so PL³/3EI = 2.778 mm and Mc/I = 50 MPa.
+// I = 30 × 60³ / 12 = 540,000 mm⁴, so PL³/3EI = 2.778 mm and Mc/I = 50 MPa. Its shear is
+// 0.75 MPa, which adds 0.00975 mm.
 test "a rectangular bar sags straight down, as the handbook says" {
   arm = arm_of(bar(3, 6))
-  expect arm.deflection().sag.is_near(2_777_778.0, 1.0)
+  expect arm.sag_from_shear() is some(sag) and sag.is_near(9750.0, 1e-6)
+  expect arm.deflection().sag.is_near(2_777_778.0 + 9750.0, 1.0)
   expect arm.deflection().drift == 0.0
   expect arm.peak_stress().is_near(50e6, 1.0)
   expect arm.stress(cell(1, 0)).is_near(50e6, 1.0)
@@ -21,10 +23,11 @@ test "a rectangular bar sags straight down, as the handbook says" {
 }
 
 // Ixx = 307,500, Iyy = 107,500 and Ixy = 100,000 mm⁴. The worst corner is at the top right of the
-// upright leg, 1.67 mm left of the balance point and 38.33 mm above it.
+// upright leg, 1.67 mm left of the balance point and 38.33 mm above it. The most shear is
+// 2.157 MPa, under the leg's third cell, and adds 0.028 mm to a sag of 6.994 mm.
 test "an angle drifts toward its heel" {
   arm = arm_of(drawn(["#", "#", "#", "#", "#", "####"]))
-  expect arm.deflection().sag.is_near(6.994e6, 1e3)
+  expect arm.deflection().sag.is_near(7.022e6, 1e3)
   expect arm.deflection().drift.is_near(-6.506e6, 1e3)
   expect arm.peak_stress().is_near(154.35e6, 0.01e6)
   expect arm.pattern.neutral_tilt().is_near(-42.93, 0.01)

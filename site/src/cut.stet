@@ -3,10 +3,11 @@
 import ./grid { Cell }
 import ./inertia { Inertia }
 import ./job { Job }
-import ./limits { is_stiff_enough, is_strong_enough, meets_limits }
+import ./limits { allows, is_strong_enough, meets_limits }
 import ./pieces { holds_together, is_one_piece }
+import ./seam { idle }
 import ./section { Section }
-import ./shear { bears_shear, meets_shear_limit }
+import ./shear { copes_with_shear, meets_shear_limit }
 
 pub type Cut {
   pub readonly job: Job,
@@ -24,9 +25,9 @@ pub fn Cut.of(section: Section, removed: [Cell], job: Job) -> Cut? {
   }
 
   remaining = section.minus(removed)
-  if not is_stiff_enough(Inertia.of(remaining), job) { return none }
+  if not allows(idle, Inertia.of(remaining), job) { return none }
   if not is_strong_enough(remaining, job) or not holds_together(remaining) { return none }
-  if not bears_shear(remaining, job) { return none }
+  if not copes_with_shear(remaining, job) { return none }
   Cut { job, removed, remaining }
 }
 

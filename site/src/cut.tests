@@ -4,7 +4,6 @@ import ./grid { all_cells }
 import ./job { millimeter, newton }
 import ./model { Air, Model, first_piece, has_hole }
 import ./planner { Approach, Method, plan }
-import ./shear { worst_shear }
 import ./stock { Stock }
 import ./verdict { Verdict }
 
@@ -55,7 +54,8 @@ fn check_figures(arm: Arm, model: Model) {
   expect agrees(arm.deflection().sag, model.sag() * 1e9, deflection)
   expect agrees(arm.deflection().drift, model.drift() * 1e9, deflection)
   shear = model.shear
-  expect worst_shear(arm.section, arm.job) is some(figure) and agrees(figure, shear, shear)
+  expect arm.shear() is some(figure) and agrees(figure, shear, shear)
+  expect arm.sag_from_shear() is some(sag) and agrees(sag, model.sag_from_shear() * 1e9, deflection)
 }
 
 test "the model agrees with the figures and the verdict for any design" (seed: u64) {

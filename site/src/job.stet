@@ -26,6 +26,8 @@ pub Material is Json
 
 pub fn Material.modulus(self) -> Int { @modulus_gpa * 1000 * megapascal }
 
+pub fn Material.shear_modulus(self) -> F64 { F64(@modulus()) / 2.6 }
+
 pub fn Material.yield_stress(self) -> Int { @yield_mpa * megapascal }
 
 pub type CellSide = Int where millimeter / 100 <= it <= 50 * millimeter

@@ -8,9 +8,10 @@ fn hatching(tab: BrowserTab) -> Text { tab.attribute(css(".hatched"), "d") else 
 fn hatched_count(tab: BrowserTab) -> Int { hatching(tab).bytes.count(it => it == 'M') }
 
 // With room to sag, the bar becomes a tube with a 24 × 40 mm hole, and I = 294,912 − 128,000 mm⁴.
+// Its Q is 4,416 mm³, so its shear is 1.98 MPa, which adds 0.030 mm to a sag of 1.111 mm.
 const bar_and_tube: List<Text> = [
   "Weight", "1.66 kg", "0.622 kg", "−62.5%",
-  "Deflection", "0.629 mm", "1.11 mm", "+76.7%",
+  "Deflection", "0.638 mm", "1.14 mm", "+78.9%",
   "Peak stress", "19.5 MPa", "34.5 MPa", "+76.7%",
   "I, weak axis", "131,072 mm⁴", "84,992 mm⁴", "−35.2%",
 ]
@@ -25,7 +26,7 @@ test "a cut is compared with the original, before it's accepted and after" {
 
   tab.click("Remove 240 cells")
   expect metal_count(tab) == 144 and hatched_count(tab) == 0
-  expect tab.texts(css(".gauge strong")) == ["1.11 mm", "34.5 MPa"]
+  expect tab.texts(css(".gauge strong")) == ["1.14 mm", "34.5 MPa"]
   expect comparison_in(tab) == bar_and_tube
 
   tab.type("Thinnest wall", "2 mm wall")
@@ -41,8 +42,11 @@ test "every stock shape is still within its limits after its cut, which can be u
   for shape in ["Bar", "Round", "Tube", "I-beam", "Channel", "Tee", "Angle", "Zed"] {
     tab.click(shape)
     (before, hatched) = (metal_count(tab), hatched_count(tab))
+    promised = comparison_in(tab)[6]
     tab.click("Remove {hatched} cells")
     expect metal_count(tab) == before - hatched and tab.is_visible("Within limits")
+    expect tab.texts(css(".gauge strong"))[0] == promised
+    expect promised.strip_suffix(" mm")?.to_float() is some(deflection) and deflection <= 1.0
     tab.click("Undo")
     expect metal_count(tab) == before
   }
@@ -92,15 +96,15 @@ test "the whole grid can be lightened, at the extremes of every field" {
 test "a stroke over the preview shows the section that it's changing" {
   tab = open_tab("/")
   tab.click("Stress after the cut")
-  expect metal_count(tab) == 384 - 224
+  expect metal_count(tab) == 384 - 220
   begin_drag(tab, (7, 4), (7, 5))
   expect metal_count(tab) == 386 and hatched_count(tab) == 0
 }
 
-// On its side, the solid bar sags (24/16)² times as far.
+// On its side, the solid bar bends (24/16)² times as far, which is 1.415 mm. Shear adds 0.009 mm.
 test "the original turns with the section that was cut from it" {
   tab = open_tab("/")
-  tab.click("Remove 224 cells")
+  tab.click("Remove 220 cells")
   tab.click("Turn")
   expect comparison_in(tab)[4..6] == ["Deflection", "1.42 mm"]
 }
@@ -141,7 +145,7 @@ test "a slider that's pushed to its end stays there when the plan grows" {
   tab = open_tab("/")
   tab.type("How much to remove", "2")
   tab.type("How much to remove", tab.attribute("How much to remove", "max") else "")
-  expect hatched_count(tab) == 224
+  expect hatched_count(tab) == 220
   enter(tab, "Deflection limit", "2.5")
   expect hatched_count(tab) == 240
 }

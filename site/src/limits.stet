@@ -2,14 +2,16 @@
 // multiplying out the formulas in bending.stet, so that rounding can never let a section through.
 // Their divisors are all positive, so that doesn't turn a comparison around.
 import big { Integer }
-import ./bending { Pattern }
+import ./bending { Arm, Deflection, Pattern }
 import ./grid { Cell, Mask }
 import ./inertia { Inertia, determinant_is_positive }
 import ./job { Job, unit_pressure }
 import ./moments { Moments, squared }
-import ./seam { joints_round, pull_of }
+import ./seam { Seam, idle, joints_round, pull_of }
 import ./section { Section }
 import ./statics { lever_at }
+
+part proofs/limits
 
 pub spec fn meets_limits(section: Section, job: Job) -> Bool {
   meets_stress_limit(section, job) and meets_deflection_limit(section, job)
@@ -44,14 +46,21 @@ spec fn capacity_of(moments: Moments, job: Job) -> Int {
 pub spec fn meets_deflection_limit(section: Section, job: Job) -> Bool {
   cells = section.cells
   ends_within(0, 1, Moments.of(cells), job) and every part: Mask {
-    ends_within(pull_of(part, cells).abs(), joints_round(part, cells, cells), Moments.of(cells), job)
+    ends_within(
+      pull_of(part, cells).abs(),
+      joints_round(part, cells, cells),
+      Moments.of(cells),
+      job,
+    )
   }
 }
 
 // The end's whole movement is within the limit, when the shear is that of `pull` on `joints`.
 // That's its sag, from bending and from shear, together with its drift. Both sides are squared, to
 // do without a square root.
-spec fn ends_within(pull: Int, joints: Int, moments: Moments, job: Job) -> Bool {
+pub spec fn ends_within(pull: Int, joints: Int, moments: Moments, job: Job) -> Bool {
+  opaque
+
   force = push_of(moments, job) * (5 * joints)
   squared(force * moments.sideways + slip_of(job) * pull) + squared(force * moments.product)
     <= squared(allowance_of(moments, job) * (5 * joints))
@@ -114,14 +123,36 @@ fn capacity(inertia: Inertia, job: Job) -> Integer {
   cube(job.cell_side).mul_int(inertia.determinant()).mul_int(job.stress_limit)
 }
 
-pub fn is_stiff_enough(inertia: Inertia, job: Job) -> Bool {
-  claim result == ends_within(0, 1, inertia.moments(), job)
+// If some metal isn't joined on, this goes by bending alone, as the deflection that's shown does.
+pub fn is_stiff_enough(arm: Arm) -> Bool {
+  claim if arm.seam.joints > 0 {
+    result == meets_deflection_limit(arm.section, arm.job)
+  } else {
+    result == ends_within(0, 1, Moments.of(arm.section.cells), arm.job)
+  }
 
-  force = push(inertia, job)
+  if not allows(idle, arm.pattern.inertia, arm.job) { return false }
+  if arm.seam.joints == 0 { return true }
+  proof unbeaten_ends_within(arm.seam, arm.section, arm.job)
+  allows(arm.seam, arm.pattern.inertia, arm.job)
+}
+
+// Roughly the shear, in pascals, that would use up all the sag that bending leaves.
+pub fn shear_to_spare(inertia: Inertia, job: Job) -> F64 {
+  bent = Deflection.from_bending(inertia, job)
+  spare = (F64(job.deflection_limit).powi(2) - bent.drift.powi(2)).sqrt() - bent.sag
+  spare * job.material.shear_modulus() / F64(job.length)
+}
+
+// Whether the end would be within the limit, if this seam had the most shear.
+pub fn allows(seam: Seam, inertia: Inertia, job: Job) -> Bool {
+  claim result == ends_within(seam.pull, seam.joints, inertia.moments(), job)
+
+  force = push(inertia, job).mul_int(5 * seam.joints)
   is_within(
-    force.mul_int(inertia.sideways),
+    force.mul_int(inertia.sideways).add(slip(job).mul_int(seam.pull)),
     force.mul_int(inertia.product),
-    allowance(inertia, job),
+    allowance(inertia, job).mul_int(5 * seam.joints),
   )
 }
 
@@ -135,6 +166,12 @@ fn push(inertia: Inertia, job: Job) -> Integer {
   claim result.value() == push_of(inertia.moments(), job)
 
   cube(job.length).mul_int(job.load).mul_int(inertia.count).mul_int(4 * unit_pressure)
+}
+
+fn slip(job: Job) -> Integer {
+  claim result.value() == slip_of(job)
+
+  moment(job).mul_int(13).mul_int(job.cell_side).mul_int(job.cell_side)
 }
 
 fn allowance(inertia: Inertia, job: Job) -> Integer {

@@ -1,27 +1,34 @@
-import ./bending { Arm }
+import ./cut { Cut }
 import ./grid { Cell }
 import ./helpers { bar }
 import ./job { DeflectionLimit, StressLimit, megapascal, millimeter, newton }
 
-// A steel bar of 30 × 60 mm has a stress of exactly 54 MPa here, and sags by exactly 3 mm.
+// A steel bar of 30 × 60 mm has a stress of exactly 54 MPa here, and sags by exactly 3 mm from
+// bending. Its shear of 0.81 MPa adds exactly 0.01053 mm.
 const tight_job = Job {
   material: :mild_steel,
   cell_side: 10 * millimeter,
   length: 1000 * millimeter,
   load: 972 * newton,
   stress_limit: 54 * megapascal,
-  deflection_limit: 3 * millimeter,
+}
+
+fn is_stiff_within(deflection_limit: DeflectionLimit, section: Section, job: Job) -> Bool {
+  is_stiff_enough(Arm.of(section, Job { ..job, deflection_limit }) else panic("it's empty"))
 }
 
 test "a section that's exactly at a limit passes, and one pascal or nanometer over doesn't" {
   section = bar(3, 6)
   expect is_strong_enough(section, tight_job)
   expect not is_strong_enough(section, Job { ..tight_job, stress_limit: 54 * megapascal - 1 })
-  expect is_stiff_enough(Inertia.of(section), tight_job)
-  expect not is_stiff_enough(Inertia.of(section), Job {
-    ..tight_job,
-    deflection_limit: 3 * millimeter - 1,
-  })
+  expect is_stiff_within(3_010_530, section, tight_job)
+  expect not is_stiff_within(3_010_529, section, tight_job)
+}
+
+test "a cut may leave an arm exactly at its deflection limit, but not a nanometer over" {
+  (section, edge) = (bar(4, 6), bar(1, 6).cells)
+  expect Cut.of(section, edge, Job { ..tight_job, deflection_limit: 3_010_530 }) is not none
+  expect Cut.of(section, edge, Job { ..tight_job, deflection_limit: 3_010_529 }) is none
 }
 
 test "the verdicts agree with the figures that are shown" (first: Cell, others: List<Cell>) {
@@ -37,7 +44,7 @@ test "the verdicts agree with the figures that are shown" (first: Cell, others: 
 
   movement = arm.deflection().total().round().to_int_clamped()
   if DeflectionLimit.of(movement - 1) is some(under) {
-    expect not is_stiff_enough(Inertia.of(section), Job { ..light_job, deflection_limit: under })
-    expect is_stiff_enough(Inertia.of(section), Job { ..light_job, deflection_limit: movement + 1 })
+    expect not is_stiff_within(under, section, light_job)
+    expect is_stiff_within(movement + 1, section, light_job)
   }
 }

@@ -41,7 +41,20 @@ pub fn Model.of(cells: [Cell], job: Job) -> Model {
 
   (length, load, modulus) =
     (F64(job.length) / 1e9, F64(job.load) / 1e6, 1e9 * F64(job.material.modulus_gpa))
-  bent = Model { cells, side, length, load, modulus, mean_column, mean_row, cos, sin, first, second }
+  bent = Model {
+    cells,
+    side,
+    length,
+    load,
+    modulus,
+    mean_column,
+    mean_row,
+    cos,
+    sin,
+    first,
+    second,
+  }
+
   Model { ..bent, shear: bent.find_shear() }
 }
 

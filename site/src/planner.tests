@@ -2,14 +2,14 @@ import ./helpers { bar, cell, drawn, picture }
 import ./job { megapascal, millimeter, newton }
 import ./bending { Pattern }
 
-// A solid bar of 5 × 6 cells has I = 90 cells⁴, sags by 1 mm and has a stress of 18 MPa.
+// A solid bar of 5 × 6 cells has I = 90 cells⁴, bends by 1 mm and has a stress of 18 MPa.
 const steel_job = Job {
   material: :mild_steel,
   cell_side: 10 * millimeter,
   length: 1000 * millimeter,
   load: 540 * newton,
   stress_limit: 100 * megapascal,
-  deflection_limit: 122 * millimeter / 100,
+  deflection_limit: 123 * millimeter / 100,
 }
 
 const hollowing = Approach { method: :hollow, wall: 1 }
@@ -24,13 +24,19 @@ fn lightened(
   picture(plan(section, kept, job, approach).last()?.remaining else section)
 }
 
-// The tube has I = 74 and sags by 1.216 mm. The I-beam has I = 68.7 and sags by 1.311 mm.
+// The tube has I = 74, and sags by 1.216 mm and 0.008 mm more from shear. The I-beam has I = 68.7,
+// and sags by 1.311 mm and 0.015 mm more.
 test "a bar is hollowed into a tube, or cut into an I-beam" {
   expect lightened(bar(5, 6), hollowing) == ["#####", "#...#", "#...#", "#...#", "#...#", "#####"]
   expect lightened(bar(5, 6), cutting) == ["#####", ".###.", "..#..", "..#..", ".###.", "#####"]
-  looser_job = Job { ..steel_job, deflection_limit: 132 * millimeter / 100 }
+  looser_job = Job { ..steel_job, deflection_limit: 133 * millimeter / 100 }
   expect lightened(bar(5, 6), cutting, job: looser_job)
     == ["#####", "..#..", "..#..", "..#..", "..#..", "#####"]
+}
+
+test "a cut that bending alone would allow isn't made, if shear takes it over the limit" {
+  expect lightened(bar(5, 6), hollowing, job: Job { ..steel_job, deflection_limit: 1_220_000 })
+    == ["#####", "##.##", "#...#", "#...#", "##.##", "#####"]
 }
 
 // Without the six middle cells, I = 88 and the stress is 18.41 MPa.

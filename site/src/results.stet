@@ -3,8 +3,7 @@ import ./arm_picture { ArmPicture }
 import ./bending { Arm }
 import ./limits { is_stiff_enough, is_strong_enough }
 import ./properties { Fact }
-import ./shear { worst_shear }
-import ./units { Units }
+import ./units { Quantity, Units }
 import ./verdict { Verdict, is_stubby }
 
 pub view Results(arm: Arm, units: Units) {
@@ -27,7 +26,7 @@ pub view Results(arm: Arm, units: Units) {
         label="Deflection"
         amount={units.show(:length, @deflection.total())}
         share={@deflection.total() / F64(arm.job.deflection_limit)}
-        is_over={not is_stiff_enough(arm.pattern.inertia, arm.job)}
+        is_over={not is_stiff_enough(arm)}
       />
       <Gauge
         label="Peak stress"
@@ -40,11 +39,12 @@ pub view Results(arm: Arm, units: Units) {
       <Fact label="Sag">{units.show(:length, @deflection.sag)}</Fact>
       <Fact label="Weight">{units.show(:mass, arm.kilograms())}</Fact>
       <Fact label="Drift">{describe_drift(@deflection.drift, units)}</Fact>
-      <Fact label="Shear">{describe_shear(arm, units)}</Fact>
+      <Fact label="Shear">{describe_if_joined(:stress, arm.shear(), units)}</Fact>
+      <Fact label="Sag from shear">{describe_if_joined(:length, arm.sag_from_shear(), units)}</Fact>
     </dl>
     if is_stubby(arm) {
       <p class="hint">
-        "This arm is short for its depth, so it will sag more than beam theory says."
+        "This arm is short for its depth, so beam theory is rough, and the sag from shear is only an estimate."
       </p>
     }
   </section>
@@ -64,7 +64,6 @@ pub fn describe_drift(drift: F64, units: Units) -> Text {
   "{units.show(:length, drift.abs())} {if drift < 0.0 { "left" } else { "right" }}"
 }
 
-fn describe_shear(arm: Arm, units: Units) -> Text {
-  shear = worst_shear(arm.section, arm.job) else return "not joined"
-  units.show(:stress, shear)
+fn describe_if_joined(quantity: Quantity, amount: F64?, units: Units) -> Text {
+  units.show(quantity, amount else return "not joined")
 }

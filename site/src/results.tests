@@ -3,24 +3,26 @@ import ./page_helpers { enter, paint }
 
 with test_tabs
 
-// PL³/3EI = 600 × 400³ / (3 × 69,000 × 294,912), and Mc/I = 240,000 × 24 / 294,912.
+// PL³/3EI = 600 × 400³ / (3 × 69,000 × 294,912), and Mc/I = 240,000 × 24 / 294,912. Shear adds
+// 0.586 × 400 × 2.6 / 69,000 to that sag of 0.629 mm.
 test "the first bar sags straight down" {
   tab = open_tab("/")
-  expect tab.texts(css(".gauge strong")) == ["0.629 mm", "19.5 MPa"]
-  expect tab.texts(css(".gauge .hint")) == ["63% of your limit", "18% of your limit"]
-  expect tab.texts(css("#results dd")) == ["0.629 mm", "1.66 kg", "none", "0.586 MPa"]
+  expect tab.texts(css(".gauge strong")) == ["0.638 mm", "19.5 MPa"]
+  expect tab.texts(css(".gauge .hint")) == ["64% of your limit", "18% of your limit"]
+  expect tab.texts(css("#results dd")) == ["0.638 mm", "1.66 kg", "none", "0.586 MPa", "0.00883 mm"]
+  expect tab.texts(css("#results dt")) == ["Sag", "Weight", "Drift", "Shear", "Sag from shear"]
   expect tab.is_visible("Within limits")
 }
 
-// The bar is now 16 × 24 mm, so I = 18,432 mm⁴.
+// The bar is now 16 × 24 mm, so I = 18,432 mm⁴, and it sags 0.651 mm from bending.
 test "each field feeds the figures" {
   tab = open_tab("/")
   tab.type("Material", "Mild steel A36")
   enter(tab, "Cell size", "1")
   enter(tab, "Length", "200")
   enter(tab, "End load", "900")
-  expect tab.texts(css(".gauge strong")) == ["0.651 mm", "117 MPa"]
-  expect tab.texts(css("#results dd")) == ["0.651 mm", "0.603 kg", "none", "3.52 MPa"]
+  expect tab.texts(css(".gauge strong")) == ["0.660 mm", "117 MPa"]
+  expect tab.texts(css("#results dd")) == ["0.660 mm", "0.603 kg", "none", "3.52 MPa", "0.00914 mm"]
   expect tab.is_visible("Overstressed") and tab.texts(css(".over strong")) == ["117 MPa"]
 
   // Only the top and bottom rows are over 110 MPa.
@@ -29,21 +31,22 @@ test "each field feeds the figures" {
 
   enter(tab, "Stress limit", "120")
   enter(tab, "Deflection limit", "0.65")
-  expect tab.is_visible("Bends too far") and tab.texts(css(".over strong")) == ["0.651 mm"]
+  expect tab.is_visible("Bends too far") and tab.texts(css(".over strong")) == ["0.660 mm"]
 }
 
 test "an angle drifts sideways, and that counts toward its deflection" {
   tab = open_tab("/")
   tab.click("Angle")
-  expect tab.texts(css("#results dd"))[..3] == ["0.687 mm", "1.38 kg", "0.509 mm left"]
-  expect tab.texts(css(".gauge strong"))[0] == "0.855 mm"
+  expect tab.texts(css("#results dd"))[..3] == ["0.701 mm", "1.38 kg", "0.509 mm left"]
+  expect tab.texts(css("#results dd"))[4] == "0.0146 mm"
+  expect tab.texts(css(".gauge strong"))[0] == "0.866 mm"
 }
 
 test "inches show the same arm, and can be typed" {
   tab = open_tab("/")
   tab.click("Inch")
   expect tab.value("Length") == "15.748"
-  expect tab.texts(css(".gauge strong")) == ["0.0248 in", "2.83 ksi"]
+  expect tab.texts(css(".gauge strong")) == ["0.0251 in", "2.83 ksi"]
   enter(tab, "Cell size", "0.125")
   expect tab.is_visible("384 of 0.015625 in²") and tab.is_visible("6 in²")
   tab.click("Metric")
@@ -71,6 +74,7 @@ test "the page warns of a limit past yield, a stubby arm and a web that shears" 
   enter(tab, "Length", "10")
   enter(tab, "End load", "100000")
   expect tab.is_visible("Too much shear") and tab.has_text(css("#results"), "short for its depth")
+  expect tab.has_text(css("#results"), "the sag from shear is only an estimate")
   enter(tab, "Stress limit", "300")
   expect tab.is_visible("It bends for good at 276 MPa, under your limit.")
 }
@@ -79,6 +83,33 @@ test "no shear is given for metal that isn't joined on" {
   tab = open_tab("/")
   paint(tab, (2, 2), (2, 2))
   expect tab.is_visible("In pieces") and tab.texts(css("#results dd"))[3] == "not joined"
+}
+
+test "metal that isn't joined sags from bending alone, and its gauge goes by that" {
+  tab = open_tab("/")
+  for choice in ["Box", "Erase"] { tab.click(choice) }
+  paint(tab, (8, 8), (23, 23))
+  expect tab.is_visible("In pieces") and tab.count(css(".over")) == 0
+  expect tab.texts(css("#results dd"))
+    == ["0.894 mm", "0.553 kg", "none", "not joined", "not joined"]
+  enter(tab, "Deflection limit", "0.89")
+  expect tab.texts(css(".over strong")) == ["0.894 mm"]
+}
+
+// It sags exactly 0.25 mm from bending, and its shear of 7.5 MPa adds exactly 0.00975 mm.
+test "an arm that's exactly at the deflection limit passes" {
+  tab = open_tab("/")
+  for choice in ["Clear", "Box"] { tab.click(choice) }
+  paint(tab, (3, 3), (7, 12))
+  tab.type("Material", "Mild steel A36")
+  enter(tab, "Length", "100")
+  enter(tab, "End load", "1000")
+  enter(tab, "Stress limit", "200")
+  enter(tab, "Deflection limit", "0.25975")
+  expect tab.texts(css("#results dd"))[4] == "0.00975 mm"
+  expect tab.is_visible("Within limits") and tab.count(css(".over")) == 0
+  enter(tab, "Deflection limit", "0.259749")
+  expect tab.is_visible("Bends too far") and tab.texts(css(".over strong")) == ["0.260 mm"]
 }
 
 // Bending alone gives 0.990 mm, and 15.8 MPa × 250 mm × 2.6 / 69,000 MPa is 0.149 mm more.

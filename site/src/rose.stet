@@ -48,6 +48,7 @@ pub view Rose(arm: Arm, lightened: Arm?, units: Units) {
         {units.show(:spring_rate, arm.job.spring_rate(@axes.stiffness_toward(@degrees)))}
       </Fact>
     </dl>
+    <p class="hint">"This is for bending alone, without shear."</p>
   </section>
 }
 

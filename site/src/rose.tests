@@ -16,6 +16,7 @@ test "the rose shows the bar's stiffness, and the lightened one's on the same sc
   tab = open_tab("/")
   enter(tab, "Deflection limit", "2")
   expect tab.texts(css("#rose :is(dt, dd)")) == ["Pushed straight down", "954 N/mm"]
+  expect tab.has_text(css("#rose"), "for bending alone")
   expect passes_through(tab, "drawn", 0.0, 100.0) and passes_through(tab, "drawn", 44.4, 0.0)
   expect passes_through(tab, "after", 0.0, 56.6)
 

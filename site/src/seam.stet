@@ -25,6 +25,9 @@ spec fn crossing(part: Mask, cell: Cell, right: Int, down: Int, cells: [Cell]) -
 
 pub data Seam { pull: Int, joints: Int } where pull >= 0 and joints >= 0
 
+// A joint that carries nothing, and so has no shear.
+pub const idle = Seam { pull: 0, joints: 1 }
+
 pub spec fn Seam.is_round(self, part: Mask, cells: [Cell]) -> Bool {
   @pull == pull_of(part, cells).abs() and @joints == joints_round(part, cells, cells)
 }
@@ -34,6 +37,31 @@ pub spec fn Seam.is_unbeaten(self, cells: [Cell]) -> Bool {
   every part: Mask {
     pull_of(part, cells).abs() * @joints <= @pull * joints_round(part, cells, cells)
   }
+}
+
+// No seam of the section beats this one, which is one of them unless nothing pulls at all.
+pub spec fn Seam.is_worst(self, cells: [Cell]) -> Bool {
+  @is_unbeaten(cells)
+    and (self == idle or (@pull > 0 and any part: Mask { @is_round(part, cells) }))
+}
+
+// Each seam that a search for a flow finds has fewer joints than the one before, and the grid has
+// fewer than this.
+pub const most_searches = 2 * grid_size * grid_size
+
+pub fn worst_seam(section: Section, pattern: Pattern) -> Seam {
+  proved require pattern == Pattern.of(section)
+  claim result.is_worst(section.cells)
+
+  var seam = idle
+  for _ in 0..most_searches {
+    invariant seam == idle
+      or (seam.pull > 0 and any part: Mask { seam.is_round(part, section.cells) })
+
+    seam = seam.beaten_in(section, pattern) else return seam
+  }
+
+  panic("a seam can't have more joints than the grid")
 }
 
 // Returns a seam of the section that has more pull on each joint than this one, if there is one.

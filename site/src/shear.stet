@@ -2,12 +2,15 @@
 // on one side of it from sliding over the metal on the other. This estimates that shear stress, by
 // the usual VQ/It, across whichever seam has the most.
 import big { Integer }
-import ./bending { Pattern }
-import ./grid { Mask, grid_size }
+import ./bending { Arm, Pattern }
+import ./grid { Mask }
 import ./inertia { Inertia }
 import ./job { Job, unit_pressure }
+import ./limits {
+  allows, ends_within, meets_deflection_limit, shear_to_spare, unbeaten_ends_within,
+}
 import ./moments { Moments, squared }
-import ./seam { Seam, joints_round, pull_of }
+import ./seam { Seam, idle, joints_round, most_searches, pull_of }
 import ./section { Section }
 
 part proofs/shear
@@ -34,57 +37,67 @@ spec fn strength_of(moments: Moments, job: Job) -> Int {
   job.stress_limit * moments.determinant() * job.cell_side * job.cell_side
 }
 
-pub fn bears_shear(section: Section, job: Job) -> Bool {
-  claim result == meets_shear_limit(section, job)
+pub fn bears_shear(arm: Arm) -> Bool {
+  claim result == meets_shear_limit(arm.section, arm.job)
+  claim if result { arm.seam.joints > 0 }
+
+  proof worst_decides(arm.seam, arm.section, arm.job)
+  bears(arm.seam, arm.pattern.inertia, arm.job)
+}
+
+// Shear counts toward two limits. This decides both without finding the worst seam, which would be
+// too slow for every cut that a plan tries.
+pub fn copes_with_shear(section: Section, job: Job) -> Bool {
+  spec moments = Moments.of(section.cells)
+  proved require ends_within(0, 1, moments, job)
+  claim result == (meets_shear_limit(section, job) and meets_deflection_limit(section, job))
 
   pattern = Pattern.of(section)
   var safe = near_the_limit(pattern.inertia, job)
-
-  // Each seam that's found has fewer joints than the one before.
-  for _ in 0..2 * grid_size * grid_size {
-    // This seam holds, so the whole section does if no seam beats it.
-    invariant safe.joints > 0 and holds(safe.pull, safe.joints, Moments.of(section.cells), job)
+  for _ in 0..most_searches {
+    // This seam keeps both limits, so the whole section does if no seam beats it.
+    invariant safe.joints > 0 and holds(safe.pull, safe.joints, moments, job)
+    invariant ends_within(safe.pull, safe.joints, moments, job)
 
     busier = safe.beaten_in(section, pattern) else {
       proof unbeaten_decides(safe, section, job)
+      proof unbeaten_ends_within(safe, section, job)
       return true
     }
 
-    if not bears(busier, pattern.inertia, job) { return false }
-    proof needs_a_joint(busier, Moments.of(section.cells), job)
+    if not keeps_limits(busier, pattern.inertia, job) { return false }
+    proof needs_a_joint(busier, moments, job)
     safe = busier
   }
 
   panic("a seam can't have more joints than the grid")
 }
 
-// The greatest average shear stress across any seam, in pascals. It's none if some metal that's
-// pulled on isn't joined to the rest.
-pub fn worst_shear(section: Section, job: Job) -> F64? {
-  require not section.is_empty()
-
-  pattern = Pattern.of(section)
-  var seam = idle
-  while seam.beaten_in(section, pattern) is some(busier) { seam = busier }
+// The average shear stress across a seam, in pascals. It's none if the seam has no joints.
+pub fn shear_across(seam: Seam, inertia: Inertia, job: Job) -> F64? {
   if seam.joints == 0 { return none }
-  F64(seam.pull) / F64(seam.joints) * pascals_per_pull(pattern.inertia, job)
+  F64(seam.pull) / F64(seam.joints) * pascals_per_pull(inertia, job)
 }
-
-const idle = Seam { pull: 0, joints: 1 }
 
 fn pascals_per_pull(inertia: Inertia, job: Job) -> F64 {
   6.0 * F64(unit_pressure) * F64(job.load)
     / (F64(inertia.determinant()) * F64(job.cell_side).powi(2))
 }
 
-// One joint that only just holds. Starting from there, a single search decides nearly every
-// section.
+// One joint that only just keeps both limits. Starting from there, a single search decides nearly
+// every section.
 fn near_the_limit(inertia: Inertia, job: Job) -> Seam {
   claim result.joints == 1 and holds(result.pull, 1, inertia.moments(), job)
+  claim result == idle or ends_within(result.pull, 1, inertia.moments(), job)
 
-  pull = 0.999999 * F64(job.stress_limit) / ((3.0).sqrt() * pascals_per_pull(inertia, job))
+  shear = min(F64(job.stress_limit) / (3.0).sqrt(), shear_to_spare(inertia, job))
+  pull = 0.999999 * shear / pascals_per_pull(inertia, job)
   guess = Seam { pull: pull.to_int_clamped(0, 1_000_000_000_000_000), joints: 1 }
-  if bears(guess, inertia, job) { guess } else { idle }
+  if keeps_limits(guess, inertia, job) { guess } else { idle }
+}
+
+fn keeps_limits(seam: Seam, inertia: Inertia, job: Job) -> Bool {
+  bears(seam, inertia, job) and allows(seam, inertia, job)
 }
 
 fn bears(seam: Seam, inertia: Inertia, job: Job) -> Bool {

@@ -6,20 +6,22 @@ import ./pieces { holds_together }
 
 const heavy_job = Job { cell_side: 10 * millimeter, load: 37_000 * newton }
 
+fn arm_of(section: Section, job: Job) -> Arm { Arm.of(section, job) else panic("it's empty") }
+
 fn shear_in(section: Section, job: Job) -> F64 {
-  worst_shear(section, job) else panic("it's in pieces")
+  arm_of(section, job).shear() else panic("it's in pieces")
 }
 
 test "a rectangle's peak shear is one and a half times its average" {
   expect shear_in(bar(5, 6), heavy_job).is_near(18.5e6, 1.0)
-  expect bears_shear(bar(5, 6), heavy_job)
+  expect bears_shear(arm_of(bar(5, 6), heavy_job))
 }
 
 // Q = 500 × 25 + 200 × 10 = 14,500 mm³, I = 686,667 mm⁴ and t = 10 mm.
 test "an I-beam's web takes VQ/It" {
   beam = drawn(["#####", "..#..", "..#..", "..#..", "..#..", "#####"])
   expect shear_in(beam, heavy_job).is_near(78.13e6, 0.01e6)
-  expect not bears_shear(beam, heavy_job)
+  expect not bears_shear(arm_of(beam, heavy_job))
 }
 
 // Three or five joints cross each grid line, but the fins are dead ends, so the web takes it all.
@@ -56,17 +58,22 @@ test "a thin flange can have more shear than the web" {
 test "any metal at all has a shear, or else is in pieces" (cells: List<Cell>, is_inverted: Bool) {
   section = if is_inverted { Section.of(cells).inverse() } else { Section.of(cells) }
   if section.is_empty() { return }
-  shear = worst_shear(section, heavy_job)
+  shear = arm_of(section, heavy_job).shear()
   expect shear is not none or not holds_together(section)
-  expect bears_shear(section, heavy_job) == (shear is some(it) and it * (3.0).sqrt() <= 110e6)
+  expect bears_shear(arm_of(section, heavy_job))
+    == (shear is some(it) and it * (3.0).sqrt() <= 110e6)
 }
 
 // 18.5 MPa × √3 is 32,042,939.9 Pa.
 test "the shear limit is kept to the pascal" {
-  expect bears_shear(bar(5, 6), Job { ..heavy_job, stress_limit: 32_042_940 })
-  expect not bears_shear(bar(5, 6), Job { ..heavy_job, stress_limit: 32_042_939 })
+  expect bears_shear(arm_of(bar(5, 6), Job { ..heavy_job, stress_limit: 32_042_940 }))
+  expect not bears_shear(arm_of(bar(5, 6), Job { ..heavy_job, stress_limit: 32_042_939 }))
+
+  stub = Job { ..heavy_job, length: 10 * millimeter }
+  expect Cut.of(bar(5, 6), [], Job { ..stub, stress_limit: 32_042_940 }) is not none
+  expect Cut.of(bar(5, 6), [], Job { ..stub, stress_limit: 32_042_939 }) is none
 }
 
 test "a single row has no web to shear" {
-  expect worst_shear(bar(5, 1), heavy_job) == 0.0 and bears_shear(bar(5, 1), heavy_job)
+  expect arm_of(bar(5, 1), heavy_job).shear() == 0.0 and bears_shear(arm_of(bar(5, 1), heavy_job))
 }

@@ -41,8 +41,10 @@ fn hatched_cut() -> Cut? {
   claim if not @marked.is_empty() { @cut?.removed == @marked and easel.shown == workshop.sketch }
 
   // The arm that's compared with the original is the one that the cut would leave.
-  claim if @cut is some(offered) {
-    @lightened?.section == offered.remaining and @lightened?.job == workshop.job
+  claim if @lightened returns arm {
+    if @cut is some(offered) {
+      arm?.section == offered.remaining and arm?.job == workshop.job
+    }
   }
 
   if @marked.is_empty() { none } else { @cut }

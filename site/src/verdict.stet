@@ -19,11 +19,11 @@ pub fn Verdict.of(arm: Arm) -> Verdict {
 
   if not holds_together(arm.section) { return :in_pieces }
   if not is_strong_enough(arm.section, arm.job) { return :overstressed }
-  if not is_stiff_enough(arm.pattern.inertia, arm.job) { return :too_flexible }
-  if bears_shear(arm.section, arm.job) { :sound } else { :thin_web }
+  if not is_stiff_enough(arm) { return :too_flexible }
+  if bears_shear(arm) { :sound } else { :thin_web }
 }
 
-// Beam theory leaves out the sag that comes from shear, which matters in an arm that's this short.
+// Beam theory is rough for an arm that's this short, and more of its sag comes from shear.
 pub fn is_stubby(arm: Arm) -> Bool {
   bounds = arm.section.bounds() else panic("an arm has some metal")
   arm.job.length < 5 * bounds.height() * arm.job.cell_side

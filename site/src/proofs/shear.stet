@@ -1,5 +1,17 @@
 part of shear
 
+proof fn worst_decides(worst: Seam, section: Section, job: Job) {
+  require worst.is_worst(section.cells)
+
+  spec moments = Moments.of(section.cells)
+  claim holds(worst.pull, worst.joints, moments, job) == meets_shear_limit(section, job)
+
+  if holds(worst.pull, worst.joints, moments, job) {
+    if worst != idle { needs_a_joint(worst, moments, job) }
+    unbeaten_decides(worst, section, job)
+  }
+}
+
 proof fn unbeaten_decides(seam: Seam, section: Section, job: Job) {
   spec cells = section.cells
   spec moments = Moments.of(cells)

@@ -1,0 +1,58 @@
+part of limits
+
+pub proof fn unbeaten_ends_within(seam: Seam, section: Section, job: Job) {
+  spec cells = section.cells
+  spec moments = Moments.of(cells)
+
+  require seam.joints > 0 and seam.is_unbeaten(cells) and ends_within(0, 1, moments, job)
+
+  claim if ends_within(seam.pull, seam.joints, moments, job) {
+    meets_deflection_limit(section, job)
+  }
+
+  prove Inertia.of(section).moments() == moments
+  if ends_within(seam.pull, seam.joints, moments, job) {
+    prove every part: Mask {
+      ends_within(pull_of(part, cells).abs(), joints_round(part, cells, cells), moments, job)
+    } by {
+      quieter_ends_within(
+        pull_of(part, cells).abs(),
+        joints_round(part, cells, cells),
+        seam,
+        moments,
+        job,
+      )
+    }
+  }
+}
+
+// Less pull on each joint means less sag, since bending and shear both move the end downward.
+proof fn quieter_ends_within(pull: Int, joints: Int, seam: Seam, moments: Moments, job: Job) {
+  require pull >= 0 and joints >= 0 and seam.joints > 0 and pull * seam.joints <= seam.pull * joints
+  require moments.count >= 0 and moments.sideways >= 0
+  require ends_within(seam.pull, seam.joints, moments, job)
+  claim ends_within(pull, joints, moments, job)
+
+  spec force = 5 * push_of(moments, job)
+  prove force * moments.sideways >= 0 and slip_of(job) >= 0
+  stays_in_circle(
+    seam.joints,
+    force * moments.sideways * seam.joints + slip_of(job) * seam.pull,
+    joints,
+    force * moments.sideways * joints + slip_of(job) * pull,
+    force * moments.product,
+    5 * allowance_of(moments, job),
+  )
+}
+
+// If a sag of far / m is in the circle, then so is a smaller one of near / n.
+proof fn stays_in_circle(m: Int, far: Int, n: Int, near: Int, drift: Int, radius: Int) {
+  require m > 0 and n >= 0 and near >= 0 and near * m <= far * n
+  require squared(far) + squared(drift * m) <= squared(radius * m)
+  claim squared(near) + squared(drift * n) <= squared(radius * n)
+
+  product_grows(near * m, near * m, far * n, far * n)
+  mul_monotonic(squared(far) + squared(drift * m), squared(radius * m), squared(n))
+  prove (squared(near) + squared(drift * n)) * squared(m) <= squared(radius * n) * squared(m)
+  prove squared(m) > 0
+}
