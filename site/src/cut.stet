@@ -1,5 +1,6 @@
 // A cut is a removal that's safe to suggest. The page shows and applies removals only as Cuts, so
 // no search or handler can offer one that breaks the rules below.
+import ./flow { Hints }
 import ./grid { Cell }
 import ./inertia { Inertia }
 import ./job { Job }
@@ -18,7 +19,8 @@ pub type Cut {
   claim meets_limits(@remaining, @job)
   claim meets_shear_limit(@remaining, @job)
 
-pub fn Cut.of(section: Section, removed: [Cell], job: Job) -> Cut? {
+// Similar cuts are checked sooner if they share their `hints`, which never change the answer.
+pub fn Cut.of(section: Section, removed: [Cell], job: Job, edit hints: Hints) -> Cut? {
   claim (result is not none) == is_safe(section.minus(removed), job)
   claim if result is some(cut) {
     cut.job == job and cut.removed == removed and cut.remaining == section.minus(removed)
@@ -27,7 +29,7 @@ pub fn Cut.of(section: Section, removed: [Cell], job: Job) -> Cut? {
   remaining = section.minus(removed)
   if not allows(idle, Inertia.of(remaining), job) { return none }
   if not is_strong_enough(remaining, job) or not holds_together(remaining) { return none }
-  if not copes_with_shear(remaining, job) { return none }
+  if not copes_with_shear(remaining, job, edit hints) { return none }
   Cut { job, removed, remaining }
 }
 

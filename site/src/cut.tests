@@ -79,6 +79,15 @@ test "the model agrees with the figures and the verdict for any design" (seed: u
   }
 }
 
+test "hints that are left over from other designs don't change what's safe" (seeds: [u64; 4]) {
+  var hints = Hints()
+  for seed in seeds {
+    Design { section, job, .. } = Design.drawn(seed)
+    is_allowed = Cut.of(section, [], job, edit hints) is not none
+    expect is_allowed == (Model.of(section.cells, job).usage(job) <= 1.0)
+  }
+}
+
 // Returns the model of the lightest arm in the plan, if there is one.
 fn check_plan(design: Design) -> Model? {
   Design { section, kept, job, approach, is_mirrored } = design

@@ -1,4 +1,7 @@
+import ./cut { Cut }
+import ./flow { Hints }
 import ./grid { Cell, all_cells }
+import ./job { Job }
 import ./section { Section }
 
 pub fn cell(column: Int, row: Int) -> Cell { Cell { column, row } }
@@ -10,6 +13,11 @@ pub fn drawn(rows: [Str]) -> Section {
 
 pub fn bar(width: Int, height: Int) -> Section {
   Section.of(all_cells.filter(it => it.column < width and it.row < height))
+}
+
+pub fn can_cut(section: Section, removed: [Cell], job: Job) -> Bool {
+  var hints = Hints()
+  Cut.of(section, removed, job, edit hints) is not none
 }
 
 // Draws a section, without the empty grid around it.

@@ -1,6 +1,5 @@
-import ./cut { Cut }
 import ./grid { Cell }
-import ./helpers { bar }
+import ./helpers { bar, can_cut }
 import ./job { DeflectionLimit, StressLimit, megapascal, millimeter, newton }
 
 // A steel bar of 30 × 60 mm has a stress of exactly 54 MPa here, and sags by exactly 3 mm from
@@ -27,8 +26,8 @@ test "a section that's exactly at a limit passes, and one pascal or nanometer ov
 
 test "a cut may leave an arm exactly at its deflection limit, but not a nanometer over" {
   (section, edge) = (bar(4, 6), bar(1, 6).cells)
-  expect Cut.of(section, edge, Job { ..tight_job, deflection_limit: 3_010_530 }) is not none
-  expect Cut.of(section, edge, Job { ..tight_job, deflection_limit: 3_010_529 }) is none
+  expect can_cut(section, edge, Job { ..tight_job, deflection_limit: 3_010_530 })
+  expect not can_cut(section, edge, Job { ..tight_job, deflection_limit: 3_010_529 })
 }
 
 test "the verdicts agree with the figures that are shown" (first: Cell, others: List<Cell>) {

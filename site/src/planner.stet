@@ -2,6 +2,7 @@
 // finds a light section, which may not be the lightest.
 import json { Json }
 import ./cut { Cut, is_safe }
+import ./flow { Hints }
 import ./grid { Cell }
 import ./job { Job }
 import ./mirror { Mirror, mirrors_of }
@@ -53,7 +54,8 @@ pub fn plan(section: Section, kept: [Cell], job: Job, approach: Approach) -> Lis
   claim terminates
 
   prove section.minus([]) == section
-  if Cut.of(section, [], job) is none { return [] }
+  var hints = Hints()
+  if Cut.of(section, [], job, edit hints) is none { return [] }
   removable = removable_metal(section, kept, approach)
   cuts = search(section, removable, job, approach.method == :hollow)
   prove every cut in cuts {

@@ -1,7 +1,7 @@
 // A seam is the joints round some part of a section. They carry all of that part's pull, as shear.
 // flow.stet looks for a seam that's too busy, and this checks whatever it answers.
 import ./bending { Pattern }
-import ./flow { Flows, share_out }
+import ./flow { Flows, Hints, share_out }
 import ./grid { Cell, Mask, grid_size }
 import ./section { Section }
 import ./statics { lever_at }
@@ -45,27 +45,27 @@ pub spec fn Seam.is_worst(self, cells: [Cell]) -> Bool {
     and (self == idle or (@pull > 0 and any part: Mask { @is_round(part, cells) }))
 }
 
-// Each seam that a search for a flow finds has fewer joints than the one before, and the grid has
-// fewer than this.
+// Apart from one that's hinted at, each seam that's found has fewer joints than the one before, and
+// the grid has fewer than this.
 pub const most_searches = 2 * grid_size * grid_size
 
 pub fn worst_seam(section: Section, pattern: Pattern) -> Seam {
   proved require pattern == Pattern.of(section)
   claim result.is_worst(section.cells)
 
-  var seam = idle
+  var seam = idle, hints = Hints()
   for _ in 0..most_searches {
     invariant seam == idle
       or (seam.pull > 0 and any part: Mask { seam.is_round(part, section.cells) })
 
-    seam = seam.beaten_in(section, pattern) else return seam
+    seam = seam.beaten_in(section, pattern, edit hints) else return seam
   }
 
   panic("a seam can't have more joints than the grid")
 }
 
 // Returns a seam of the section that has more pull on each joint than this one, if there is one.
-pub fn Seam.beaten_in(self, section: Section, pattern: Pattern) -> Seam? {
+pub fn Seam.beaten_in(self, section: Section, pattern: Pattern, edit hints: Hints) -> Seam? {
   proved require pattern == Pattern.of(section)
   claim if result is some(busier) {
     (any part: Mask { busier.is_round(part, section.cells) })
@@ -79,7 +79,7 @@ pub fn Seam.beaten_in(self, section: Section, pattern: Pattern) -> Seam? {
   var pulls = List.filled(grid_size * grid_size, 0)
   for cell in cells { pulls[cell.index()] = pattern.lever(cell) * @joints }
 
-  match share_out(section, pulls, @pull) {
+  match share_out(section, pulls, @pull, edit hints) {
     :carried(flows) => {
       if not balances(section, pulls, flows, @pull) { panic("the flows carry every pull") }
       prove every part: Mask { total(part, cells, pulls) == pull_of(part, cells) * @joints } by {

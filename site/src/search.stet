@@ -1,5 +1,6 @@
 // Removes groups of twins, the laziest first, for as long as the arm stays safe.
 import ./cut { Cut, is_safe }
+import ./flow { Hints }
 import ./grid { Cell, grid_size }
 import ./job { Job }
 import ./mirror { Mirror, symmetry_stops_drift }
@@ -19,7 +20,7 @@ pub fn search(section: Section, removable: Section, job: Job, is_outward: Bool) 
   claim goes_deeper(result)
 
   // A cell that holds others on may come free once they've gone, so go round until none does.
-  var cuts = List<Cut>(), removed = List<Cell>()
+  var cuts = List<Cut>(), removed = List<Cell>(), hints = Hints()
   loop {
     invariant goes_deeper(cuts)
     invariant removed == (cuts.last()?.removed else [])
@@ -49,7 +50,7 @@ pub fn search(section: Section, removable: Section, job: Job, is_outward: Bool) 
       }
 
       proof removes_in_two_steps(section.cells, removed, twins)
-      cuts.push(Cut.of(section, copy removed + twins, job) else continue)
+      cuts.push(Cut.of(section, copy removed + twins, job, edit hints) else continue)
       removed.extend(twins)
     }
 

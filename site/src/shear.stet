@@ -3,6 +3,7 @@
 // the usual VQ/It, across whichever seam has the most.
 import big { Integer }
 import ./bending { Arm, Pattern }
+import ./flow { Hints }
 import ./grid { Mask }
 import ./inertia { Inertia }
 import ./job { Job, unit_pressure }
@@ -47,7 +48,7 @@ pub fn bears_shear(arm: Arm) -> Bool {
 
 // Shear counts toward two limits. This decides both without finding the worst seam, which would be
 // too slow for every cut that a plan tries.
-pub fn copes_with_shear(section: Section, job: Job) -> Bool {
+pub fn copes_with_shear(section: Section, job: Job, edit hints: Hints) -> Bool {
   spec moments = Moments.of(section.cells)
   proved require ends_within(0, 1, moments, job)
   claim result == (meets_shear_limit(section, job) and meets_deflection_limit(section, job))
@@ -59,7 +60,7 @@ pub fn copes_with_shear(section: Section, job: Job) -> Bool {
     invariant safe.joints > 0 and holds(safe.pull, safe.joints, moments, job)
     invariant ends_within(safe.pull, safe.joints, moments, job)
 
-    busier = safe.beaten_in(section, pattern) else {
+    busier = safe.beaten_in(section, pattern, edit hints) else {
       proof unbeaten_decides(safe, section, job)
       proof unbeaten_ends_within(safe, section, job)
       return true
@@ -68,6 +69,9 @@ pub fn copes_with_shear(section: Section, job: Job) -> Bool {
     if not keeps_limits(busier, pattern.inertia, job) { return false }
     proof needs_a_joint(busier, moments, job)
     safe = busier
+
+    // The next search has no strength to spare, and hints would only slow it down.
+    hints = Hints()
   }
 
   panic("a seam can't have more joints than the grid")

@@ -1,6 +1,5 @@
-import ./cut { Cut }
 import ./grid { Cell }
-import ./helpers { bar, drawn }
+import ./helpers { bar, can_cut, drawn }
 import ./job { millimeter, newton }
 import ./pieces { holds_together }
 
@@ -37,7 +36,7 @@ test "a fin that hangs from one flange doesn't share the web's shear" {
     "#########",
   ])
   stubby_job = Job { ..heavy_job, length: 50 * millimeter, load: 50_000 * newton }
-  expect Cut.of(bar(9, 7), bar(9, 7).minus(finned.cells).cells, stubby_job) is none
+  expect not can_cut(bar(9, 7), bar(9, 7).minus(finned.cells).cells, stubby_job)
   expect shear_in(finned, stubby_job).is_near(85.32e6, 0.01e6)
 }
 
@@ -70,8 +69,8 @@ test "the shear limit is kept to the pascal" {
   expect not bears_shear(arm_of(bar(5, 6), Job { ..heavy_job, stress_limit: 32_042_939 }))
 
   stub = Job { ..heavy_job, length: 10 * millimeter }
-  expect Cut.of(bar(5, 6), [], Job { ..stub, stress_limit: 32_042_940 }) is not none
-  expect Cut.of(bar(5, 6), [], Job { ..stub, stress_limit: 32_042_939 }) is none
+  expect can_cut(bar(5, 6), [], Job { ..stub, stress_limit: 32_042_940 })
+  expect not can_cut(bar(5, 6), [], Job { ..stub, stress_limit: 32_042_939 })
 }
 
 test "a single row has no web to shear" {
