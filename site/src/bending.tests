@@ -1,3 +1,4 @@
+import ./designs { Design }
 import ./helpers { bar, cell, drawn }
 import ./job { millimeter, newton }
 
@@ -47,6 +48,16 @@ test "moving a shape changes no deflection or stress" (first: Cell, others: List
   expect moved.deflection() == arm.deflection()
   expect moved.section.cells.map(it => moved.stress(it))
     == arm.section.cells.map(it => arm.stress(it))
+}
+
+// Scattered cells, as above, seldom have a shear to compare.
+test "moving a shape that's in one piece changes neither part of its sag" (seed: u64) {
+  section = Design.drawn(seed).section
+  bounds = section.bounds() else panic("it's empty")
+  arm = arm_of(section)
+  moved = arm_of(section.moved(31 - bounds.right, -bounds.top) else panic("it fits"))
+  expect arm.sag_from_shear() is some(sag) and moved.sag_from_shear() == sag
+  expect moved.deflection() == arm.deflection()
 }
 
 test "the full grid doesn't overflow" {

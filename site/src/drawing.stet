@@ -3,6 +3,7 @@ import ./cut { Cut, is_safe }
 import ./grid { Cell, grid_size }
 import ./inertia { Inertia, moving_keeps_stiffness }
 import ./job { Job }
+import ./seam { has_same_shear, moving_keeps_shear }
 import ./section { Section, is_shift }
 
 // `kept` is the metal that no suggestion may remove, such as a face that's bolted to something.
@@ -71,6 +72,7 @@ pub fn Drawing.painted(self, cells: [Cell], ink: Ink) -> Drawing {
 // Moves the shape as far as it can go without leaving the grid.
 pub fn Drawing.moved(self, right: Int, down: Int) -> Drawing {
   claim Inertia.of(result.metal) == Inertia.of(@metal)
+  claim has_same_shear(@metal, result.metal)
   claim never panics
 
   // The metal and the kept cells go together.
@@ -89,11 +91,9 @@ pub fn Drawing.moved(self, right: Int, down: Int) -> Drawing {
   across = right.clamp(-bounds.left, grid_size - 1 - bounds.right)
   along = down.clamp(-bounds.top, grid_size - 1 - bounds.bottom)
   proof moving_keeps_stiffness(@metal, across, along)
-  Drawing {
-    ..self,
-    metal: @metal.moved(across, along) else panic("the move was limited to the grid"),
-    kept: @kept.moved(across, along) else panic("only metal is kept"),
-  }
+  metal = @metal.moved(across, along) else panic("the move was limited to the grid")
+  proof moving_keeps_shear(@metal, metal, across, along)
+  Drawing { ..self, metal, kept: @kept.moved(across, along) else panic("only metal is kept") }
 }
 
 // How far metal that spans the lines `first` to `last` goes: all the way, or else up to the edge.

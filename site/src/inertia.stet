@@ -92,13 +92,19 @@ pub fn Inertia.determinant(self) -> Int {
   @vertical * @sideways - @product * @product
 }
 
-// Every stiffness and deflection is worked out from an Inertia, which knows nothing of where the
+// Every stiffness is worked out from an Inertia, which knows nothing of where the
 // section is.
 pub proof fn moving_keeps_stiffness(section: Section, right: Int, down: Int) {
   claim if section.moved(right, down) is some(moved) { Inertia.of(moved) == Inertia.of(section) }
+  claim if section.moved(right, down) is some(moved) {
+    Moments.of(moved.cells) == Moments.of(section.cells)
+  }
 
   if section.moved(right, down) is some(moved) {
     shifted_sums(section.cells, moved.cells, right, down)
+    prove Inertia.of(moved) == Inertia.of(section)
+    divides_evenly(section.cells)
+    divides_evenly(moved.cells)
   }
 }
 

@@ -3,7 +3,8 @@
 import ./bending { Pattern }
 import ./flow { Flows, Hints, share_out }
 import ./grid { Cell, Mask, grid_size }
-import ./section { Section }
+import ./moments { Moments }
+import ./section { Section, is_shift }
 import ./statics { lever_at }
 
 part proofs/seam
@@ -43,6 +44,35 @@ pub spec fn Seam.is_unbeaten(self, cells: [Cell]) -> Bool {
 pub spec fn Seam.is_worst(self, cells: [Cell]) -> Bool {
   @is_unbeaten(cells)
     and (self == idle or (@pull > 0 and any part: Mask { @is_round(part, cells) }))
+}
+
+// Their worst seams have the same pull on each joint.
+pub spec fn has_same_shear(before: Section, after: Section) -> Bool {
+  every a: Seam {
+    every b: Seam {
+      if a.is_worst(before.cells) and b.is_worst(after.cells) {
+        a.pull * b.joints == b.pull * a.joints
+      }
+    }
+  }
+}
+
+pub proof fn moving_keeps_shear(before: Section, after: Section, right: Int, down: Int) {
+  require is_shift(before.cells, after.cells, right, down)
+  require Moments.of(before.cells) == Moments.of(after.cells)
+  claim has_same_shear(before, after)
+
+  prove every seam: Seam {
+    if seam.is_unbeaten(before.cells) { seam.is_unbeaten(after.cells) }
+  } by {
+    stays_unbeaten(seam, before, after, right, down)
+  }
+
+  prove every seam: Seam {
+    if seam.is_unbeaten(after.cells) { seam.is_unbeaten(before.cells) }
+  } by {
+    stays_unbeaten(seam, after, before, -right, -down)
+  }
 }
 
 // Apart from one that's hinted at, each seam that's found has fewer joints than the one before, and
