@@ -1,4 +1,4 @@
-import test_tabs { BrowserTab, css, open_tab }
+import test_tabs { BrowserTab, css, open_tab, wait }
 import ./page_helpers { begin_drag, enter, metal_count, paint }
 
 with test_tabs
@@ -157,4 +157,27 @@ test "a tee that's kept on one side still sags straight down after its cut" {
   expect hatched_count(tab) > 20
   tab.click(css("#lighten .primary"))
   expect tab.texts(css("#results dd"))[2] == "none" and tab.is_visible("Within limits")
+}
+
+test "a click that also applies a new limit shows the new cut, and the next click takes it" {
+  tab = open_tab("/")
+  tab.click("Cut anywhere")
+  before = hatched_count(tab)
+  tab.type("Deflection limit", "3")
+  tab.click("Remove {before} cells")
+  (path, count) = (hatching(tab), hatched_count(tab))
+  expect metal_count(tab) == 384 and tab.value("Deflection limit") == "3" and count > before
+
+  wait(1s)
+  tab.click("Remove {count} cells")
+  expect metal_under(tab, path) == List.filled(count, false) and metal_count(tab) == 384 - count
+}
+
+test "a click that applies an entry still removes the cut, if the hatching stays as it was" {
+  tab = open_tab("/")
+  tab.click("Cut anywhere")
+  count = hatched_count(tab)
+  tab.type("Stress limit", "120")
+  tab.click("Remove {count} cells")
+  expect metal_count(tab) == 384 - count and tab.value("Stress limit") == "120"
 }
