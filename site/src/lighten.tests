@@ -1,5 +1,6 @@
 import test_tabs { BrowserTab, css, open_tab, wait }
 import ./page_helpers { begin_drag, enter, metal_count, paint }
+import ./setting { Setting }
 
 with test_tabs
 
@@ -180,4 +181,56 @@ test "a click that applies an entry still removes the cut, if the hatching stays
   tab.type("Stress limit", "120")
   tab.click("Remove {count} cells")
   expect metal_count(tab) == 384 - count and tab.value("Stress limit") == "120"
+}
+
+const remove = "#lighten .primary"
+
+test "whichever entry a press of Remove applies, it takes the cells hatched before it, or none" {
+  set_time_limit(120s)
+  tab = open_tab("/")
+  (setting, changes_hatching) = (each(Setting.all), each(false, true))
+  amount = tab.value(setting.label).to_float() else panic("it's a number")
+  factor = if not changes_hatching { 1.0001 } else if setting == :stress_limit { 0.2 } else { 1.1 }
+  (path, count) = (hatching(tab), hatched_count(tab))
+
+  tab.type(setting.label, (amount * factor).to_fixed(4))
+  if each(true, false) { tab.tap(css(remove)) } else { click_by_hand(tab, css(remove)) }
+  expect tab.value(setting.label).to_float() is some(entry) and entry.is_near(amount * factor, 1e-6)
+  if changes_hatching {
+    expect metal_count(tab) == 384 and hatched_count(tab) > 0 and hatching(tab) != path
+  } else {
+    expect metal_count(tab) == 384 - count
+  }
+}
+
+fn click_by_hand(tab: BrowserTab, target: Str) {
+  tab.point_at(target, 10.0, 10.0)
+  tab.pointer_down()
+  tab.pointer_up()
+}
+
+// The board loses the focus, which drops the stroke, so the button is enabled by the time it's let
+// go.
+test "a press of Remove that ends a keyboard's stroke takes nothing" {
+  tab = open_tab("/")
+  tab.resize(1280, 1200)
+  tab.press_in(css("#board"), "space")
+  expect hatched_count(tab) == 0
+
+  (panel, button) = (tab.bounding_box(css("#lighten")), tab.bounding_box(css(remove)))
+  tab.point_at(css("#lighten"), button.x - panel.x + 10.0, button.y - panel.y + 10.0)
+  tab.pointer_down()
+  tab.pointer_up()
+  expect metal_count(tab) == 384 and hatched_count(tab) == 220
+}
+
+test "the keyboard takes the cut that's shown, even after a pointer was dragged off Remove" {
+  tab = open_tab("/")
+  tab.point_at(css(remove), 10.0, 10.0)
+  tab.pointer_down()
+  tab.point_at(css("h1"), 10.0, 10.0)
+  tab.pointer_up()
+  enter(tab, "Deflection limit", "2.5")
+  tab.press_in(css(remove), each("enter", "space"))
+  expect metal_count(tab) == 384 - 240
 }
