@@ -2,6 +2,7 @@
 import ./bending { Arm }
 import ./comparison { Comparison }
 import ./cut { Cut }
+import ./grid { Cell }
 import ./planner { Approach, Method }
 import ./suggestion
 import ./verdict { Verdict }
@@ -33,16 +34,7 @@ pub view Lighten(on.preview) {
       />
     }
     <div class="row">
-      if suggestion.cut is some(offered) {
-        // The second half of a double click would accept a further cut that nobody had seen.
-        <button
-          class="primary"
-          disabled={suggestion.marked.is_empty()}
-          on.click={if event.click_count < 2 { suggestion.accept() }}
-        >
-          "Remove {offered.removed.size.with_noun("cell", "cells")}"
-        </button>
-      }
+      if suggestion.cut is some(offered) { <RemoveButton count={offered.removed.size}/> }
       if workshop.sketch.uncut is not none {
         <button class="link" on.click={if event.click_count < 2 { workshop.forget_original() }}>
           "Make this the original"
@@ -50,6 +42,26 @@ pub view Lighten(on.preview) {
       }
     </div>
   </section>
+}
+
+view RemoveButton(count: Int) {
+  // What was hatched as the press began. The press then takes the focus, which may apply an entry
+  // or drop a stroke, and so change the hatching before the click. A script's click has no press.
+  var seen: List<Cell>? = none
+
+  // The second half of a double click would accept a further cut that nobody had seen.
+  <button
+    class="primary"
+    disabled={suggestion.marked.is_empty()}
+    on.pointerdown={@seen = suggestion.marked}
+    on.keydown={@seen = suggestion.marked}
+    on.click={
+      if event.click_count < 2 { suggestion.accept(@seen else suggestion.marked) }
+      @seen = none
+    }
+  >
+    "Remove {count.with_noun("cell", "cells")}"
+  </button>
 }
 
 view ApproachPicker(approach: Approach) {

@@ -2,6 +2,7 @@
 import ./bending { Arm }
 import ./cut { Cut }
 import ./easel
+import ./grid { Cell }
 import ./planner { is_free, plan }
 import ./workshop
 
@@ -54,12 +55,24 @@ pub fn set_steps(count: Steps) {
   @wanted_steps = if count < @cuts.size { count } else { none }
 }
 
-pub fn accept() {
+// `seen` is what was hatched before Remove was pressed.
+pub fn accept(seen: [Cell]) {
   // Remove takes just what's hatched, and leaves an arm that's safe for the job on the page.
   claim before workshop.redraw(next) { next.is_cut_from(workshop.sketch, @marked, workshop.job) }
-  claim if not (old @marked).is_empty() { workshop.redraw called }
+
+  // That's just what was seen too, or else it takes nothing. It never refuses what was seen.
+  claim before workshop.redraw(next) { next.is_cut_from(workshop.sketch, seen, workshop.job) }
+  claim if not (old @marked).is_empty() and are_same(old @marked, seen) { workshop.redraw called }
 
   chosen = hatched_cut() else return
+  if not are_same(chosen.removed, seen) { return }
   workshop.redraw(workshop.sketch.after(chosen))
   @wanted_steps = none
+}
+
+// A new plan may come to the same cells in another order.
+fn are_same(first: [Cell], second: [Cell]) -> Bool {
+  claim result == every cell: Cell { first.has(cell) == second.has(cell) }
+
+  first.all(cell => second.has(cell)) and second.all(cell => first.has(cell))
 }
