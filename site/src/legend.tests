@@ -1,4 +1,10 @@
+import json
 import test_tabs { BrowserTab, css, open_tab }
+import ./heat { Measure }
+import ./job { Job }
+import ./model { Model }
+import ./saved { SavedDrawing }
+import ./section { Section }
 
 with test_tabs
 
@@ -22,4 +28,40 @@ test "a tee has less tension than compression, and the other way round when it's
   for _ in 0..2 { tab.click("Turn") }
   expect labels(tab) == ["Compression 17.3 MPa", "Tension 33.1 MPa"]
   expect strip_ends(tab) == [color_of(tab, 15, 28), color_of(tab, 15, 3)]
+}
+
+// A figure has three digits or more, and a color is rounded.
+fn check_legend(tab: BrowserTab, cells: [Cell]) {
+  model = Model.of(cells, Job {})
+  for end, sign in [-1.0, 1.0] {
+    words = labels(tab)[end].split(' ').list()
+    shown = words[1].replace(",", "").to_float() else panic("it's a number")
+    expect words[0] == if sign < 0.0 { "Compression" } else { "Tension" }
+    expect (shown * 1e6).is_near(model.greatest(sign), 0.005 * model.greatest(sign))
+
+    level = (sign * model.greatest(sign) / model.stress() + 1.0) / 2.0
+    colors = [level - 1e-9, level + 1e-9].map(it => Measure.stress.color(it))
+    expect colors.any(it => strip_ends(tab)[end] == "rgb({it.red} {it.green} {it.blue})")
+  }
+}
+
+// This includes a single row, where every cell has both kinds.
+test "each end of the legend is the greatest stress of its kind" (first: Cell, others: List<Cell>) {
+  set_time_limit(120s)
+  cells = Section.of(others).plus([first]).cells
+  tab = open_tab("/")
+  tab.store(:local, "drawing", json.encode(SavedDrawing { metal: cells }))
+  check_legend(tab, cells)
+}
+
+test "the legend follows the section after the cut, when that's the one that's shown" {
+  tab = open_tab("/")
+  for choice in ["Tee", "Cut anywhere"] { tab.click(choice) }
+  uncut = labels(tab)
+  tab.click("Stress after the cut")
+  previewed = labels(tab)
+  tab.click(css("#lighten .primary"))
+  tab.click("Stress")
+  expect labels(tab) == previewed and previewed != uncut
+  check_legend(tab, json.decode<SavedDrawing>(tab.stored(:local, "drawing") else "").metal)
 }

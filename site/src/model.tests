@@ -66,10 +66,24 @@ pub fn Model.tension(self, cell: Cell, right: F64 = 0.0, down: F64 = 0.0) -> F64
     * (@sin * (x * @cos + y * @sin) / @first + @cos * (y * @cos - x * @sin) / @second)
 }
 
+const corners = [(-0.5, -0.5), (0.5, -0.5), (-0.5, 0.5), (0.5, 0.5)]
+
 pub fn Model.stress_in(self, cell: Cell) -> F64 {
   var peak = 0.0
-  for (right, down) in [(-0.5, -0.5), (0.5, -0.5), (-0.5, 0.5), (0.5, 0.5)] {
+  for (right, down) in corners {
     peak = max(peak, @tension(cell, right: right, down: down).abs())
+  }
+
+  peak
+}
+
+// The greatest tension at any corner if `sign` is 1, or the greatest compression if it's −1.
+pub fn Model.greatest(self, sign: F64) -> F64 {
+  var peak = 0.0
+  for cell in @cells {
+    for (right, down) in corners {
+      peak = max(peak, sign * @tension(cell, right: right, down: down))
+    }
   }
 
   peak
