@@ -45,9 +45,12 @@ pub fn Pattern.lever(self, cell: Cell) -> Int {
 pub fn Pattern.corner_lever(self, cell: Cell) -> Int {
   claim never panics
 
-  @lever(cell).abs()
-    + (@inertia.count * @inertia.product).abs()
-    + (@inertia.count * @inertia.sideways).abs()
+  @lever(cell).abs() + @rise_to_corner()
+}
+
+// The most that the lever changes between the middle of a cell and a corner.
+fn Pattern.rise_to_corner(self) -> Int {
+  (@inertia.count * @inertia.product).abs() + (@inertia.count * @inertia.sideways).abs()
 }
 
 // The energy that a cell stores as the arm bends, where 1 is the average cell's. All cells weigh
@@ -127,6 +130,15 @@ pub fn Arm.stress(self, cell: Cell) -> F64 {
 pub fn Arm.peak_stress(self) -> F64 {
   levers = @section.cells.map(cell => @pattern.corner_lever(cell))
   @stress_for(levers.max() else panic("an arm has some metal"))
+}
+
+// The greatest compression, which is negative, and the greatest tension. They go by the corners,
+// since a cell on the line of no stress has both.
+pub fn Arm.stress_range(self) -> (F64, F64) {
+  levers = @section.cells.map(cell => @pattern.lever(cell))
+  lowest = levers.min() else panic("an arm has some metal")
+  highest = levers.max() else panic("an arm has some metal")
+  (@stress_for(lowest - @pattern.rise_to_corner()), @stress_for(highest + @pattern.rise_to_corner()))
 }
 
 fn Arm.stress_for(self, lever: Int) -> F64 {

@@ -29,13 +29,27 @@ fn mix(from: Int, to: Int, part: F64) -> Int {
   (F64(from) + F64(to - from) * part).round().to_int_clamped(0, 255)
 }
 
+// No stress is at the middle of the ramp, so only the greater kind reaches its end.
+fn stress_level(stress: F64, peak: F64) -> F64 { (stress / peak + 1.0) / 2.0 }
+
+// The colors for a legend, in even steps from one of its ends to the other.
+pub fn strip(arm: Arm, measure: Measure, count: Int) -> List<Color> {
+  ((compression, tension), peak) = (arm.stress_range(), arm.peak_stress())
+  (from, to) = match measure {
+    :stress => (stress_level(compression, peak), stress_level(tension, peak))
+    :work => (0.0, 1.0)
+  }
+
+  List.filled_by(count, step => measure.color(from + (to - from) * F64(step) / F64(count - 1)))
+}
+
 pub data Patch { cell: Cell, color: Color }
 
 pub fn patches(arm: Arm, measure: Measure) -> List<Patch> {
   (peak_stress, peak_work) = (arm.peak_stress(), arm.peak_work())
   arm.section.cells.map(cell => {
     level = match measure {
-      :stress => (arm.stress(cell) / peak_stress + 1.0) / 2.0
+      :stress => stress_level(arm.stress(cell), peak_stress)
       :work => arm.pattern.work(cell) / peak_work
     }
 

@@ -1,27 +1,26 @@
 // What the board's colors mean.
 import ./bending { Arm }
 import ./grid { Cell }
-import ./heat { Measure }
+import ./heat { Measure, strip }
 import ./units { Units, figure }
 
 const swatches = 40
 
 pub view Legend(arm: Arm, measure: Measure, units: Units) {
-  live peak = units.show(:stress, arm.peak_stress())
+  (compression, tension) = arm.stress_range()
 
   <div class="legend hint">
     <span>
-      if measure == :stress { "Compression {@peak}" } else { "Idle" }
+      if measure == :stress { "Compression {units.show(:stress, -compression)}" } else { "Idle" }
     </span>
     <svg viewBox="0 0 {swatches} 1" preserveAspectRatio="none" aria-hidden="true">
-      for step in 0..swatches {
-        color = measure.color(F64(step) / F64(swatches - 1))
+      for step, color in strip(arm, measure, swatches) key step {
         <rect x={step} width="2" height="1" fill="rgb({color.red} {color.green} {color.blue})"/>
       }
     </svg>
     <span>
       if measure == :stress {
-        "Tension {@peak}"
+        "Tension {units.show(:stress, tension)}"
       } else {
         "{figure(arm.peak_work())} × the average cell's work"
       }

@@ -1,6 +1,7 @@
 import json
 import test_tabs { BrowserTab, css, open_tab }
 import ./heat { Measure }
+import ./helpers { drawn }
 import ./job { Job }
 import ./model { Model }
 import ./saved { SavedDrawing }
@@ -45,13 +46,19 @@ fn check_legend(tab: BrowserTab, cells: [Cell]) {
   }
 }
 
-// This includes a single row, where every cell has both kinds.
+fn check_legend_for(section: Section) {
+  tab = open_tab("/")
+  tab.store(:local, "drawing", json.encode(SavedDrawing { metal: section.cells }))
+  check_legend(tab, section.cells)
+}
+
+test "the legend is right for a small L, and for one row, whose every cell has both kinds" {
+  check_legend_for(each(drawn(["##", "#"]), drawn(["#####"])))
+}
+
 test "each end of the legend is the greatest stress of its kind" (first: Cell, others: List<Cell>) {
   set_time_limit(120s)
-  cells = Section.of(others).plus([first]).cells
-  tab = open_tab("/")
-  tab.store(:local, "drawing", json.encode(SavedDrawing { metal: cells }))
-  check_legend(tab, cells)
+  check_legend_for(Section.of(others).plus([first]))
 }
 
 test "the legend follows the section after the cut, when that's the one that's shown" {
