@@ -234,3 +234,18 @@ test "the keyboard takes the cut that's shown, even after a pointer was dragged 
   tab.press_in(css(remove), each("enter", "space"))
   expect metal_count(tab) == 384 - 240
 }
+
+test "erasing all the metal drops the original, and Undo brings back both" {
+  tab = open_tab("/")
+  tab.click("Remove 220 cells")
+  for choice in ["Box", "Erase"] { tab.click(choice) }
+  paint(tab, (0, 0), (31, 31))
+  tab.click("Metal")
+  paint(tab, (6, 1), (25, 30))
+  expect comparison_in(tab)[..2] == ["Weight", "2.59 kg"]
+  expect not tab.is_visible("Make this the original")
+
+  for _ in 0..2 { tab.click("Undo") }
+  expect metal_count(tab) == 384 - 220 and comparison_in(tab)[..2] == ["Weight", "1.66 kg"]
+  expect tab.is_visible("Make this the original")
+}
