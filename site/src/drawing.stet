@@ -16,6 +16,9 @@ pub type Drawing {
   // Only metal is kept.
   claim every cell in @kept.cells { @metal.has(cell) }
 
+  // The original goes with the last of the metal, so a new shape is never compared with it.
+  claim if @metal.is_empty() { @uncut is none }
+
 pub fn Drawing.of(metal: Section, uncut: Section? = none) -> Drawing {
   claim result.metal == metal and result.kept.is_empty() and result.uncut == uncut
 
