@@ -20,9 +20,10 @@ pub type Drawing {
   claim if @metal.is_empty() { @uncut is none }
 
 pub fn Drawing.of(metal: Section, uncut: Section? = none) -> Drawing {
-  claim result.metal == metal and result.kept.is_empty() and result.uncut == uncut
+  claim result.metal == metal and result.kept.is_empty()
+  claim if not metal.is_empty() { result.uncut == uncut }
 
-  Drawing { metal, kept: Section.of([]), uncut }
+  Drawing { metal, kept: Section.of([]), uncut: if metal.is_empty() { none } else { uncut } }
 }
 
 // The section that a lighter one is compared with.
@@ -63,11 +64,11 @@ pub fn Drawing.painted(self, cells: [Cell], ink: Ink) -> Drawing {
       == if cells.has(cell) { ink == :keep and @metal.has(cell) } else { @kept.has(cell) }
   }
 
-  claim result.uncut == @uncut
+  claim if not result.metal.is_empty() { result.uncut == @uncut }
 
   match ink {
     :metal => Drawing { ..self, metal: @metal.plus(cells), kept: @kept.minus(cells) }
-    :erase => Drawing { ..self, metal: @metal.minus(cells), kept: @kept.minus(cells) }
+    :erase => Drawing { ..Drawing.of(@metal.minus(cells), uncut: @uncut), kept: @kept.minus(cells) }
     :keep => Drawing { ..self, kept: @kept.plus(cells.filter(cell => @metal.has(cell))) }
   }
 }

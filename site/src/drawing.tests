@@ -9,6 +9,13 @@ test "only metal can be kept, and painting or erasing it releases it" {
   expect hook().painted([cell(0, 0)], each(Ink.metal, Ink.erase)).kept.is_empty()
 }
 
+test "the original stays until the last of the metal is erased" {
+  original = drawn(["###"])
+  trimmed = Drawing.of(drawn(["##"]), uncut: original).painted([cell(0, 0)], :erase)
+  expect trimmed.uncut == original
+  expect trimmed.painted([cell(1, 0)], :erase).uncut is none
+}
+
 test "a move stops at the edge, and takes the kept cells along" {
   moved = hook().moved(99, -99)
   expect picture(moved.metal) == ["#.", "#.", "##"]

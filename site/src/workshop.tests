@@ -37,6 +37,15 @@ test "damaged saves do no harm" {
   expect tab.attribute(css(".kept"), "d") == ""
 }
 
+test "a save that has an original but no metal opens without the original" {
+  tab = open_tab("/")
+  tab.store(:local, "drawing", `{"metal": [], "uncut": [{"column": 1, "row": 1}]}`)
+  tab.reload()
+  tab.press_in(css("#board"), "space")
+  tab.press("space")
+  expect metal_count(tab) == 1 and tab.count(css(".comparison")) == 0
+}
+
 test "the page still works when nothing can be saved" {
   tab = open_tab("/")
   tab.set_storage_full(true)
