@@ -138,7 +138,10 @@ pub fn Arm.stress_range(self) -> (F64, F64) {
   levers = @section.cells.map(cell => @pattern.lever(cell))
   lowest = levers.min() else panic("an arm has some metal")
   highest = levers.max() else panic("an arm has some metal")
-  (@stress_for(lowest - @pattern.rise_to_corner()), @stress_for(highest + @pattern.rise_to_corner()))
+  (
+    @stress_for(lowest - @pattern.rise_to_corner()),
+    @stress_for(highest + @pattern.rise_to_corner()),
+  )
 }
 
 fn Arm.stress_for(self, lever: Int) -> F64 {
