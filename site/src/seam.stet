@@ -62,6 +62,7 @@ pub proof fn moving_keeps_shear(before: Section, after: Section, right: Int, dow
   require Moments.of(before.cells) == Moments.of(after.cells)
   claim has_same_shear(before, after)
 
+  // A move can be undone, so a seam is unbeaten in both sections or in neither.
   prove every seam: Seam {
     if seam.is_unbeaten(before.cells) { seam.is_unbeaten(after.cells) }
   } by {
@@ -85,9 +86,6 @@ pub fn worst_seam(section: Section, pattern: Pattern) -> Seam {
 
   var seam = idle, hints = Hints()
   for _ in 0..most_searches {
-    invariant seam == idle
-      or (seam.pull > 0 and any part: Mask { seam.is_round(part, section.cells) })
-
     seam = seam.beaten_in(section, pattern, edit hints) else return seam
   }
 

@@ -34,7 +34,6 @@ proof fn quieter_ends_within(pull: Int, joints: Int, seam: Seam, moments: Moment
   claim ends_within(pull, joints, moments, job)
 
   spec force = 5 * push_of(moments, job)
-  prove force * moments.sideways >= 0 and slip_of(job) >= 0
   stays_in_circle(
     seam.joints,
     force * moments.sideways * seam.joints + slip_of(job) * seam.pull,
@@ -51,8 +50,6 @@ proof fn stays_in_circle(m: Int, far: Int, n: Int, near: Int, drift: Int, radius
   require squared(far) + squared(drift * m) <= squared(radius * m)
   claim squared(near) + squared(drift * n) <= squared(radius * n)
 
-  product_grows(near * m, near * m, far * n, far * n)
   mul_monotonic(squared(far) + squared(drift * m), squared(radius * m), squared(n))
   prove (squared(near) + squared(drift * n)) * squared(m) <= squared(radius * n) * squared(m)
-  prove squared(m) > 0
 }

@@ -78,18 +78,12 @@ proof fn moves_back(before: Section, after: Section, right: Int, down: Int, part
     cell => crossing(part, cell, 1, 0, after.cells) + crossing(part, cell, 0, 1, after.cells),
     0,
   )
-  prove pull_of(earlier, before.cells) == pull_of(part, after.cells)
-  prove joints_round(earlier, before.cells, before.cells)
-    == joints_round(part, after.cells, after.cells)
 }
 
 proof fn sums_shift(before: [Cell], after: [Cell], right: Int, down: Int) {
   require is_shift(before, after, right, down)
   claim after.sum(it => it.column) == before.sum(it => it.column) + before.size * right
   claim after.sum(it => it.row) == before.sum(it => it.row) + before.size * down
-
-  sums_match(before, after, it => it.column, it => it.column, right)
-  sums_match(before, after, it => it.row, it => it.row, down)
 }
 
 proof fn crosses_alike(

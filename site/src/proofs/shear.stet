@@ -6,10 +6,7 @@ proof fn worst_decides(worst: Seam, section: Section, job: Job) {
   spec moments = Moments.of(section.cells)
   claim holds(worst.pull, worst.joints, moments, job) == meets_shear_limit(section, job)
 
-  if holds(worst.pull, worst.joints, moments, job) {
-    if worst != idle { needs_a_joint(worst, moments, job) }
-    unbeaten_decides(worst, section, job)
-  }
+  if holds(worst.pull, worst.joints, moments, job) { unbeaten_decides(worst, section, job) }
 }
 
 proof fn unbeaten_decides(seam: Seam, section: Section, job: Job) {
