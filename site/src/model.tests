@@ -233,6 +233,24 @@ pub fn has_hole(cells: [Cell]) -> Bool {
   flood(places_of(cells), 0).count(it => it) + cells.size < span * span
 }
 
+// How many pieces there are, together with the holes that each of them has.
+pub fn count_pieces_and_holes(cells: [Cell]) -> Int {
+  piece = first_piece(cells)
+  if piece.is_empty() { return 0 }
+  metal = places_of(piece)
+  var seen = copy metal, airs = 0
+  for at in 0..span * span {
+    if seen[at] { continue }
+    airs += 1
+    for other, is_reached in flood(metal, at) {
+      if is_reached { seen[other] = true }
+    }
+  }
+
+  // The open air stands for the piece itself.
+  airs + count_pieces_and_holes(cells.filter(it => not piece.has(it)))
+}
+
 // The empty places that the open air reaches.
 pub type Air { reached: List<Bool> }
 

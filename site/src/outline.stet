@@ -14,6 +14,18 @@ pub data Edge { side: Side, x: Int, y: Int }
 
 pub fn Edge.is_level(self) -> Bool { @side.down != 0 }
 
+// A grid point, where cells meet.
+pub data Node { x: Int, y: Int }
+
+// From its start to its end, an edge has its own cell on the left.
+pub fn Edge.start(self) -> Node {
+  Node { x: @x + if @side == :north { 1 } else { 0 }, y: @y + if @side == :east { 1 } else { 0 } }
+}
+
+pub fn Edge.end(self) -> Node {
+  Node { x: @x + if @side == :south { 1 } else { 0 }, y: @y + if @side == :west { 1 } else { 0 } }
+}
+
 pub fn exposed_edges(cells: [Cell]) -> List<Edge> {
   inside = Mask.of(cells)
   var edges = List<Edge>()
