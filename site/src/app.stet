@@ -1,5 +1,6 @@
 import widgets/tooltips
 import ./commands
+import ./download { Download }
 import ./easel
 import ./job_form { JobForm }
 import ./lighten { Lighten }
@@ -18,6 +19,8 @@ view Page() {
       <p class="muted">
         "Paint an arm's cross section, see how it bends, and find the metal it can do without."
       </p>
+      // Under the board, the hints that come and go would move this as it was being pressed.
+      <Download/>
     </header>
     <div class="setup">
       <StockPicker/>

@@ -59,6 +59,11 @@ pub fn Units.to_entry(self, quantity: Quantity, amount: Int) -> F64 {
   rounded(F64(amount) / @size(quantity), 6)
 }
 
+// The number to put in a file.
+pub fn Units.to_six_places(self, quantity: Quantity, amount: Int) -> Text {
+  (F64(amount) / @size(quantity)).to_fixed(6)
+}
+
 pub fn Units.from_entry(self, quantity: Quantity, entry: F64) -> Int? {
   (entry * @size(quantity)).round().to_int()
 }
