@@ -265,3 +265,38 @@ pub fn Air.is_within(self, depth: Int, cell: Cell) -> Bool {
 
   false
 }
+
+// The metal that a cut leaves, as the shop would judge it.
+pub type Part { metal: List<Bool> }
+
+pub fn Part.of(cells: [Cell]) -> Part { Part { metal: places_of(cells) } }
+
+// Empty places join the cell to each empty place that's within the wall of it, without leaving the
+// rectangle that the two span.
+pub fn Part.keeps_wall(self, wall: Int, cell: Cell) -> Bool {
+  for row in cell.row - wall..=cell.row + wall {
+    for column in cell.column - wall..=cell.column + wall {
+      if not @metal[place(column, row)] and not @joins(cell, column, row) { return false }
+    }
+  }
+
+  true
+}
+
+fn Part.joins(self, cell: Cell, column: Int, row: Int) -> Bool {
+  var reached: List<Int> = [place(cell.column, cell.row)], done = 0
+  while reached.get(done) is some(at) {
+    if at == place(column, row) { return true }
+    for step in steps {
+      (x, y) = ((at + step) % span - margin, (at + step) / span - margin)
+      is_inside = (x - column) * (x - cell.column) <= 0 and (y - row) * (y - cell.row) <= 0
+      if is_inside and not @metal[at + step] and not reached.has(at + step) {
+        reached.push(at + step)
+      }
+    }
+
+    done += 1
+  }
+
+  false
+}
