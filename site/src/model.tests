@@ -300,3 +300,46 @@ fn Part.joins(self, cell: Cell, column: Int, row: Int) -> Bool {
 
   false
 }
+
+// Some square as wide as the cutter has the cell in it, and no metal.
+pub fn Part.admits(self, cutter: Int, cell: Cell) -> Bool {
+  square(cell.column, cell.row, cutter).any(((x, y)) => {
+    square(x - cutter + 1, y - cutter + 1, cutter).all(((a, b)) => not @metal[place(a, b)])
+  })
+}
+
+fn square(left: Int, top: Int, width: Int) -> List<(Int, Int)> {
+  List.filled_by(width * width, at => (left + at % width, top + at / width))
+}
+
+// A mirror through the middle of the box round some metal. `sum` is that of the box's two ends.
+pub type Fold { is_sideways: Bool, sum: Int }
+
+fn Fold.image(self, x: Int, y: Int) -> (Int, Int) {
+  if @is_sideways { (@sum - x, y) } else { (x, @sum - y) }
+}
+
+// The ways in which the metal is its own mirror image.
+pub fn folds_of(cells: [Cell]) -> List<Fold> {
+  metal = places_of(cells)
+  folds = [true, false].map(is_sideways => {
+    lines = cells.map(it => if is_sideways { it.column } else { it.row }).sorted()
+    Fold { is_sideways, sum: lines[0] + lines[lines.size - 1] }
+  })
+
+  folds.filter(fold => cells.all(it => {
+    (x, y) = fold.image(it.column, it.row)
+    metal[place(x, y)]
+  }))
+}
+
+// The metal under each placing of the cutter, together with its images in these folds.
+pub fn placings(cells: [Cell], cutter: Int, folds: [Fold]) -> List<List<Cell>> {
+  metal = places_of(cells)
+  square(1 - cutter, 1 - cutter, 31 + cutter).map(((left, top)) => {
+    var under = square(left, top, cutter)
+    for fold in folds { under.extend(under.map(((x, y)) => fold.image(x, y))) }
+    taken = under.filter_map(((x, y)) => Cell.at(x, y)).filter(it => metal[place(it.column, it.row)])
+    Set.of(taken).keys().sorted_by(it => it.index())
+  })
+}
