@@ -1,6 +1,5 @@
 // The closed lines round a section's pieces and holes. Each keeps the metal on its left, so it runs
 // counterclockwise round a piece, and clockwise round a hole.
-import ./grid { Cell }
 import ./outline { Edge, Node, exposed_edges }
 import ./pieces { piece_at }
 import ./section { Section }

@@ -1,8 +1,9 @@
 import ./bending { Arm }
 import ./designs { Design }
-import ./grid { all_cells }
+import ./grid { Mask, all_cells }
+import ./helpers { can_cut }
 import ./job { millimeter, newton }
-import ./model { Air, Model, first_piece, has_hole }
+import ./model { Air, Model, Part, first_piece, folds_of, has_hole, placings }
 import ./planner { Approach, Method, plan }
 import ./stock { Stock }
 import ./verdict { Verdict }
@@ -30,7 +31,7 @@ test "a plain model agrees with each suggested cut, and finds it within the limi
     ).to_int_clamped(),
   }
 
-  cuts = plan(section, [], job, Approach { method, wall: 1 })
+  cuts = plan(section, [], job, Approach { method, wall: 1, cutter: 1 })
   expect not cuts.is_empty()
   for cut in cuts {
     expected = Model.of(cut.remaining.cells, job)
@@ -94,14 +95,25 @@ fn check_plan(design: Design) -> Model? {
   cuts = plan(section, kept, job, approach)
   if Model.of(section.cells, job).usage(job) > 1.0 { expect cuts.is_empty() }
 
+  var earlier = 0
   for cut in cuts {
     left = cut.remaining.cells
+
+    // Any thin metal that's new has one of the newly removed cells on one side of it.
+    part = Part.of(left)
+    for cell in cut.removed[earlier..] {
+      expect part.admits(approach.cutter, cell) and part.keeps_wall(approach.wall, cell)
+    }
+
+    earlier = cut.removed.size
     model = Model.of(left, job)
     check_figures(Arm.of(cut.remaining, job) else panic("a cut leaves some metal"), model)
     expect model.usage(job) <= 1.0 + rounding
     expect first_piece(left).size == left.size == section.count() - cut.removed.size
     if is_mirrored { expect agrees(model.drift(), 0.0, model.sag()) }
   }
+
+  if can_cut(section, [], job) { check_finished(design, cuts.last()?.remaining else section) }
 
   deepest = try cuts.last()
   air = Air.around(section.cells)
@@ -111,6 +123,33 @@ fn check_plan(design: Design) -> Model? {
   }
 
   Model.of(deepest.remaining.cells, job)
+}
+
+// No placing of the cutter, with its mirror images, can take more.
+fn check_finished(design: Design, left: Section) {
+  Design { section, kept, job, approach, .. } = design
+  (air, folds) = (Air.around(section.cells), folds_of(section.cells))
+  free = section.cells.filter(
+    it => not kept.has(it) and not (approach.method == :hollow and air.is_within(approach.wall, it))
+  )
+
+  var bites = placings(section.cells, approach.cutter, folds)
+  if not folds.all(fold => fold.fits(free)) {
+    for fold in folds {
+      bites.extend(placings(section.cells, approach.cutter, [fold]))
+    }
+  }
+
+  (metal, may_go) = (Mask.of(left.cells), Mask.of(free))
+  for bite in Set.of(bites.map(cells => cells.filter(it => metal.has(it)))) {
+    if bite.is_empty() or not bite.all(it => may_go.has(it)) { continue }
+    rest = left.minus(bite).cells
+    part = Part.of(rest)
+    is_straight = folds.is_empty() or folds.any(fold => fold.fits(rest))
+    expect not (is_straight
+      and bite.all(it => part.keeps_wall(approach.wall, it))
+      and can_cut(left, bite, job))
+  }
 }
 
 test "the model finds that every cut of any design keeps all the rules" (seed: u64) {

@@ -11,16 +11,17 @@ pub type Cutter = Int where 1 <= it <= widest_cutter
 // Every bite that takes some metal, and only metal that's free to go.
 pub fn bites_of(
   section: Section,
-  free: Mask,
+  free: Section,
   cutter: Cutter,
   mirrors: [Mirror],
 ) -> List<List<Cell>> {
+  may_go = Mask.of(free.cells)
   var bites = Set<List<Cell>>()
   for top in 1 - cutter..grid_size {
     rows = section.cells.filter(cell => is_swept(cell.row, top, cutter, mirrors, false))
     for left in 1 - cutter..grid_size {
       bite = rows.filter(cell => is_swept(cell.column, left, cutter, mirrors, true))
-      if not bite.is_empty() and bite.all(cell => free.has(cell)) { _ = bites.add(bite) }
+      if not bite.is_empty() and bite.all(cell => may_go.has(cell)) { _ = bites.add(bite) }
     }
   }
 

@@ -4,7 +4,7 @@ import ./mirror { mirrors_of }
 import ./model { Part, folds_of, placings }
 
 fn pictures(section: Section, free: Section, cutter: Cutter) -> List<Text> {
-  bites_of(section, Mask.of(free.cells), cutter, mirrors_of(section))
+  bites_of(section, free, cutter, mirrors_of(section))
     .map(bite => picture(Section.of(bite)).join("/"))
 }
 
@@ -25,10 +25,10 @@ test "the bites are those of every placing and its images, and the cutter fits e
 ) {
   set_time_limit(120s)
   Design { section, kept, .. } = Design.drawn(seed)
-  free = Mask.of(section.minus(kept).cells)
+  free = section.minus(kept)
   bites = bites_of(section, free, cutter, mirrors_of(section))
   expected = placings(section.cells, cutter, folds_of(section.cells))
-    .filter(bite => not bite.is_empty() and bite.all(it => free.has(it)))
+    .filter(bite => not bite.is_empty() and not bite.any(it => kept.has(it)))
   expect bites == Set.of(expected).keys()
   for bite in bites {
     part = Part.of(section.minus(bite).cells)

@@ -40,3 +40,11 @@ pub fn Mask.add(edit self, cell: Cell) {
 
   @marks[cell.index()] = true
 }
+
+pub fn Mask.minus(self, cells: [Cell]) -> Mask {
+  claim every cell: Cell { result.has(cell) == (@has(cell) and not cells.has(cell)) }
+
+  var marks = copy @marks
+  for cell in cells { marks[cell.index()] = false }
+  Mask { marks }
+}

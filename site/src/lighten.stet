@@ -2,6 +2,7 @@
 import ./bending { Arm }
 import ./comparison { Comparison }
 import ./cut { Cut }
+import ./cutter { widest_cutter }
 import ./grid { Cell }
 import ./planner { Approach, Method }
 import ./suggestion
@@ -76,21 +77,27 @@ view ApproachPicker(approach: Approach) {
         </button>
       }
     </div>
-    if approach.method == :hollow {
-      <select
-        class="end"
-        aria-label="Thinnest wall"
-        value={approach.wall}
-        on.change={workshop.set_approach(Approach { ..approach, wall: value })}
-      >
-        for cells in 1..=thickest_wall {
-          <option value="{cells}">
-            "{workshop.units.show_exactly(:length, cells * workshop.job.cell_side)} wall"
-          </option>
-        }
-      </select>
-    }
   </div>
+  <div class="row">
+    <select
+      aria-label="Cutter"
+      value={approach.cutter}
+      on.change={workshop.set_approach(Approach { ..approach, cutter: value })}
+    >
+      for cells in 1..=widest_cutter { <option value="{cells}">"{width_of(cells)} cutter"</option> }
+    </select>
+    <select
+      aria-label="Thinnest wall"
+      value={approach.wall}
+      on.change={workshop.set_approach(Approach { ..approach, wall: value })}
+    >
+      for cells in 1..=thickest_wall { <option value="{cells}">"{width_of(cells)} wall"</option> }
+    </select>
+  </div>
+}
+
+fn width_of(cells: Int) -> Text {
+  workshop.units.show_exactly(:length, cells * workshop.job.cell_side)
 }
 
 view Offer(cut: Cut, on.preview) {

@@ -39,10 +39,17 @@ test "a cut is compared with the original, before it's accepted and after" {
 test "every stock shape is still within its limits after its cut, which can be undone" {
   set_time_limit(120s)
   tab = open_tab("/")
-  tab.click(each("Hollow it out", "Cut anywhere"))
-  for shape in ["Bar", "Round", "Tube", "I-beam", "Channel", "Tee", "Angle", "Zed"] {
+  (method, least) = each(
+    ("Hollow it out", [200, 310, 120, 36, 30, 66, 95, 90]),
+    ("Cut anywhere", [210, 360, 130, 150, 100, 105, 150, 160]),
+  )
+  tab.click(method)
+  for i, shape in ["Bar", "Round", "Tube", "I-beam", "Channel", "Tee", "Angle", "Zed"] {
     tab.click(shape)
+    needs_finest = method == "Hollow it out" and shape == "Channel"
+    tab.type("Cutter", if needs_finest { "2 mm cutter" } else { "4 mm cutter" })
     (before, hatched) = (metal_count(tab), hatched_count(tab))
+    expect hatched >= least[i]
     promised = comparison_in(tab)[6]
     tab.click("Remove {hatched} cells")
     expect metal_count(tab) == before - hatched and tab.is_visible("Within limits")
@@ -226,6 +233,7 @@ test "a press of Remove that ends a keyboard's stroke takes nothing" {
 
 test "the keyboard takes the cut that's shown, even after a pointer was dragged off Remove" {
   tab = open_tab("/")
+  tab.resize(1280, 1200)
   tab.point_at(css(remove), 10.0, 10.0)
   tab.pointer_down()
   tab.point_at(css("h1"), 10.0, 10.0)

@@ -39,8 +39,14 @@ pub fn mirrors_of(section: Section) -> List<Mirror> {
     if mirror.fits(section.cells) { middles.has(mirror) }
   }
 
+  middles.filter(mirror => mirror.fits_metal(section))
+}
+
+pub fn Mirror.fits_metal(self, section: Section) -> Bool {
+  claim result == @fits(section.cells)
+
   metal = Mask.of(section.cells)
-  middles.filter(mirror => section.cells.all(cell => mirror.has_image(cell, metal)))
+  section.cells.all(cell => @has_image(cell, metal))
 }
 
 // The cells whose mirror images are there too.

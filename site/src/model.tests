@@ -319,18 +319,22 @@ fn Fold.image(self, x: Int, y: Int) -> (Int, Int) {
   if @is_sideways { (@sum - x, y) } else { (x, @sum - y) }
 }
 
+pub fn Fold.fits(self, cells: [Cell]) -> Bool {
+  metal = places_of(cells)
+  cells.all(it => {
+    (x, y) = @image(it.column, it.row)
+    metal[place(x, y)]
+  })
+}
+
 // The ways in which the metal is its own mirror image.
 pub fn folds_of(cells: [Cell]) -> List<Fold> {
-  metal = places_of(cells)
   folds = [true, false].map(is_sideways => {
     lines = cells.map(it => if is_sideways { it.column } else { it.row }).sorted()
     Fold { is_sideways, sum: lines[0] + lines[lines.size - 1] }
   })
 
-  folds.filter(fold => cells.all(it => {
-    (x, y) = fold.image(it.column, it.row)
-    metal[place(x, y)]
-  }))
+  folds.filter(fold => fold.fits(cells))
 }
 
 // The metal under each placing of the cutter, together with its images in these folds.
@@ -339,7 +343,8 @@ pub fn placings(cells: [Cell], cutter: Int, folds: [Fold]) -> List<List<Cell>> {
   square(1 - cutter, 1 - cutter, 31 + cutter).map(((left, top)) => {
     var under = square(left, top, cutter)
     for fold in folds { under.extend(under.map(((x, y)) => fold.image(x, y))) }
-    taken = under.filter_map(((x, y)) => Cell.at(x, y)).filter(it => metal[place(it.column, it.row)])
+    taken =
+      under.filter_map(((x, y)) => Cell.at(x, y)).filter(it => metal[place(it.column, it.row)])
     Set.of(taken).keys().sorted_by(it => it.index())
   })
 }

@@ -2,12 +2,13 @@
 // finds a light section, which may not be the lightest.
 import json { Json }
 import ./cut { Cut, is_safe }
+import ./cutter { Cutter, bites_of }
 import ./flow { Hints }
 import ./grid { Cell }
 import ./job { Job }
 import ./mirror { Mirror, mirrors_of }
 import ./moments { Moments }
-import ./search { goes_deeper, is_finished, search, stays_straight }
+import ./search { search }
 import ./section { Section }
 import ./wall { Wall, is_in_wall, outer_wall }
 
@@ -18,8 +19,9 @@ pub table Method | label: Str {
 
 pub Method is Json
 
-// `wall` is how many cells deep the outside is left untouched, when hollowing.
-pub data Approach { method: Method = :hollow, wall: Wall = 2 }
+// `wall` is the thinnest metal that a cut may make, and how deep the outside is left untouched when
+// hollowing. It's in cells, and so is the cutter's width.
+pub data Approach { method: Method = :hollow, wall: Wall = 2, cutter: Cutter = 2 }
 pub Approach is Json
 
 // Returns a series of cuts, each of which goes a little further than the one before.
@@ -41,32 +43,21 @@ pub fn plan(section: Section, kept: [Cell], job: Job, approach: Approach) -> Lis
     every cut in result { Moments.of(cut.remaining.cells).product == 0 }
   }
 
-  // The plan only ends when no group of twins can go, so it's never empty if one can.
-  claim if is_safe(section, job) {
-    is_finished(
-      result.last()?.remaining else section,
-      removable_metal(section, kept, approach),
-      job,
-    )
-  }
-
-  claim goes_deeper(result)
-  claim terminates
-
-  prove section.minus([]) == section
   var hints = Hints()
   if Cut.of(section, [], job, edit hints) is none { return [] }
-  removable = removable_metal(section, kept, approach)
-  cuts = search(section, removable, job, approach.method == :hollow)
-  prove every cut in cuts {
-    if any mirror: Mirror { mirror.fits(section.cells) } {
-      Moments.of(cut.remaining.cells).product == 0
-    }
-  } by {
-    stays_straight(cut, removable, section)
+  free = free_metal(section, kept, approach)
+  mirrors = mirrors_of(section)
+  var bites = bites_of(section, free, approach.cutter, mirrors), last_resorts = List<List<Cell>>()
+
+  // The mirror image of a kept cell has to stay too, but if there are two mirrors, one is enough.
+  // This goes by the one that lets more go, for as long as it can.
+  if mirrors.sorted_by(it => -it.paired(free).count()) is [better, worse]
+      and not mirrors.all(it => it.fits_metal(free)) {
+    bites.extend(bites_of(section, free, approach.cutter, [better]))
+    last_resorts = bites_of(section, free, approach.cutter, [worse])
   }
 
-  cuts
+  search(section, bites, last_resorts, job, approach.wall, approach.method == :hollow)
 }
 
 // It's metal that's neither kept nor part of the wall.
@@ -76,28 +67,9 @@ pub spec fn is_free(cell: Cell, section: Section, kept: [Cell], approach: Approa
     and not (approach.method == :hollow and is_in_wall(cell, section, approach.wall))
 }
 
-// In a symmetric section, the mirror image of a kept cell has to stay too. If there are two
-// mirrors, one is enough, so this goes by the one that lets more go.
-fn removable_metal(section: Section, kept: [Cell], approach: Approach) -> Section {
-  require not section.is_empty()
-  claim every cell in result.cells { is_free(cell, section, kept, approach) }
-  claim if any mirror: Mirror { mirror.fits(section.cells) } {
-    any mirror: Mirror { mirror.fits(section.cells) and mirror.fits(result.cells) }
-  }
+fn free_metal(section: Section, kept: [Cell], approach: Approach) -> Section {
+  claim every cell: Cell { result.has(cell) == is_free(cell, section, kept, approach) }
 
-  // Only the image of a cell that isn't free is held back.
-  claim every cell in section.cells {
-    if is_free(cell, section, kept, approach) and not result.has(cell) {
-      any mirror: Mirror {
-        mirror.fits(section.cells) and any image in section.cells {
-          mirror.swaps(cell, image) and not is_free(image, section, kept, approach)
-        }
-      }
-    }
-  }
-
-  var free = section.minus(kept)
-  if approach.method == :hollow { free = free.minus(outer_wall(section, approach.wall)) }
-  mirror = mirrors_of(section).max_by(it => it.paired(free).count()) else return free
-  mirror.paired(free)
+  free = section.minus(kept)
+  if approach.method == :hollow { free.minus(outer_wall(section, approach.wall)) } else { free }
 }

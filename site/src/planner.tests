@@ -12,8 +12,9 @@ const steel_job = Job {
   deflection_limit: 123 * millimeter / 100,
 }
 
-const hollowing = Approach { method: :hollow, wall: 1 }
-const cutting = Approach { method: :anywhere }
+// These shapes are only a few cells across, so they need the finest cutter and wall.
+const hollowing = Approach { method: :hollow, wall: 1, cutter: 1 }
+const cutting = Approach { method: :anywhere, wall: 1, cutter: 1 }
 
 fn lightened(
   section: Section,
@@ -113,5 +114,13 @@ test "keeping a cell on one side of a symmetric arm doesn't make it drift" {
 // The bar has two mirrors, and the one from top to bottom leaves more that can go.
 test "keeping one face of a bar doesn't keep the opposite face too" {
   expect lightened(bar(5, 6), cutting, kept: bar(1, 6).cells)
-    == ["#####", "##.#.", "#....", "#....", "##.#.", "#####"]
+    == ["#####", "#.##.", "#....", "#....", "#.##.", "#####"]
+}
+
+// The pocket has room for 3 × 2 cells. From left to right, the kept corner's image blocks the
+// cutter.
+test "if one mirror leaves the cutter no room, the other is tried" {
+  easy_job = Job { ..steel_job, load: newton }
+  expect lightened(bar(7, 6), Approach {}, kept: [cell(2, 2)], job: easy_job)
+    == ["#######", "#######", "###..##", "###..##", "#######", "#######"]
 }

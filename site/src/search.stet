@@ -1,97 +1,71 @@
-// Removes groups of twins, the laziest first, for as long as the arm stays safe.
-import ./cut { Cut, is_safe }
+// Takes bites, the laziest first, for as long as one can go and keep all the rules.
+import ./bending { Pattern }
+import ./cut { Cut }
 import ./flow { Hints }
-import ./grid { Cell, grid_size }
+import ./grid { Cell, Mask }
 import ./job { Job }
-import ./mirror { Mirror, symmetry_stops_drift }
-import ./moments { Moments }
+import ./mirror { mirrors_of }
 import ./section { Section }
-import ./twins { are_twins, images_are_twins, is_group_of, twin_groups }
+import ./thickness { leaves_wall }
+import ./wall { Wall }
 
-part proofs/search
+// A last resort is only taken when none of the other bites can be.
+pub fn search(
+  section: Section,
+  bites: [List<Cell>],
+  last_resorts: [List<Cell>],
+  job: Job,
+  wall: Wall,
+  is_outward: Bool,
+) -> List<Cut> {
+  mirrors = mirrors_of(section)
 
-pub fn search(section: Section, removable: Section, job: Job, is_outward: Bool) -> List<Cut> {
-  claim every cut in result {
-    cut.job == job and cut.remaining == section.minus(cut.removed)
-  }
-
-  claim every cut in result { stays_within(cut.removed, removable, section) }
-  claim is_finished(result.last()?.remaining else section, removable, job)
-  claim goes_deeper(result)
-
-  // A cell that holds others on may come free once they've gone, so go round until none does.
+  // A bite that holds other metal on may come free once that has gone, so go round until none does.
   var cuts = List<Cut>(), removed = List<Cell>(), hints = Hints()
   loop {
-    invariant goes_deeper(cuts)
-    invariant removed == (cuts.last()?.removed else [])
-
-    decreases grid_size * grid_size - cuts.size
-
     count_before = cuts.size
-    spec removed_before = removed
-    (left, candidates) = (section.minus(removed), removable.minus(removed))
-    groups = twin_groups(candidates, left, is_outward)
-    prove every group in groups { stays_within(group, removable, section) } by {
-      group_stays_within(group, removed, removable, section, candidates, left)
-    }
+    left = section.minus(removed)
+    var waiting =
+      laziest_first(bites, left, is_outward) + laziest_first(last_resorts, left, is_outward)
+    var metal = Mask.of(left.cells), at = 0
+    while at < waiting.size {
+      bite = waiting[at].filter(cell => metal.has(cell))
+      rest = metal.minus(bite)
 
-    for at, twins in groups {
-      invariant stays_within(removed, removable, section)
-      invariant every cut in cuts { stays_within(cut.removed, removable, section) }
-      invariant goes_deeper(cuts)
-      invariant removed == (cuts.last()?.removed else [])
-
-      invariant every i in at..groups.size {
-        every cell in groups[i] { not removed.has(cell) }
+      // Any later bite may clear the way for this one, so it keeps its place in the line.
+      if not leaves_wall(bite, rest, wall) {
+        at += 1
+        continue
       }
 
-      invariant if cuts.size == count_before {
-        removed == removed_before and every i in 0..at { is_needed(groups[i], left, job) }
+      _ = waiting.remove(at)
+      if bite.is_empty() { continue }
+      deeper = copy removed + bite
+      if not mirrors.is_empty() and not mirrors.any(it => it.fits_metal(section.minus(deeper))) {
+        continue
       }
 
-      proof removes_in_two_steps(section.cells, removed, twins)
-      cuts.push(Cut.of(section, copy removed + twins, job, edit hints) else continue)
-      removed.extend(twins)
+      cuts.push(Cut.of(section, deeper, job, edit hints) else continue)
+      removed = deeper
+      metal = rest
+      at = 0
     }
 
-    proof few_cuts(cuts)
-    if cuts.size == count_before {
-      proof nothing_can_go(groups, left, candidates, removable, job)
-      return cuts
-    }
+    if cuts.size == count_before { return cuts }
   }
 }
 
-// The cells are all removable, and have any symmetry that the removable metal shares with the
-// section.
-pub spec fn stays_within(cells: [Cell], removable: Section, section: Section) -> Bool {
-  (every cell in cells { removable.has(cell) }) and every mirror: Mirror {
-    if mirror.fits(section.cells) and mirror.fits(removable.cells) { mirror.fits(cells) }
-  }
+// A bite is as lazy as the hardest-working metal that's left in it. Among equals, the ones nearest
+// the middle come first if `is_outward`, or else the farthest.
+fn laziest_first(bites: [List<Cell>], left: Section, is_outward: Bool) -> List<List<Cell>> {
+  (pattern, metal) = (Pattern.of(left), Mask.of(left.cells))
+  ranks = bites.map(bite => rank(bite.filter(cell => metal.has(cell)), pattern, is_outward))
+  List.filled_by(bites.size, at => at).sorted_by(at => ranks[at]).map(at => bites[at])
 }
 
-// No cell that's removable can go, along with its removable twins, and leave a safe arm.
-pub spec fn is_finished(left: Section, removable: Section, job: Job) -> Bool {
-  every cell in left.cells {
-    if removable.has(cell) { has_to_stay(cell, left, removable, job) }
-  }
-}
-
-spec fn has_to_stay(cell: Cell, left: Section, removable: Section, job: Job) -> Bool {
-  opaque
-
-  rest = left.cells.filter(it => not (removable.has(it) and are_twins(cell, it, left.cells)))
-  every lighter: Section {
-    if lighter.cells == rest { not is_safe(lighter, job) }
-  }
-}
-
-// Each cut removes all that the one before did and more, and lists no cell twice.
-pub spec fn goes_deeper(cuts: [Cut]) -> Bool {
-  every i, cut in cuts {
-    earlier = if i == 0 { [] } else { cuts[i - 1].removed[..] }
-    cut.removed.size > earlier.size
-      and cut.removed[..earlier.size] == earlier
-      and cut.removed.all_distinct(it => it)
-  }
+fn rank(cells: [Cell], pattern: Pattern, is_outward: Bool) -> (Int, Int) {
+  lever = cells.map(cell => pattern.lever(cell).abs()).max() else return (0, 0)
+  off_center =
+    cells.sum(cell => (pattern.inertia.count * cell.column - pattern.column_sum).abs()) / cells.size
+  (lever, if is_outward { off_center } else { -off_center })
 }

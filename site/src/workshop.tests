@@ -14,6 +14,14 @@ test "the design outlasts a reload" {
   expect tab.texts(css("dd, td, [aria-pressed=true]")) == figures
 }
 
+test "a design from before there was a cutter opens with one of 2 cells" {
+  tab = open_tab("/")
+  tab.store(:local, "approach", `{"method": "anywhere", "wall": 3}`)
+  tab.reload()
+  expect tab.value("Cutter") == "2" and tab.value("Thinnest wall") == "3"
+  expect tab.attribute("Cut anywhere", "aria-pressed") == "true"
+}
+
 test "two tabs share the design, and one can't undo over the other's work" {
   first = open_tab("/")
   second = open_tab("/")
