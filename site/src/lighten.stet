@@ -22,7 +22,7 @@ pub view Lighten(on.preview) {
     if suggestion.cut is some(offered) {
       <Offer cut={offered} on.preview={on.preview()}/>
     } else {
-      <p class="alert">{why_no_cut(Verdict.of(arm), workshop.approach.method)}</p>
+      <p class="alert">{why_no_cut(Verdict.of(arm), workshop.approach)}</p>
     }
     if @original is some(before)
         and suggestion.lightened is some(after)
@@ -123,9 +123,26 @@ view Offer(cut: Cut, on.preview) {
   }
 }
 
-table why_no_cut(verdict: Verdict, method: Method) -> Str {
-  :in_pieces | _         => "Join the pieces, or erase the strays, to get a suggestion."
-  :sound     | :hollow   => "The search found no more to hollow out. Try a thinner wall, looser limits, or cutting anywhere."
-  :sound     | :anywhere => "The search found no more to remove within your limits."
-  _          | _         => "The arm is already over a limit. Add metal far from the balance point, thicken its web, or ease the load."
+fn why_no_cut(verdict: Verdict, approach: Approach) -> Text {
+  if verdict == :in_pieces {
+    return "Join the pieces, or erase the strays, to get a suggestion."
+  }
+
+  if verdict != :sound {
+    return "The arm is already over a limit. Add metal far from the balance point, thicken its web, or ease the load."
+  }
+
+  var finer = List<Str>()
+  if approach.cutter > 1 { finer.push("a smaller cutter") }
+  if approach.wall > 1 { finer.push("a thinner wall") }
+  match approach.method {
+    :hollow => {
+      finer.push("looser limits")
+      "The search found no more to hollow out. Try {finer.join(", ")}, or cutting anywhere."
+    }
+    :anywhere => {
+      advice = if finer.is_empty() { "" } else { " Try {finer.join(" or ")}." }
+      "The search found no more to remove within your limits.{advice}"
+    }
+  }
 }

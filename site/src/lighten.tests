@@ -86,6 +86,46 @@ test "when there's no cut, the page says why" {
   expect tab.has_text(css("#lighten"), "Join the pieces") and hatched_count(tab) == 0
 }
 
+fn advice_in(tab: BrowserTab) -> Text { tab.texts(css("#lighten .alert")).join("") }
+
+test "a sound arm with no cut is offered a smaller cutter or a thinner wall, where there is one" {
+  tab = open_tab("/")
+  tab.click("Clear")
+  tab.press_in(css("#board"), "space")
+  tab.press("space")
+  enter(tab, "End load", "0.01")
+  (cutter, wall, hollowing, cutting) = each(
+    ("4", "4", "a smaller cutter, a thinner wall, ", " Try a smaller cutter or a thinner wall."),
+    ("4", "2", "a smaller cutter, ", " Try a smaller cutter."),
+    ("2", "4", "a thinner wall, ", " Try a thinner wall."),
+    ("2", "2", "", ""),
+  )
+  enter(tab, "Deflection limit", "5")
+  tab.type("Cutter", "{cutter} mm cutter")
+  tab.type("Thinnest wall", "{wall} mm wall")
+  expect advice_in(tab)
+    == "The search found no more to hollow out. Try {hollowing}looser limits, or cutting anywhere."
+  tab.click("Cut anywhere")
+  expect advice_in(tab) == "The search found no more to remove within your limits.{cutting}"
+}
+
+test "the Channel can only be hollowed with the smallest cutter, which is saved with the design" {
+  tab = open_tab("/")
+  tab.click("Channel")
+  expect hatched_count(tab) == 0 and advice_in(tab).contains("a smaller cutter")
+  expect tab.texts(css("[aria-label=Cutter] option"))
+    == [2, 4, 6, 8, 10, 12].map(width => "{width} mm cutter")
+  tab.type("Cutter", "2 mm cutter")
+  expect 30 <= hatched_count(tab) <= 44
+
+  tab.reload()
+  expect tab.value("Cutter") == "1" and 30 <= hatched_count(tab) <= 44
+  tab.click("Inch")
+  enter(tab, "Cell size", "0.125")
+  expect tab.value("Cutter") == "1"
+  expect tab.texts(css("[aria-label=Cutter] [value='1']")) == ["0.125 in cutter"]
+}
+
 test "the whole grid can be lightened, at the extremes of every field" {
   set_time_limit(120s)
   tab = open_tab("/")
