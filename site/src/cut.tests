@@ -170,7 +170,21 @@ test "every cut of a short, heavily loaded stock shape keeps all the rules" {
   expect check_plan(design) is not none
 }
 
-// Without this, the test above could pass on plans that were empty, or nowhere near a limit.
+test "every cut of a stock shape keeps all the rules, with any cutter and wall" {
+  set_time_limit(300s)
+  section = each(Stock.all).section()
+  (cutter, wall) = each((2, 2), (1, 2), (6, 2), (2, 4), (3, 1))
+  _ = check_plan(Design {
+    section,
+    kept: [],
+    job: Job {},
+    approach: Approach { method: each(Method.all), wall, cutter },
+    is_mirrored: not folds_of(section.cells).is_empty(),
+  })
+}
+
+// Without this, the test of any design could pass on plans that were empty, or nowhere near a
+// limit.
 test "designs of every kind are cut, and each of the limits stops some" {
   set_time_limit(300s)
   var seen = Set<Text>()
@@ -180,6 +194,8 @@ test "designs of every kind are cut, and each of the limits stops some" {
     lightest = check_plan(design) else continue
     seen.add(job.material.name)
     seen.add(approach.method.name)
+    seen.add("cutter {approach.cutter}")
+    seen.add("wall {approach.wall}")
     if has_hole(section.cells) { seen.add("hole") }
     if section.count() > 800 { seen.add("large") }
     if is_mirrored and kept.any(it => section.has(it)) { seen.add("mirrored and kept") }
@@ -189,8 +205,9 @@ test "designs of every kind are cut, and each of the limits stops some" {
   }
 
   expect seen.keys().sorted() == [
-    "alloy_steel", "aluminum_6061", "aluminum_7075", "anywhere", "brass", "deflection", "hole",
-    "hollow", "large", "mild_steel", "mirrored and kept", "shear", "stainless", "stress",
-    "titanium",
+    "alloy_steel", "aluminum_6061", "aluminum_7075", "anywhere", "brass", "cutter 1", "cutter 2",
+    "cutter 3", "cutter 4", "cutter 5", "cutter 6", "deflection", "hole", "hollow", "large",
+    "mild_steel", "mirrored and kept", "shear", "stainless", "stress", "titanium", "wall 1",
+    "wall 2", "wall 3", "wall 4",
   ]
 }

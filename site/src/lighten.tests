@@ -126,6 +126,37 @@ test "the Channel can only be hollowed with the smallest cutter, which is saved 
   expect tab.texts(css("[aria-label=Cutter] [value='1']")) == ["0.125 in cutter"]
 }
 
+test "a small box is only hollowed by a cutter that fits inside its wall" {
+  tab = open_tab("/")
+  for choice in ["Clear", "Box"] { tab.click(choice) }
+  paint(tab, (10, 10), (15, 15))
+  enter(tab, "End load", "1")
+  expect hatching(tab) == "M12 12h1v1h-1zM13 12h1v1h-1zM12 13h1v1h-1zM13 13h1v1h-1z"
+  tab.type("Cutter", "6 mm cutter")
+  expect hatched_count(tab) == 0
+}
+
+test "the wall holds when cutting anywhere too" {
+  tab = open_tab("/")
+  tab.click("Cut anywhere")
+  tab.type("Thinnest wall", "8 mm wall")
+  tab.click("Remove 192 cells")
+  expect tab.count(css(".cells [y='15']")) == 4 and tab.count(css(".cells [x='8']")) == 8
+}
+
+test "an I with a web that's thinner than the wall is still within limits, and can be cut" {
+  tab = open_tab("/")
+  for choice in ["Clear", "Box"] { tab.click(choice) }
+  paint(tab, (8, 4), (22, 7))
+  paint(tab, (15, 8), (15, 23))
+  paint(tab, (8, 24), (22, 27))
+  enter(tab, "End load", "400")
+  tab.click("Cut anywhere")
+  expect tab.is_visible("Within limits") and hatched_count(tab) >= 40
+  tab.click(css("#lighten .primary"))
+  expect tab.texts(css("#results dd"))[2] == "none" and tab.is_visible("Within limits")
+}
+
 test "the whole grid can be lightened, at the extremes of every field" {
   set_time_limit(120s)
   tab = open_tab("/")

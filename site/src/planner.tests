@@ -1,6 +1,7 @@
 import ./helpers { bar, cell, drawn, picture }
 import ./job { megapascal, millimeter, newton }
 import ./bending { Pattern }
+import ./stock { Stock }
 
 // A solid bar of 5 × 6 cells has I = 90 cells⁴, bends by 1 mm and has a stress of 18 MPa.
 const steel_job = Job {
@@ -123,4 +124,81 @@ test "if one mirror leaves the cutter no room, the other is tried" {
   easy_job = Job { ..steel_job, load: newton }
   expect lightened(bar(7, 6), Approach {}, kept: [cell(2, 2)], job: easy_job)
     == ["#######", "#######", "###..##", "###..##", "#######", "#######"]
+}
+
+fn deepest(section: Section, approach: Approach, kept: List<Cell> = [], job: Job = Job {}) -> Cut {
+  plan(section, kept, job, approach).last() else panic("there's a cut")
+}
+
+// The lengths of the runs of one mark in a picture, across and down.
+fn runs(section: Section, mark: u8) -> List<Int> {
+  rows = picture(section).map(row => row.bytes.map(it => it))
+  columns = List.filled_by(rows[0].size, at => rows.map(row => row[at]))
+  other: u8 = if mark == '#' { '.' } else { '#' }
+  (rows + columns)
+    .flat_map(line => line.split(other).list().map(run => run.size))
+    .filter(it => it > 0)
+}
+
+test "the widest cutter leaves no narrow notch in the Bar's pocket" {
+  cut = deepest(Stock.bar.section(), Approach { cutter: 6 })
+  expect cut.removed.size >= 200 and runs(cut.remaining, '.').all(it => it >= 6)
+}
+
+test "the thickest wall holds for the web and flanges of a Bar that's cut anywhere" {
+  cut = deepest(Stock.bar.section(), Approach { method: :anywhere, wall: 4 })
+  expect cut.removed.size >= 170 and runs(cut.remaining, '#').all(it => it >= 4)
+}
+
+// Whether the metal has one of these pictures anywhere in it, turned or flipped in any way.
+fn has_pattern(section: Section, patterns: [Str]) -> Bool {
+  rows = picture(section)
+  columns = List.filled_by(rows[0].size, at => rows.map(row => row[at..at + 1]).join(""))
+  for lines in [rows, rows.reversed(), columns, columns.reversed()] {
+    for parts in patterns.map(pattern => pattern.split('/').list()) {
+      for top in 0..lines.size - parts.size + 1 {
+        for left in 0..lines[0].size - parts[0].size + 1 {
+          window = lines[top..top + parts.size].map(line => line[left..left + parts[0].size])
+          if window == parts { return true }
+        }
+      }
+    }
+  }
+
+  false
+}
+
+const corner_to_corner = "#./.#"
+const edge_to_edge = "##./.##"
+const shared_corner_cell = "##./###/.##"
+
+test "no cut makes a neck, and even the thinnest wall leaves no metal meeting at a corner" {
+  set_time_limit(120s)
+  necks = [corner_to_corner, edge_to_edge, shared_corner_cell]
+  for neck in necks { expect has_pattern(drawn(neck.split('/').list()), [neck]) }
+
+  (section, method) = (each(Stock.all).section(), each(Method.all))
+  for cut in plan(section, [], Job {}, Approach { method }) {
+    expect not has_pattern(cut.remaining, necks)
+  }
+
+  for cut in plan(section, [], Job {}, Approach { method, wall: 1, cutter: each(1, 2) }) {
+    expect not has_pattern(cut.remaining, [corner_to_corner])
+  }
+}
+
+test "a thin web that was painted stays, and doesn't stop a cut in the flanges" {
+  web = bar(1, 16).moved(7, 4) else panic("it fits")
+  beam = bar(15, 24).minus(bar(15, 20).minus(bar(15, 4).cells).cells).plus(web.cells)
+  cut = deepest(beam, Approach { method: :anywhere }, job: Job { load: 400 * newton })
+  expect cut.removed.size >= 40 and not cut.removed.any(it => web.has(it))
+  expect Pattern.of(cut.remaining).inertia.product == 0
+}
+
+test "a kept cell under the Tee's flange is held by metal as thick as the wall" {
+  cut = deepest(Stock.tee.section(), Approach { method: :anywhere }, kept: [cell(6, 8)])
+  expect cut.removed.size >= 90 and cut.remaining.has(cell(6, 8))
+  expect runs(cut.remaining, '#').all(it => it >= 2)
+  expect not has_pattern(cut.remaining, [corner_to_corner, edge_to_edge, shared_corner_cell])
+  expect Pattern.of(cut.remaining).inertia.product == 0
 }
