@@ -4,9 +4,109 @@ import ./grid { Cell, Mask, grid_size }
 import ./mirror { Mirror }
 import ./section { Section }
 
+part proofs/cutter
+
 pub const widest_cutter = 6
 
 pub type Cutter = Int where 1 <= it <= widest_cutter
+
+// A placing of the cutter, which may be partly off the grid.
+pub spec data Square { left: Int, top: Int, width: Int }
+
+pub spec fn Square.covers(self, cell: Cell) -> Bool {
+  @left <= cell.column < @left + @width and @top <= cell.row < @top + @width
+}
+
+// Each removed cell lies in a square, as wide as the cutter, that holds no metal after the cut.
+pub spec fn fits_cutter(removed: [Cell], left: Section, cutter: Cutter) -> Bool {
+  every cell in removed { has_room(cell, left, cutter) }
+}
+
+spec fn has_room(cell: Cell, left: Section, cutter: Cutter) -> Bool {
+  opaque
+
+  any square: Square {
+    square.width == cutter
+      and square.covers(cell)
+      and every other in left.cells { not square.covers(other) }
+  }
+}
+
+spec fn Square.image(self, mirror: Mirror) -> Square {
+  if mirror.is_upright {
+    Square { ..self, left: mirror.total - (@left + @width - 1) }
+  } else {
+    Square { ..self, top: mirror.total - (@top + @width - 1) }
+  }
+}
+
+// The cell is under the square, or under its image in one of the mirrors or in both.
+pub spec fn Square.reaches(self, cell: Cell, mirrors: [Mirror]) -> Bool {
+  opaque
+
+  @covers(cell) or any first in mirrors {
+    @image(first).covers(cell) or any second in mirrors {
+      first.is_upright != second.is_upright and @image(first).image(second).covers(cell)
+    }
+  }
+}
+
+pub spec fn Square.takes(self, bite: [Cell], section: Section, mirrors: [Mirror]) -> Bool {
+  every cell: Cell {
+    bite.has(cell) == (section.has(cell) and @reaches(cell, mirrors))
+  }
+}
+
+pub spec fn is_bite(bite: [Cell], section: Section, free: Section, cutter: Cutter) -> Bool {
+  bite.all_distinct(it => it)
+    and (every cell in bite { free.has(cell) })
+    and is_whole(bite, section, cutter)
+}
+
+// Each of its cells is in a square whose metal is all in the bite.
+pub spec fn is_whole(bite: [Cell], section: Section, cutter: Cutter) -> Bool {
+  opaque
+
+  every cell in bite {
+    any square: Square {
+      square.width == cutter and square.covers(cell) and every other in section.cells {
+        if square.covers(other) { bite.has(other) }
+      }
+    }
+  }
+}
+
+// If all the metal that the square reaches is free to go, and there is some, it's one of the bites.
+pub spec fn Square.is_among(
+  self,
+  bites: [List<Cell>],
+  section: Section,
+  free: Section,
+  mirrors: [Mirror],
+) -> Bool {
+  opaque
+
+  if (any cell in section.cells { @reaches(cell, mirrors) })
+      and (every cell in section.cells {
+        if @reaches(cell, mirrors) { free.has(cell) }
+      }) {
+    any bite in bites { @takes(bite, section, mirrors) }
+  }
+}
+
+pub spec fn has_every_placing(
+  bites: [List<Cell>],
+  section: Section,
+  free: Section,
+  cutter: Cutter,
+  mirrors: [Mirror],
+) -> Bool {
+  every top in 1 - cutter..grid_size {
+    every left in 1 - cutter..grid_size {
+      Square { left, top, width: cutter }.is_among(bites, section, free, mirrors)
+    }
+  }
+}
 
 // Every bite that takes some metal, and only metal that's free to go.
 pub fn bites_of(
@@ -15,12 +115,35 @@ pub fn bites_of(
   cutter: Cutter,
   mirrors: [Mirror],
 ) -> List<List<Cell>> {
+  claim every bite in result { is_bite(bite, section, free, cutter) }
+  claim has_every_placing(result, section, free, cutter, mirrors)
+
   may_go = Mask.of(free.cells)
   var bites = Set<List<Cell>>()
   for top in 1 - cutter..grid_size {
+    invariant every bite in bites.keys() { is_bite(bite, section, free, cutter) }
+    invariant every y in 1 - cutter..top {
+      every x in 1 - cutter..grid_size {
+        Square { left: x, top: y, width: cutter }.is_among(bites.keys(), section, free, mirrors)
+      }
+    }
+
     rows = section.cells.filter(cell => is_swept(cell.row, top, cutter, mirrors, false))
     for left in 1 - cutter..grid_size {
+      invariant every bite in bites.keys() { is_bite(bite, section, free, cutter) }
+      invariant every y in 1 - cutter..top + 1 {
+        every x in 1 - cutter..grid_size {
+          if y < top or x < left {
+            Square { left: x, top: y, width: cutter }.is_among(bites.keys(), section, free, mirrors)
+          }
+        }
+      }
+
       bite = rows.filter(cell => is_swept(cell.column, left, cutter, mirrors, true))
+      spec square = Square { left, top, width: cutter }
+      proof sweeps_what_it_reaches(left, top, cutter, mirrors)
+      prove square.takes(bite, section, mirrors)
+      proof takes_whole_squares(square, bite, section, cutter, mirrors)
       if not bite.is_empty() and bite.all(cell => may_go.has(cell)) { _ = bites.add(bite) }
     }
   }

@@ -41,7 +41,11 @@ pub fn Design.drawn(seed: u64) -> Design {
     section: Section.of(piece).moved(right, down) else panic("it fits"),
     kept: kept.filter_map(it => it.shifted(right, down)),
     job: job_for(piece, height, edit rng),
-    approach: Approach { method: Method.all[rng.below(2)], wall: 1 + rng.below(4), cutter: 1 + rng.below(6) },
+    approach: Approach {
+      method: Method.all[rng.below(2)],
+      wall: 1 + rng.below(4),
+      cutter: 1 + rng.below(6),
+    },
     is_mirrored: mirror < 2,
   }
 }

@@ -30,6 +30,8 @@ pub fn mirrors_of(section: Section) -> List<Mirror> {
     every mirror: Mirror { result.has(mirror) == mirror.fits(section.cells) }
   }
 
+  claim result.size <= 2
+
   bounds = section.bounds() else return []
   middles: List<Mirror> = [
     Mirror { is_upright: true, total: bounds.left + bounds.right },

@@ -2,15 +2,18 @@
 // finds a light section, which may not be the lightest.
 import json { Json }
 import ./cut { Cut, is_safe }
-import ./cutter { Cutter, bites_of }
+import ./cutter { Cutter, Square, bites_of, fits_cutter, has_every_placing, is_bite, is_whole }
 import ./flow { Hints }
-import ./grid { Cell }
+import ./grid { Cell, grid_size }
 import ./job { Job }
-import ./mirror { Mirror, mirrors_of }
+import ./mirror { Mirror, mirrors_of, symmetry_stops_drift }
 import ./moments { Moments }
-import ./search { search }
+import ./search { goes_deeper, has_to_stay, is_made_of, keeps_a_mirror, keeps_rules, search }
 import ./section { Section }
+import ./thickness { keeps_wall }
 import ./wall { Wall, is_in_wall, outer_wall }
+
+part proofs/planner
 
 pub table Method | label: Str {
   hollow         | "Hollow it out"
@@ -38,26 +41,125 @@ pub fn plan(section: Section, kept: [Cell], job: Job, approach: Approach) -> Lis
     }
   }
 
+  // The cutter fits every cut, and none makes metal that's thinner than the wall.
+  claim every cut in result { fits_cutter(cut.removed, cut.remaining, approach.cutter) }
+  claim every cut in result { keeps_wall(cut.removed, cut.remaining, approach.wall) }
+
   // A symmetric arm doesn't start to drift, whichever cells are kept.
   claim if any mirror: Mirror { mirror.fits(section.cells) } {
     every cut in result { Moments.of(cut.remaining.cells).product == 0 }
   }
 
+  // The plan only ends when no placing of the cutter, with its mirror images, can take more.
+  claim if is_safe(section, job) {
+    is_finished(
+      result.last()?.remaining else section,
+      mirrors_of(section),
+      section,
+      kept,
+      job,
+      approach,
+    )
+  }
+
+  // If what's kept spoils a mirror, a placing can't take more with just one image either.
+  claim if is_safe(section, job) and spoils_a_mirror(section, kept, approach) {
+    every mirror in mirrors_of(section) {
+      is_finished(result.last()?.remaining else section, [mirror], section, kept, job, approach)
+    }
+  }
+
+  claim goes_deeper(result)
+  claim terminates
+
+  prove section.minus([]) == section
   var hints = Hints()
   if Cut.of(section, [], job, edit hints) is none { return [] }
   free = free_metal(section, kept, approach)
-  mirrors = mirrors_of(section)
-  var bites = bites_of(section, free, approach.cutter, mirrors), last_resorts = List<List<Cell>>()
-
-  // The mirror image of a kept cell has to stay too, but if there are two mirrors, one is enough.
-  // This goes by the one that lets more go, for as long as it can.
-  if mirrors.sorted_by(it => -it.paired(free).count()) is [better, worse]
-      and not mirrors.all(it => it.fits_metal(free)) {
-    bites.extend(bites_of(section, free, approach.cutter, [better]))
-    last_resorts = bites_of(section, free, approach.cutter, [worse])
+  (bites, last_resorts) = bites_to_try(section, free, approach.cutter)
+  cuts = search(section, bites, last_resorts, job, approach.wall, approach.method == :hollow)
+  prove every cut in cuts { is_sound(cut, section, free, approach.cutter) } by {
+    bites_add_up(cut, bites + last_resorts, section, free, job, approach)
   }
 
-  search(section, bites, last_resorts, job, approach.wall, approach.method == :hollow)
+  proof nothing_can_go(
+    cuts.last()?.remaining else section,
+    bites + last_resorts,
+    section,
+    free,
+    kept,
+    job,
+    approach,
+  )
+  cuts
+}
+
+// The mirror image of a kept cell has to stay too, but if there are two mirrors, one is enough. The
+// one that lets more go is tried first, and the other is a last resort.
+fn bites_to_try(
+  section: Section,
+  free: Section,
+  cutter: Cutter,
+) -> (List<List<Cell>>, List<List<Cell>>) {
+  proved require not section.is_empty()
+  claim every bite in result.0 + result.1 { is_bite(bite, section, free, cutter) }
+  claim are_enough(result.0 + result.1, section, free, cutter)
+
+  mirrors = mirrors_of(section)
+  bites = bites_of(section, free, cutter, mirrors)
+  if mirrors.size < 2 or mirrors.all(it => it.fits_metal(free)) {
+    prove every mirror in mirrors { mirrors.size == 2 or mirrors == [mirror] }
+    return (bites, [])
+  }
+
+  is_first_better = mirrors[0].paired(free).count() >= mirrors[1].paired(free).count()
+  (better, worse) = if is_first_better {
+    (mirrors[0], mirrors[1])
+  } else {
+    (mirrors[1], mirrors[0])
+  }
+
+  (further, last_resorts) =
+    (bites_of(section, free, cutter, [better]), bites_of(section, free, cutter, [worse]))
+  spec all_bites = bites + further + last_resorts
+  proof still_has_every_placing(bites, all_bites, section, free, cutter, mirrors)
+  proof still_has_every_placing(further, all_bites, section, free, cutter, [better])
+  proof still_has_every_placing(last_resorts, all_bites, section, free, cutter, [worse])
+  (bites + further, last_resorts)
+}
+
+// Wherever the cutter is placed, with its images in these mirrors, it takes no more metal, or some
+// that isn't free, or else it breaks a rule.
+pub spec fn is_finished(
+  left: Section,
+  mirrors: [Mirror],
+  section: Section,
+  kept: [Cell],
+  job: Job,
+  approach: Approach,
+) -> Bool {
+  opaque
+
+  every y in 1 - approach.cutter..grid_size {
+    every x in 1 - approach.cutter..grid_size {
+      square = Square { left: x, top: y, width: approach.cutter }
+      bite = left.cells.filter(it => square.reaches(it, mirrors))
+      if every cell in bite { is_free(cell, section, kept, approach) } {
+        has_to_stay(bite, left, section, job, approach.wall)
+      }
+    }
+  }
+}
+
+// Some cell is free, and its image in one of the section's mirrors isn't.
+pub spec fn spoils_a_mirror(section: Section, kept: [Cell], approach: Approach) -> Bool {
+  any mirror: Mirror {
+    mirror.fits(section.cells) and any cell in section.cells {
+      is_free(cell, section, kept, approach) and any image in section.cells {
+        mirror.swaps(cell, image) and not is_free(image, section, kept, approach)
+      }
+    }
+  }
 }
 
 // It's metal that's neither kept nor part of the wall.

@@ -1,9 +1,11 @@
 // The cut that's on offer. It's derived from the design, so it can't be left over from an old one.
 import ./bending { Arm }
 import ./cut { Cut }
+import ./cutter { fits_cutter }
 import ./easel
 import ./grid { Cell }
 import ./planner { is_free, plan }
+import ./thickness { keeps_wall }
 import ./workshop
 
 pub live cuts =
@@ -36,6 +38,12 @@ fn hatched_cut() -> Cut? {
     every cell in offered.removed {
       is_free(cell, workshop.sketch.metal, workshop.sketch.kept.cells, workshop.approach)
     }
+  }
+
+  // The cutter that's chosen now fits it, and it makes no metal thinner than that wall.
+  claim if @cut is some(offered) {
+    fits_cutter(offered.removed, offered.remaining, workshop.approach.cutter)
+      and keeps_wall(offered.removed, offered.remaining, workshop.approach.wall)
   }
 
   // Whatever is hatched is that cut, on the drawing that the board shows.

@@ -1,0 +1,36 @@
+part of cutter
+
+proof fn sweeps_what_it_reaches(left: Int, top: Int, cutter: Cutter, mirrors: [Mirror]) {
+  require -grid_size <= left <= grid_size and -grid_size <= top <= grid_size
+
+  spec square = Square { left, top, width: cutter }
+  claim every cell: Cell {
+    square.reaches(cell, mirrors)
+      == (is_swept(cell.row, top, cutter, mirrors, false)
+        and is_swept(cell.column, left, cutter, mirrors, true))
+  } by {
+    prove every mirror in mirrors {
+      if square.image(mirror).covers(cell)
+          or (any other in mirrors {
+            other.is_upright != mirror.is_upright and square.image(other).image(mirror).covers(cell)
+          }) {
+        if mirror.is_upright {
+          is_swept(cell.column, left, cutter, mirrors, true)
+        } else {
+          is_swept(cell.row, top, cutter, mirrors, false)
+        }
+      }
+    }
+  }
+}
+
+proof fn takes_whole_squares(
+  square: Square,
+  bite: [Cell],
+  section: Section,
+  cutter: Cutter,
+  mirrors: [Mirror],
+) {
+  require square.width == cutter and square.takes(bite, section, mirrors)
+  claim is_whole(bite, section, cutter)
+}

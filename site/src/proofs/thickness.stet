@@ -1,0 +1,133 @@
+part of thickness
+
+spec fn none_shut_off(cell: Cell, metal: Mask, wall: Wall) -> Bool {
+  every down in -wall..wall + 1 {
+    every right in -wall..wall + 1 { not is_shut_off(cell, right, down, metal) }
+  }
+}
+
+spec fn is_same(left: Section, metal: Mask) -> Bool {
+  every cell: Cell { left.has(cell) == metal.has(cell) }
+}
+
+proof fn steps_decide(cell: Cell, metal: Mask, left: Section, wall: Wall) {
+  require is_same(left, metal) and not metal.has(cell)
+  claim none_shut_off(cell, metal, wall) == is_joined_all_round(Place.of(cell), left, wall)
+
+  if none_shut_off(cell, metal, wall) {
+    prove every other: Place {
+      if other.is_empty_in(left) and is_near(Place.of(cell), other, wall) {
+        are_joined(Place.of(cell), other, left)
+      }
+    } by {
+      prove every part: List<Place> {
+        if is_sealed(part, Place.of(cell), other, left) {
+          part.has(Place.of(cell)) == part.has(other)
+        }
+      } by {
+        steps_lead_back(
+          cell,
+          other.column - cell.column,
+          other.row - cell.row,
+          other,
+          part,
+          metal,
+          left,
+          wall,
+        )
+      }
+    }
+  } else {
+    prove every down in -wall..wall + 1 {
+      every right in -wall..wall + 1 {
+        if is_shut_off(cell, right, down, metal) {
+          not is_joined_all_round(Place.of(cell), left, wall)
+        }
+      }
+    } by {
+      stands_alone(cell, right, down, metal, left, wall)
+    }
+  }
+}
+
+proof fn steps_lead_back(
+  cell: Cell,
+  right: Int,
+  down: Int,
+  far: Place,
+  part: [Place],
+  metal: Mask,
+  left: Section,
+  wall: Wall,
+) {
+  require is_same(left, metal) and none_shut_off(cell, metal, wall)
+  require is_near(Place.of(cell), far, wall) and is_sealed(part, Place.of(cell), far, left)
+  require is_open(offset(cell, right, down), Place.of(cell), far, left)
+  claim part.has(Place.of(cell)) == part.has(offset(cell, right, down))
+  decreases right.abs() + down.abs()
+
+  prove not is_shut_off(cell, right, down, metal)
+
+  if right != 0 and not is_metal(cell, closer(right), down, metal) {
+    steps_lead_back(cell, closer(right), down, far, part, metal, left, wall)
+  } else if down != 0 {
+    steps_lead_back(cell, right, closer(down), far, part, metal, left, wall)
+  }
+}
+
+// A place that's shut off is a sealed part by itself.
+proof fn stands_alone(cell: Cell, right: Int, down: Int, metal: Mask, left: Section, wall: Wall) {
+  require is_same(left, metal) and right.abs() <= wall and down.abs() <= wall
+  require is_shut_off(cell, right, down, metal)
+  claim not is_joined_all_round(Place.of(cell), left, wall)
+
+  spec other = offset(cell, right, down)
+  prove is_sealed([other], Place.of(cell), other, left)
+  prove not are_joined(Place.of(cell), other, left)
+}
+
+proof fn stays_joined_all_round(
+  place: Place,
+  before: Section,
+  bite: [Cell],
+  after: Section,
+  wall: Wall,
+) {
+  require every cell: Cell { after.has(cell) == (before.has(cell) and not bite.has(cell)) }
+  require place.is_empty_in(before) and is_joined_all_round(place, before, wall)
+  require keeps_wall(bite, after, wall)
+  claim is_joined_all_round(place, after, wall)
+
+  prove every other: Place {
+    if other.is_empty_in(after) and is_near(place, other, wall) { are_joined(place, other, after) }
+  } by {
+    if other.is_empty_in(before) {
+      stays_joined(place, other, before, after)
+    } else {
+      prove is_joined_all_round(
+        Place.of(Cell { column: other.column, row: other.row }),
+        after,
+        wall,
+      )
+      joins_both_ways(other, place, after)
+    }
+  }
+}
+
+proof fn stays_joined(a: Place, b: Place, before: Section, after: Section) {
+  require (every cell in after.cells { before.has(cell) }) and are_joined(a, b, before)
+  claim are_joined(a, b, after)
+
+  prove every part: List<Place> {
+    if is_sealed(part, a, b, after) { is_sealed(part, a, b, before) }
+  }
+}
+
+proof fn joins_both_ways(a: Place, b: Place, left: Section) {
+  require are_joined(a, b, left)
+  claim are_joined(b, a, left)
+
+  prove every part: List<Place> {
+    if is_sealed(part, b, a, left) { is_sealed(part, a, b, left) }
+  }
+}
