@@ -1,5 +1,8 @@
 // The edges of a set of cells, and SVG paths for them, in a space where a cell is one unit wide.
 import ./grid { Cell, Mask }
+import ./sums { sum_splits }
+
+part proofs/outline
 
 // `right` and `down` lead to the cell on the other side of the edge.
 pub table Side | right: Int | down: Int {
@@ -26,11 +29,45 @@ pub fn Edge.end(self) -> Node {
   Node { x: @x + if @side == :south { 1 } else { 0 }, y: @y + if @side == :west { 1 } else { 0 } }
 }
 
+// Coming along a cell's row from the left, it's 1 for an edge that leads into metal, and −1 for one
+// that leads out.
+pub spec fn Edge.passes(self, cell: Cell) -> Int {
+  if @y != cell.row or @x > cell.column { return 0 }
+  match @side {
+    :west => 1
+    :east => -1
+    else => 0
+  }
+}
+
 pub fn exposed_edges(cells: [Cell]) -> List<Edge> {
+  claim if cells.all_distinct(it => it) {
+    every cell: Cell {
+      result.sum(edge => edge.passes(cell)) == if cells.has(cell) { 1 } else { 0 }
+    }
+  }
+
   inside = Mask.of(cells)
   var edges = List<Edge>()
-  for cell in cells {
-    for side in Side.all {
+  for at, cell in cells {
+    invariant every probe: Cell {
+      edges.sum(edge => edge.passes(probe))
+        == cells[..at].sum(it => exposure(it, cells, probe.column, probe.row))
+    }
+
+    spec before = edges
+    for done, side in Side.all {
+      invariant every probe: Cell {
+        edges.sum(edge => edge.passes(probe))
+          == before.sum(edge => edge.passes(probe))
+            + (if done > Int(Side.west) { way_in(cell, cells, probe.column, probe.row) } else { 0 })
+            - (if done > Int(Side.east) {
+              way_out(cell, cells, probe.column, probe.row)
+            } else {
+              0
+            })
+      }
+
       if cell.shifted(side.right, side.down) is some(next) and inside.has(next) { continue }
       edges.push(Edge {
         side,
@@ -38,6 +75,15 @@ pub fn exposed_edges(cells: [Cell]) -> List<Edge> {
         y: cell.row + max(side.down, 0),
       })
     }
+  }
+
+  prove every probe: Cell {
+    if cells.all_distinct(it => it) {
+      cells.sum(it => exposure(it, cells, probe.column, probe.row))
+        == if cells.has(probe) { 1 } else { 0 }
+    }
+  } by {
+    exposures_add_up(cells, probe.column, probe.row)
   }
 
   edges
