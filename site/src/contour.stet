@@ -58,7 +58,6 @@ pub fn contours_of(section: Section) -> List<Contour> {
     piece = Section.of(rest.cells.filter(cell => joined.has(cell)))
     var edges = exposed_edges(piece.cells).sorted_by(edge => (-edge.start().y, edge.start().x))
     while not edges.is_empty() {
-      invariant every contour in contours { contour.is_square() }
       invariant every cell: Cell {
         contours.sum(contour => contour.turns_round(cell))
             + edges.sum(edge => edge.passes(cell))

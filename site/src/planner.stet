@@ -107,10 +107,7 @@ fn bites_to_try(
 
   mirrors = mirrors_of(section)
   bites = bites_of(section, free, cutter, mirrors)
-  if mirrors.size < 2 or mirrors.all(it => it.fits_metal(free)) {
-    prove every mirror in mirrors { mirrors.size == 2 or mirrors == [mirror] }
-    return (bites, [])
-  }
+  if mirrors.size < 2 or mirrors.all(it => it.fits_metal(free)) { return (bites, []) }
 
   is_first_better = mirrors[0].paired(free).count() >= mirrors[1].paired(free).count()
   (better, worse) = if is_first_better {

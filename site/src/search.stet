@@ -35,7 +35,6 @@ pub fn search(
   // A bite that holds other metal on may come free once that has gone, so go round until none does.
   var progress = Progress(section, job, wall), hints = Hints()
   loop {
-    invariant progress.is_from(section, all_bites, job, wall)
     decreases grid_size * grid_size - progress.cuts.size
 
     count_before = progress.cuts.size
@@ -45,7 +44,6 @@ pub fn search(
     var at = 0
     while at < waiting.size {
       invariant progress.is_from(section, all_bites, job, wall)
-      invariant 0 <= at <= waiting.size and progress.cuts.size >= count_before
       invariant every bite in waiting { all_bites.has(bite) }
 
       // Until a bite is taken, each one is either still to be tried, or can't go.

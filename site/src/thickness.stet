@@ -82,7 +82,6 @@ pub proof fn nothing_is_thin(cell: Cell, left: Section, wall: Wall, right: Int, 
 
   spec metal = Mask.of(left.cells)
   steps_decide(cell, metal, left, wall)
-  prove not is_shut_off(cell, right, down, metal)
   prove every depth in 1..=wall { not is_shut_off(cell, depth * right, depth * down, metal) }
 }
 

@@ -8,19 +8,6 @@ proof fn sweeps_what_it_reaches(left: Int, top: Int, cutter: Cutter, mirrors: [M
     square.reaches(cell, mirrors)
       == (is_swept(cell.row, top, cutter, mirrors, false)
         and is_swept(cell.column, left, cutter, mirrors, true))
-  } by {
-    prove every mirror in mirrors {
-      if square.image(mirror).covers(cell)
-          or (any other in mirrors {
-            other.is_upright != mirror.is_upright and square.image(other).image(mirror).covers(cell)
-          }) {
-        if mirror.is_upright {
-          is_swept(cell.column, left, cutter, mirrors, true)
-        } else {
-          is_swept(cell.row, top, cutter, mirrors, false)
-        }
-      }
-    }
   }
 }
 

@@ -28,6 +28,8 @@ proof fn exposures_add_up(cells: [Cell], column: Int, row: Int) {
 
   if column >= 0 {
     exposures_add_up(cells, column - 1, row)
+
+    // Only this cell and the one before it have the edge that the step passes.
     counted_once(cells, column, row)
     counted_once(cells, column - 1, row)
     sum_splits(

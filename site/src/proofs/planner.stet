@@ -34,7 +34,6 @@ proof fn bites_add_up(
     clears_the_cutter(bite, section, cut.remaining, approach.cutter)
   }
 
-  prove fits_cutter(cut.removed, cut.remaining, approach.cutter)
   prove every mirror: Mirror {
     if mirror.fits(cut.remaining.cells) { Moments.of(cut.remaining.cells).product == 0 }
   } by {
@@ -158,6 +157,5 @@ proof fn square_has_to_stay(
     if square.takes(bite, section, mirrors) { has_to_stay(taken, left, section, job, wall) }
   } by {
     filter_same(left.cells, it => bite.has(it), it => taken.has(it))
-    filter_same(left.cells, it => not bite.has(it), it => not taken.has(it))
   }
 }

@@ -66,8 +66,6 @@ proof fn steps_lead_back(
   claim part.has(Place.of(cell)) == part.has(offset(cell, right, down))
   decreases right.abs() + down.abs()
 
-  prove not is_shut_off(cell, right, down, metal)
-
   if right != 0 and not is_metal(cell, closer(right), down, metal) {
     steps_lead_back(cell, closer(right), down, far, part, metal, left, wall)
   } else if down != 0 {
@@ -83,9 +81,9 @@ proof fn stands_alone(cell: Cell, right: Int, down: Int, metal: Mask, left: Sect
 
   spec other = offset(cell, right, down)
   prove is_sealed([other], Place.of(cell), other, left)
-  prove not are_joined(Place.of(cell), other, left)
 }
 
+// Old paths stay open, and a place that's newly empty was checked from its own side.
 proof fn stays_joined_all_round(
   place: Place,
   before: Section,
@@ -100,34 +98,5 @@ proof fn stays_joined_all_round(
 
   prove every other: Place {
     if other.is_empty_in(after) and is_near(place, other, wall) { are_joined(place, other, after) }
-  } by {
-    if other.is_empty_in(before) {
-      stays_joined(place, other, before, after)
-    } else {
-      prove is_joined_all_round(
-        Place.of(Cell { column: other.column, row: other.row }),
-        after,
-        wall,
-      )
-      joins_both_ways(other, place, after)
-    }
-  }
-}
-
-proof fn stays_joined(a: Place, b: Place, before: Section, after: Section) {
-  require (every cell in after.cells { before.has(cell) }) and are_joined(a, b, before)
-  claim are_joined(a, b, after)
-
-  prove every part: List<Place> {
-    if is_sealed(part, a, b, after) { is_sealed(part, a, b, before) }
-  }
-}
-
-proof fn joins_both_ways(a: Place, b: Place, left: Section) {
-  require are_joined(a, b, left)
-  claim are_joined(b, a, left)
-
-  prove every part: List<Place> {
-    if is_sealed(part, b, a, left) { is_sealed(part, a, b, left) }
   }
 }
