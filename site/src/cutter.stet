@@ -76,6 +76,21 @@ pub spec fn is_whole(bite: [Cell], section: Section, cutter: Cutter) -> Bool {
   }
 }
 
+// With each cell, the bite has any metal that's its image in an upright or a level mirror.
+pub spec fn is_even(bite: [Cell], section: Section, mirrors: [Mirror]) -> Bool {
+  opaque
+
+  if mirrors.all_distinct(it => it.is_upright) {
+    every mirror in mirrors {
+      every cell in bite {
+        every image in section.cells {
+          if mirror.swaps(cell, image) { bite.has(image) }
+        }
+      }
+    }
+  }
+}
+
 // If all the metal that the square reaches is free to go, and there is some, it's one of the bites.
 pub spec fn Square.is_among(
   self,
@@ -117,11 +132,15 @@ pub fn bites_of(
 ) -> List<List<Cell>> {
   claim every bite in result { is_bite(bite, section, free, cutter) }
   claim has_every_placing(result, section, free, cutter, mirrors)
+  claim every bite in result { is_even(bite, section, mirrors) }
 
   may_go = Mask.of(free.cells)
   var bites = Set<List<Cell>>()
   for top in 1 - cutter..grid_size {
-    invariant every bite in bites.keys() { is_bite(bite, section, free, cutter) }
+    invariant every bite in bites.keys() {
+      is_bite(bite, section, free, cutter) and is_even(bite, section, mirrors)
+    }
+
     invariant every y in 1 - cutter..top {
       every x in 1 - cutter..grid_size {
         Square { left: x, top: y, width: cutter }.is_among(bites.keys(), section, free, mirrors)
@@ -130,7 +149,10 @@ pub fn bites_of(
 
     rows = section.cells.filter(cell => is_swept(cell.row, top, cutter, mirrors, false))
     for left in 1 - cutter..grid_size {
-      invariant every bite in bites.keys() { is_bite(bite, section, free, cutter) }
+      invariant every bite in bites.keys() {
+        is_bite(bite, section, free, cutter) and is_even(bite, section, mirrors)
+      }
+
       invariant every y in 1 - cutter..top + 1 {
         every x in 1 - cutter..grid_size {
           if y < top or x < left {
@@ -144,6 +166,7 @@ pub fn bites_of(
       proof sweeps_what_it_reaches(left, top, cutter, mirrors)
       prove square.takes(bite, section, mirrors)
       proof takes_whole_squares(square, bite, section, cutter, mirrors)
+      proof takes_images(square, bite, section, mirrors)
       if not bite.is_empty() and bite.all(cell => may_go.has(cell)) { _ = bites.add(bite) }
     }
   }

@@ -30,7 +30,7 @@ pub fn mirrors_of(section: Section) -> List<Mirror> {
     every mirror: Mirror { result.has(mirror) == mirror.fits(section.cells) }
   }
 
-  claim result.size <= 2
+  claim result.size <= 2 and result.all_distinct(mirror => mirror.is_upright)
 
   bounds = section.bounds() else return []
   middles: List<Mirror> = [

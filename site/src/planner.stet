@@ -2,7 +2,9 @@
 // finds a light section, which may not be the lightest.
 import json { Json }
 import ./cut { Cut, is_safe }
-import ./cutter { Cutter, Square, bites_of, fits_cutter, has_every_placing, is_bite, is_whole }
+import ./cutter {
+  Cutter, Square, bites_of, fits_cutter, has_every_placing, is_bite, is_even, is_whole,
+}
 import ./flow { Hints }
 import ./grid { Cell, grid_size }
 import ./job { Job }
@@ -50,6 +52,11 @@ pub fn plan(section: Section, kept: [Cell], job: Job, approach: Approach) -> Lis
     every cut in result { Moments.of(cut.remaining.cells).product == 0 }
   }
 
+  // It keeps every mirror that it has, unless what's kept spoils one.
+  claim if not spoils_a_mirror(section, kept, approach) {
+    every cut in result { keeps_every_mirror(cut.remaining, section) }
+  }
+
   // The plan only ends when no placing of the cutter, with its mirror images, can take more.
   claim if is_safe(section, job) {
     is_finished(
@@ -82,6 +89,13 @@ pub fn plan(section: Section, kept: [Cell], job: Job, approach: Approach) -> Lis
     bites_add_up(cut, bites + last_resorts, section, free, job, approach)
   }
 
+  prove every cut in cuts {
+    if not spoils_a_mirror(section, kept, approach) { keeps_every_mirror(cut.remaining, section) }
+  } by {
+    nothing_is_spoiled(section, free, kept, approach)
+    stays_even(cut, bites + last_resorts, section)
+  }
+
   proof nothing_can_go(
     cuts.last()?.remaining else section,
     bites + last_resorts,
@@ -104,6 +118,9 @@ fn bites_to_try(
   proved require not section.is_empty()
   claim every bite in result.0 + result.1 { is_bite(bite, section, free, cutter) }
   claim are_enough(result.0 + result.1, section, free, cutter)
+  claim if every mirror in mirrors_of(section) { mirror.fits(free.cells) } {
+    every bite in result.0 + result.1 { is_even(bite, section, mirrors_of(section)) }
+  }
 
   mirrors = mirrors_of(section)
   bites = bites_of(section, free, cutter, mirrors)
@@ -145,6 +162,14 @@ pub spec fn is_finished(
         has_to_stay(bite, left, section, job, approach.wall)
       }
     }
+  }
+}
+
+pub spec fn keeps_every_mirror(left: Section, section: Section) -> Bool {
+  opaque
+
+  every mirror: Mirror {
+    if mirror.fits(section.cells) { mirror.fits(left.cells) }
   }
 }
 

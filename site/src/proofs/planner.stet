@@ -159,3 +159,27 @@ proof fn square_has_to_stay(
     filter_same(left.cells, it => bite.has(it), it => taken.has(it))
   }
 }
+
+proof fn nothing_is_spoiled(section: Section, free: Section, kept: [Cell], approach: Approach) {
+  require not section.is_empty() and not spoils_a_mirror(section, kept, approach)
+  require every cell: Cell { free.has(cell) == is_free(cell, section, kept, approach) }
+  claim every mirror in mirrors_of(section) { mirror.fits(free.cells) }
+}
+
+proof fn stays_even(cut: Cut, bites: [List<Cell>], section: Section) {
+  require not section.is_empty() and is_made_of(cut.removed, bites, section)
+  require every cell: Cell {
+    cut.remaining.has(cell) == (section.has(cell) and not cut.removed.has(cell))
+  }
+
+  require every bite in bites { is_even(bite, section, mirrors_of(section)) }
+  claim keeps_every_mirror(cut.remaining, section)
+
+  prove every mirror in mirrors_of(section) {
+    every cell in cut.removed {
+      every image in section.cells {
+        if mirror.swaps(image, cell) { cut.removed.has(image) }
+      }
+    }
+  }
+}
