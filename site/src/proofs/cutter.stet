@@ -25,18 +25,4 @@ proof fn takes_whole_squares(
 proof fn takes_images(square: Square, bite: [Cell], section: Section, mirrors: [Mirror]) {
   require square.takes(bite, section, mirrors)
   claim is_even(bite, section, mirrors)
-
-  prove every mirror in mirrors {
-    every cell: Cell {
-      every image: Cell {
-        if mirrors.all_distinct(it => it.is_upright)
-            and mirror.swaps(cell, image)
-            and square.reaches(cell, mirrors) {
-          square.reaches(image, mirrors)
-        }
-      }
-    }
-  } by {
-    prove every other in mirrors { other == mirror or other.is_upright != mirror.is_upright }
-  }
 }
