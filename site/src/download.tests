@@ -1,5 +1,8 @@
+import json
 import test_tabs { BrowserTab, css, open_tab }
+import ./grid { all_cells }
 import ./page_helpers { enter, paint }
+import ./saved { SavedDrawing }
 
 with test_tabs
 
@@ -74,4 +77,12 @@ test "there's no file without metal, and there is one for metal that's in pieces
   expect tab.is_visible("In pieces")
   expect outlines_in(saved_file(tab))
     == ["(2, 0) (4, 0) (4, 2) (2, 2)", "(0, 2) (2, 2) (2, 4) (0, 4)"]
+}
+
+test "a checkerboard, which has the most outlines, has them all in its file" {
+  tab = open_tab("/")
+  metal = all_cells.filter(it => (it.column + it.row) % 2 == 0)
+  tab.store(:local, "drawing", json.encode(SavedDrawing { metal }))
+  tab.reload()
+  expect points_in(saved_file(tab)).map(points => points.size) == List.filled(512, 4)
 }
