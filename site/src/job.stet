@@ -8,6 +8,9 @@ pub const millimeter = 1_000_000
 pub const newton = 1_000_000
 pub const megapascal = 1_000_000
 
+// A cubic nanometer at 1 kg/m³ is the unit of weight, so every arm weighs a whole number.
+pub const kilogram: i128 = 1_000_000_000_000_000_000_000_000_000
+
 // A micronewton on a square nanometer is this many pascals.
 pub const unit_pressure = 1_000_000_000_000
 
