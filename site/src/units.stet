@@ -1,6 +1,8 @@
 // Turns the small whole units of job.stet into those that people read and type.
 import json { Json }
-import ./job { megapascal, millimeter, newton }
+import ./job { kilogram, megapascal, millimeter, newton }
+
+const pound = kilogram / 100_000_000 * 45_359_237
 
 pub table Units | label: Str {
   metric        | "Metric"
@@ -67,6 +69,35 @@ pub fn Units.to_six_places(self, quantity: Quantity, amount: Int) -> Text {
 pub fn Units.from_entry(self, quantity: Quantity, entry: F64) -> Int? {
   (entry * @size(quantity)).round().to_int()
 }
+
+// The number to put in a field, for a weight in whole units.
+pub fn Units.weight_to_entry(self, weight: i128) -> F64 { rounded(@in_shown_units(weight), 6) }
+
+// This goes by the entry's decimal digits, since multiplying a float would round it. It returns
+// none if the weight is too large, or isn't a whole number of units. From 0.001 up, it always is.
+pub fn Units.weight_from_entry(self, entry: F64) -> i128? {
+  (digits, exponent) = try entry.decimal_digits()
+  var weight = if self == :metric { kilogram } else { pound }
+  for _ in exponent..0 {
+    if weight % 10 != 0 { return none }
+    weight /= 10
+  }
+
+  for _ in 0..exponent { weight = try weight.checked_mul(10) }
+  weight.checked_mul(digits)
+}
+
+// A gap between two weights, to three significant digits however small it is, with no zeros added.
+pub fn Units.show_gap(self, weight: i128) -> Text {
+  require weight > 0
+
+  value = @in_shown_units(weight)
+  exponent = (value.log10().floor() - 2.0).to_int_clamped(high: 0)
+  short = F64.from_decimal((value / (10.0).powi(exponent)).round().to_int_clamped(), exponent)
+  "{with_commas(short.without_exponent())} {@symbol(:mass)}"
+}
+
+fn Units.in_shown_units(self, weight: i128) -> F64 { F64(weight) / F64(kilogram) / @size(:mass) }
 
 pub fn figure(value: F64) -> Text {
   require value >= 0.0

@@ -26,6 +26,31 @@ test "what's typed in a field comes back unchanged" (tenths: u16, units: Units) 
   expect units.from_entry(quantity, entry).map(amount => units.to_entry(quantity, amount)) == entry
 }
 
+test "a typed weight is read without rounding, in either unit" {
+  expect Units.metric.weight_from_entry(1.296) == kilogram / 1000 * 1296
+  expect Units.metric.weight_from_entry(9999.99999999999)
+    == 10_000 * kilogram - 10_000_000_000_000_000
+  expect Units.inch.weight_from_entry(2.9) == kilogram / 1_000_000_000 * 1_315_417_873
+  expect Units.inch.weight_from_entry(20_000.0) == kilogram / 10_000 * 90_718_474
+  expect Units.inch.weight_from_entry((0.003).nextafter(1.0)) is not none
+  for entry in [1e300, 1e-300, F64.nan(), F64.infinity()] {
+    expect Units.metric.weight_from_entry(entry) is none
+  }
+}
+
+test "a typed weight comes back unchanged" (digits: u16, units: Units) {
+  entry = F64.from_decimal(Int(digits) + 1, each(-7, -3, 0))
+  expect units.weight_from_entry(entry).map(weight => units.weight_to_entry(weight)) == entry
+}
+
+test "a gap between two weights has no zeros added, and is never shown as nothing" {
+  expect Units.metric.show_gap(kilogram / 100_000 * 32) == "0.00032 kg"
+  expect Units.inch.show_gap(kilogram / 100_000 * 32) == "0.000705 lb"
+  expect Units.metric.show_gap(kilogram / 10_000 * 9996) == "1 kg"
+  expect Units.metric.show_gap(kilogram / 10 * 99_983) == "9,998 kg"
+  expect Units.metric.show_gap(1) == "0.000000000000000000000000001 kg"
+}
+
 expect percent_change(200.0, 129.5) == "−35.3%"
 expect percent_change(2.0, 50.0) == "+2,400%"
 expect percent_change(1.0, 0.99999) == "0%"
