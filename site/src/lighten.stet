@@ -6,6 +6,7 @@ import ./cutter { widest_cutter }
 import ./grid { Cell }
 import ./planner { Approach, Method }
 import ./suggestion
+import ./target_field { TargetField }
 import ./verdict { Verdict }
 import ./wall { thickest_wall }
 import ./workshop
@@ -19,9 +20,10 @@ pub view Lighten(on.preview) {
   <section class="panel" id="lighten">
     <h2>"Lighten it"</h2>
     <ApproachPicker approach={workshop.approach}/>
+    <TargetField/>
     if suggestion.cut is some(offered) {
       <Offer cut={offered} on.preview={on.preview()}/>
-    } else {
+    } else if suggestion.cuts.is_empty() {
       <p class="alert">{why_no_cut(Verdict.of(arm), workshop.approach)}</p>
     }
     if @original is some(before)

@@ -1,12 +1,11 @@
 import test_tabs { BrowserTab, css, open_tab, wait }
-import ./page_helpers { begin_drag, enter, metal_count, paint }
+import ./page_helpers {
+  advice_in, begin_drag, click_by_hand, comparison_in, enter, hatched_count, hatching, metal_count,
+  paint,
+}
 import ./setting { Setting }
 
 with test_tabs
-
-fn hatching(tab: BrowserTab) -> Text { tab.attribute(css(".hatched"), "d") else "" }
-
-fn hatched_count(tab: BrowserTab) -> Int { hatching(tab).bytes.count(it => it == 'M') }
 
 // With room to sag, the bar becomes a tube with a 24 × 40 mm hole, and I = 294,912 − 128,000 mm⁴.
 // Its Q is 4,416 mm³, so its shear is 1.98 MPa, which adds 0.030 mm to a sag of 1.111 mm.
@@ -16,8 +15,6 @@ const bar_and_tube: List<Text> = [
   "Peak stress", "19.5 MPa", "34.5 MPa", "+76.7%",
   "I, weak axis", "131,072 mm⁴", "84,992 mm⁴", "−35.2%",
 ]
-
-fn comparison_in(tab: BrowserTab) -> List<Text> { tab.texts(css(".comparison tbody :is(th, td)")) }
 
 test "a cut is compared with the original, before it's accepted and after" {
   tab = open_tab("/")
@@ -85,8 +82,6 @@ test "when there's no cut, the page says why" {
   paint(tab, (7, 3), (7, 3))
   expect tab.has_text(css("#lighten"), "Join the pieces") and hatched_count(tab) == 0
 }
-
-fn advice_in(tab: BrowserTab) -> Text { tab.texts(css("#lighten .alert")).join("") }
 
 test "a sound arm with no cut is offered a smaller cutter or a thinner wall, where there is one" {
   tab = open_tab("/")
@@ -279,12 +274,6 @@ test "whichever entry a press of Remove applies, it takes the cells hatched befo
   } else {
     expect metal_count(tab) == 384 - count
   }
-}
-
-fn click_by_hand(tab: BrowserTab, target: Str) {
-  tab.point_at(target, 10.0, 10.0)
-  tab.pointer_down()
-  tab.pointer_up()
 }
 
 // The board loses the focus, which drops the stroke, so the button is enabled by the time it's let

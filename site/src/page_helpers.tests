@@ -21,3 +21,19 @@ pub fn paint(tab: BrowserTab, from: (Int, Int), to: (Int, Int)) {
 }
 
 pub fn metal_count(tab: BrowserTab) -> Int { tab.count(css(".cells rect")) }
+
+pub fn hatching(tab: BrowserTab) -> Text { tab.attribute(css(".hatched"), "d") else "" }
+
+pub fn hatched_count(tab: BrowserTab) -> Int { hatching(tab).bytes.count(it => it == 'M') }
+
+pub fn comparison_in(tab: BrowserTab) -> List<Text> {
+  tab.texts(css(".comparison tbody :is(th, td)"))
+}
+
+pub fn advice_in(tab: BrowserTab) -> Text { tab.texts(css("#lighten .alert")).join("") }
+
+pub fn click_by_hand(tab: BrowserTab, target: Str) {
+  tab.point_at(target, 10.0, 10.0)
+  tab.pointer_down()
+  tab.pointer_up()
+}

@@ -5,6 +5,7 @@ import ./cutter { fits_cutter }
 import ./easel
 import ./grid { Cell }
 import ./planner { is_free, plan }
+import ./target { Target, steps_to_meet }
 import ./thickness { keeps_wall }
 import ./workshop
 
@@ -13,10 +14,16 @@ pub live cuts =
 
 type Steps = Int where it >= 1
 
-// How many of the plan's steps to take. None means all, however many there come to be.
+// How many of the plan's steps to take when there's no target. None means all, however many there
+// come to be.
 var wanted_steps: Steps? = none
 
-pub live steps = min(@wanted_steps else @cuts.size, @cuts.size)
+pub live steps = if workshop.target is some(target) {
+  steps_to_meet(target, workshop.sketch.metal, workshop.job, @cuts)
+} else {
+  min(@wanted_steps else @cuts.size, @cuts.size)
+}
+
 pub live cut = @cuts.get(@steps - 1)
 pub live lightened = Arm.of(@cut?.remaining else workshop.sketch.metal, workshop.job)
 
@@ -59,8 +66,24 @@ fn hatched_cut() -> Cut? {
   if @marked.is_empty() { none } else { @cut }
 }
 
+// The slider takes over from any target.
 pub fn set_steps(count: Steps) {
   @wanted_steps = if count < @cuts.size { count } else { none }
+  if workshop.target is not none { workshop.set_target(none) }
+}
+
+// An empty entry goes back to all the steps. Returns false, and changes nothing, if the entry is
+// out of range.
+pub fn enter_target(entry: F64?) -> Bool {
+  if entry is some(typed) {
+    weight = workshop.units.weight_from_entry(typed) else return false
+    workshop.set_target(Target.of(weight) else return false)
+  } else {
+    workshop.set_target(none)
+  }
+
+  @wanted_steps = none
+  true
 }
 
 // `seen` is what was hatched before Remove was pressed.

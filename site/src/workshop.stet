@@ -7,6 +7,7 @@ import ./planner { Approach }
 import ./saved { SavedDrawing }
 import ./setting { Setting }
 import ./stock { Stock }
+import ./target { Target }
 import ./units { Units }
 
 var history = undo.History<Drawing>.new(max_steps: 200)
@@ -20,11 +21,13 @@ live saved_drawing = storage.slot(
 
 live saved_job = storage.slot("job", Job {})
 live saved_approach = storage.slot("approach", Approach {})
+live saved_target = storage.slot<Target?>("target", none)
 live saved_units = storage.slot("units", Units.metric)
 
 pub live sketch = @saved_drawing.value.restored()
 pub live job = @saved_job.value
 pub live approach = @saved_approach.value
+pub live target = @saved_target.value
 pub live units = @saved_units.value
 
 pub live can_undo = @history.can_undo()
@@ -51,6 +54,8 @@ pub fn start_from(shape: Stock) { redraw(Drawing.of(shape.section())) }
 pub fn forget_original() { redraw(@sketch.without_original()) }
 
 pub fn set_approach(choice: Approach) { @saved_approach.set(choice) }
+
+pub fn set_target(choice: Target?) { @saved_target.set(choice) }
 
 pub fn set_units(choice: Units) { @saved_units.set(choice) }
 
