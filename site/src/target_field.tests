@@ -1,5 +1,7 @@
 import test_tabs { BrowserTab, css, open_tab }
-import ./page_helpers { advice_in, comparison_in, enter, hatched_count, hatching, metal_count }
+import ./page_helpers {
+  advice_in, click_by_hand, comparison_in, enter, hatched_count, hatching, metal_count, paint,
+}
 
 with test_tabs
 
@@ -112,4 +114,102 @@ test "anything but a weight in range is refused with the range, and the old targ
     enter(tab, field, entry)
     expect refusals_in(tab) == [] and tab.value(field) == entry
   }
+}
+
+test "a step is taken whole, even if part of it would make the weight" {
+  tab = bar_with_target("1.399")
+  expect hatched_count(tab) == 64 and tab.value(slider) == "16"
+  tab.click("Remove 64 cells")
+  expect tab.texts(css("#results dd"))[2] == "none"
+}
+
+test "a target that's out of reach gets all the arm can spare, and the line says that it's over" {
+  tab = bar_with_target("0.5")
+  expect hatched_count(tab) == 220
+  expect standing_in(tab) == "Even the largest cut leaves the arm 0.208 kg over the target."
+  tab.click("Remove 220 cells")
+  expect tab.is_visible("Within limits") and advice_in(tab).contains("no more to hollow out")
+  expect standing_in(tab) == "The arm is 0.208 kg over the target."
+}
+
+// Steel cells weigh 0.01256 kg, so 4 kg allows 318 of them.
+test "the hatching follows the target through a stroke, a material, a wall and a cutter" {
+  tab = bar_with_target("1.4")
+  tab.click("Box")
+  paint(tab, (8, 28), (23, 29))
+  expect metal_count(tab) == 416 and hatched_count(tab) == 92
+  tab.click("Bar")
+  enter(tab, field, "4")
+  expect hatched_count(tab) == 0
+  tab.type("Material", "Mild steel A36")
+  expect hatched_count(tab) == 68
+
+  enter(tab, field, "3")
+  expect hatched_count(tab) == 148
+  tab.type("Thinnest wall", "8 mm wall")
+  expect hatched_count(tab) == 128 and standing_in(tab).contains("0.215 kg over")
+  enter(tab, field, "4.8")
+  expect hatched_count(tab) == 4
+  tab.type("Cutter", "12 mm cutter")
+  expect hatched_count(tab) == 36 and tab.value(field) == "4.8"
+}
+
+test "a target changes no figure, verdict or advice for the arm as drawn" {
+  tab = open_tab("/")
+  (shape, load) = each(("Angle", "600"), ("Channel", "600"), ("Bar", "6000"))
+  tab.click(shape)
+  enter(tab, "End load", load)
+  figures = css("#results, #properties, .legend, #lighten .alert")
+  before = tab.texts(figures)
+  for (weight, is_met) in [("0.001", false), ("1.1", shape == "Channel"), ("10000", true)] {
+    enter(tab, field, weight)
+    expect tab.texts(figures) == before and standing_in(tab).contains("light enough") == is_met
+  }
+}
+
+test "a press of Remove that applies a target takes the cells hatched before it, or none" {
+  tab = open_tab("/")
+  (weight, left, hatched) = each(("1.4", 384, 60), ("2", 384, 0), ("0.71", 164, 0))
+  tab.type(field, weight)
+  remove = css("#lighten .primary")
+  if each(true, false) { tab.tap(remove) } else { click_by_hand(tab, remove) }
+  expect tab.value(field) == weight and metal_count(tab) == left and hatched_count(tab) == hatched
+}
+
+test "a press on the slider empties the field, whose row keeps its height above the slider" {
+  tab = bar_with_target(each("1.4", "0.5"))
+  tab.resize(each(390, 1280), 3000)
+  before = tab.bounding_box(css(".target")).height
+  click_by_hand(tab, slider)
+  expect tab.value(field) == "" and tab.bounding_box(css(".target")).height == before
+}
+
+test "two tabs share the target, and either one's slider empties it" {
+  (tab, other) = (open_tab("/"), open_tab("/"))
+  other.type(slider, "3")
+  enter(tab, field, "1.4")
+  expect other.value(field) == "1.4" and hatched_count(other) == 60
+  other.type(slider, "21")
+  expect tab.value(field) == "" and hatched_count(tab) == 220 and hatched_count(other) == 84
+}
+
+test "an older design, or one with a damaged target, opens with the field empty" {
+  tab = open_tab("/")
+  tab.store(:local, "approach", `{"method": "hollow", "wall": 2, "cutter": 2}`)
+  if each(true, false) { tab.store(:local, "target", each(`"0"`, `"light"`)) }
+  tab.reload()
+  expect tab.value(field) == "" and hatched_count(tab) == 220
+}
+
+// A cell weighs 425 kg here, and the cut leaves 240.
+test "the heaviest arm can be compared with the lightest target" {
+  set_time_limit(120s)
+  tab = bar_with_target("0.001")
+  tab.type("Material", "Brass 360, half hard")
+  enter(tab, "Cell size", "50")
+  enter(tab, "Length", "20000")
+  tab.click("Box")
+  paint(tab, (0, 0), (31, 31))
+  expect hatched_count(tab) == 784
+  expect standing_in(tab) == "Even the largest cut leaves the arm 102,000 kg over the target."
 }
