@@ -5,7 +5,7 @@ import ./cutter { fits_cutter }
 import ./easel
 import ./grid { Cell }
 import ./planner { is_free, plan }
-import ./target { Target, steps_to_meet }
+import ./target { Target, is_just_enough, meets, steps_to_meet }
 import ./thickness { keeps_wall }
 import ./workshop
 
@@ -36,8 +36,20 @@ fn hatched_cut() -> Cut? {
   claim if @cut is some(offered) {
     offered.job == workshop.job
       and offered.is_from(workshop.sketch.metal, workshop.sketch.kept.cells)
-  } else {
-    @cuts.is_empty()
+  }
+
+  // There is one unless the plan is empty, or the arm as drawn meets the target.
+  spec is_light_enough =
+    workshop.target is some(target) and meets(target, workshop.sketch.metal, workshop.job)
+  claim (@cut is none) == (@cuts.is_empty() or is_light_enough)
+
+  // It's just enough for the target, and with no target it's the one that the slider was set to.
+  claim if @cut is some(offered) {
+    if workshop.target is some(target) {
+      is_just_enough(offered, @cuts, target, workshop.job)
+    } else {
+      offered == (@cuts.get((@wanted_steps else @cuts.size) - 1) else @cuts[@cuts.size - 1])
+    }
   }
 
   // It leaves the wall that's chosen now.

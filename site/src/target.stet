@@ -2,12 +2,26 @@
 // arm that's exactly at its target another cut.
 import ./cut { Cut }
 import ./job { Job, kilogram }
+import ./search { goes_deeper }
 import ./section { Section }
 
 pub type Target = i128 where kilogram / 1000 <= it <= 10_000 * kilogram
 
+// Its volume times its density is no more than the target.
+pub spec fn meets(target: Target, section: Section, job: Job) -> Bool {
+  weight_of(section, job) <= target
+}
+
+spec fn weight_of(section: Section, job: Job) -> Int {
+  opaque
+
+  section.cells.size * (job.cell_side * job.cell_side) * job.length * job.material.density
+}
+
 // How far under the target the arm is. It's negative if the arm is over.
 pub fn margin(target: Target, section: Section, job: Job) -> i128 {
+  claim result == target - weight_of(section, job)
+
   cell_weight = i128(job.cell_side) * job.cell_side * job.length * job.material.density
   target - cell_weight * section.count()
 }
@@ -15,7 +29,24 @@ pub fn margin(target: Target, section: Section, job: Job) -> i128 {
 // How many of a plan's steps it takes to meet the target, or all of them if it's out of reach. Only
 // a whole step is known to fit the cutter, and to keep the wall and the mirrors.
 pub fn steps_to_meet(target: Target, section: Section, job: Job, cuts: [Cut]) -> Int {
+  proved require goes_deeper(cuts)
+  claim 0 <= result <= cuts.size
+  claim (result == 0) == (cuts.is_empty() or meets(target, section, job))
+  claim if cuts.get(result - 1) is some(chosen) { is_just_enough(chosen, cuts, target, job) }
+
   if margin(target, section, job) >= 0 { return 0 }
   first = cuts.find_where(cut => margin(target, cut.remaining, job) >= 0) else return cuts.size
   first + 1
+}
+
+// If any of the cuts meets the target, the chosen one does, and none does so with fewer cells. If
+// it misses the target, it's the last of them.
+pub spec fn is_just_enough(chosen: Cut, cuts: [Cut], target: Target, job: Job) -> Bool {
+  opaque
+
+  (meets(target, chosen.remaining, job) or cuts.last() == chosen) and every other in cuts {
+    if meets(target, other.remaining, job) {
+      meets(target, chosen.remaining, job) and chosen.removed.size <= other.removed.size
+    }
+  }
 }
