@@ -83,3 +83,58 @@ test "a slow box erases all the metal, at the bottom of the page" {
   hand.lift()
   expect metal_count(tab) == 0
 }
+
+// A wide window, one that's short, two columns, a tablet and a phone. The last two are touched.
+const windows = [
+  (1920, 950, false),
+  (1280, 600, false),
+  (1024, 768, false),
+  (820, 1180, true),
+  (390, 800, true),
+]
+
+// Each of these makes panels come, go or change their height, as it begins, goes on or ends.
+table Upheaval   | choices: List<Text> | cells_left: Int {
+  first_metal    | ["Clear", "Box"]    | 1024
+  last_metal     | ["Box", "Erase"]    | 0
+  after_an_entry | ["Box", "Keep"]     | 384
+}
+
+test "no stroke moves the grid, in any window, however far it's scrolled" {
+  set_time_limit(120s)
+  tab = open_tab("/")
+  ((width, height, is_finger), upheaval) = (each(windows), each(Upheaval.all))
+  tab.resize(width, height)
+  for choice in upheaval.choices { tab.click(choice) }
+  if upheaval == :after_an_entry { tab.type("End load", "6000") }
+
+  // The stroke begins at a corner that's in the window, and goes to the opposite one.
+  tab.scroll_by(css("h1"), 0.0, -to_the_bottom)
+  grid = tab.bounding_box(css(board))
+  (scroll, from, to) = each((60.0, 0.5, 31.5), (grid.y + grid.height - 60.0, 31.5, 0.5))
+  tab.scroll_by(css("h1"), 0.0, scroll)
+
+  hand = Hand.pressed(tab, is_finger, from, from)
+  for place in [16.5, to] { hand.slide_to(place, place) }
+  hand.lift()
+  expect metal_count(tab) == upheaval.cells_left
+}
+
+test "a stroke from the keyboard doesn't move the grid, whether it's finished or dropped" {
+  set_time_limit(120s)
+  tab = open_tab("/")
+  (width, height, _) = each(windows)
+  tab.resize(width, height)
+  tab.click("Clear")
+  tab.focus(css(board))
+  tab.scroll_by(css("h1"), 0.0, 160.0)
+
+  // It paints a cell, begins to erase it and gives up, and then does erase it.
+  grid = tab.bounding_box(css(board))
+  for key in ["space", "space", "e", "space", "escape", "space", "space"] {
+    tab.press(key)
+    expect tab.bounding_box(css(board)) == grid
+  }
+
+  expect metal_count(tab) == 0 and not tab.is_disabled("Undo")
+}
