@@ -3,10 +3,11 @@ main {
   grid-template-areas: "header header header" "setup drawing results";
   /* The board is square, so the window's height limits its width. */
   grid-template-columns: 17.5rem minmax(0, max(38rem, 100dvh - 15rem)) minmax(22rem, 27rem);
-  justify-content: center;
+  place-content: start center;
   gap: 0.75rem;
   padding: 0.75rem;
 }
+main.held { overflow-anchor: none }
 main > div { display: grid; grid-template-columns: minmax(0, 1fr); align-content: start; gap: 0.75rem }
 
 header { grid-area: header; display: flex; flex-wrap: wrap; align-items: baseline; gap: 0.1rem 1rem }

@@ -7,13 +7,18 @@ import ./lighten { Lighten }
 import ./properties { Properties }
 import ./results { Results }
 import ./rose { Rose }
+import ./scrolling
 import ./sheet { Sheet }
 import ./stock_picker { StockPicker }
 import ./suggestion
 import ./workshop
 
 view Page() {
-  <main on.keydown={commands.hear_key(event)}>
+  <main
+    class.held={scrolling.held_height is not none}
+    style.min-height="{scrolling.held_height else 0.0}px"
+    on.keydown={commands.hear_key(event)}
+  >
     <header>
       <h1>"Beam Section Sketcher"</h1>
       <p class="muted">

@@ -1,5 +1,5 @@
 import test_tabs { BoundingBox, BrowserTab, css, open_tab }
-import ./page_helpers { metal_count }
+import ./page_helpers { metal_count, paint }
 
 with test_tabs
 
@@ -12,10 +12,11 @@ type Hand { tab: BrowserTab, is_finger: Bool, grid: BoundingBox }
 
 fn Hand.pressed(tab: BrowserTab, is_finger: Bool, column: F64, row: F64) -> Hand {
   hand = Hand { tab, is_finger, grid: tab.bounding_box(css(board)) }
+  (x, y) = hand.place_of(column, row)
   if is_finger {
-    tab.finger_down(css(board), column, row)
+    tab.finger_down(css("main"), x, y)
   } else {
-    tab.point_at(css(board), column, row)
+    tab.point_at(css("main"), x, y)
     tab.pointer_down()
   }
 
@@ -24,13 +25,15 @@ fn Hand.pressed(tab: BrowserTab, is_finger: Bool, column: F64, row: F64) -> Hand
 }
 
 fn Hand.slide_to(self, column: F64, row: F64) {
-  if @is_finger {
-    @tab.finger_move(css(board), column, row)
-  } else {
-    @tab.point_at(css(board), column, row)
-  }
-
+  (x, y) = @place_of(column, row)
+  if @is_finger { @tab.finger_move(css("main"), x, y) } else { @tab.point_at(css("main"), x, y) }
   @check()
+}
+
+// This is measured on the whole page, since the tab would scroll the grid into view to aim at it.
+fn Hand.place_of(self, column: F64, row: F64) -> (F64, F64) {
+  (whole, cell) = (@tab.bounding_box(css("main")), @grid.width / 32.0)
+  (@grid.x + column * cell - whole.x, @grid.y + row * cell - whole.y)
 }
 
 fn Hand.lift(self) {
@@ -93,31 +96,37 @@ const windows = [
   (390, 800, true),
 ]
 
-// Each of these makes panels come, go or change their height, as it begins, goes on or ends.
-table Upheaval   | choices: List<Text> | cells_left: Int {
-  first_metal    | ["Clear", "Box"]    | 1024
-  last_metal     | ["Box", "Erase"]    | 0
-  after_an_entry | ["Box", "Keep"]     | 384
+// Scrolls until this row is the first in the window, or as far as the page goes, and drags out a
+// box of 9 cells there. It stays in the window, since the tab would scroll to a point that's
+// outside.
+fn drag_box_at(tab: BrowserTab, is_finger: Bool, row: F64) {
+  grid = tab.bounding_box(css(board))
+  tab.scroll_by(css("main"), 0.0, grid.y + grid.height * row / 32.0)
+  hand = Hand.pressed(tab, is_finger, 1.5, row + 0.5)
+  for step in [1.0, 2.0] { hand.slide_to(1.5 + step, row + 0.5 + step) }
+  hand.lift()
 }
 
+// Each of these strokes makes panels come, go or change their height.
 test "no stroke moves the grid, in any window, however far it's scrolled" {
   set_time_limit(120s)
   tab = open_tab("/")
-  ((width, height, is_finger), upheaval) = (each(windows), each(Upheaval.all))
+  ((width, height, is_finger), row) = (each(windows), each(0.0, 29.0))
   tab.resize(width, height)
-  for choice in upheaval.choices { tab.click(choice) }
-  if upheaval == :after_an_entry { tab.type("End load", "6000") }
+  tab.click("Box")
 
-  // The stroke begins at a corner that's in the window, and goes to the opposite one.
-  tab.scroll_by(css("h1"), 0.0, -to_the_bottom)
-  grid = tab.bounding_box(css(board))
-  (scroll, from, to) = each((60.0, 0.5, 31.5), (grid.y + grid.height - 60.0, 31.5, 0.5))
-  tab.scroll_by(css("h1"), 0.0, scroll)
+  // A mouse's press applies this entry, and the stroke leaves the arm in pieces.
+  tab.type("End load", "6000")
+  drag_box_at(tab, is_finger, row)
+  expect metal_count(tab) == 384 + 9
 
-  hand = Hand.pressed(tab, is_finger, from, from)
-  for place in [16.5, to] { hand.slide_to(place, place) }
-  hand.lift()
-  expect metal_count(tab) == upheaval.cells_left
+  tab.click("Clear")
+  drag_box_at(tab, is_finger, row)
+  expect metal_count(tab) == 9
+
+  tab.click("Erase")
+  drag_box_at(tab, is_finger, row)
+  expect metal_count(tab) == 0
 }
 
 test "a stroke from the keyboard doesn't move the grid, whether it's finished or dropped" {
@@ -137,4 +146,16 @@ test "a stroke from the keyboard doesn't move the grid, whether it's finished or
   }
 
   expect metal_count(tab) == 0 and not tab.is_disabled("Undo")
+}
+
+test "the room that's left by erasing everything goes as the page is scrolled back up" {
+  tab = open_tab("/")
+  tab.resize(1920, 950)
+  for choice in ["Box", "Erase"] { tab.click(choice) }
+  top = tab.bounding_box(css(board))
+  scroll_down(tab, to_the_bottom)
+  paint(tab, (6, 2), (25, 29))
+
+  for pixels in [-to_the_bottom, to_the_bottom] { tab.scroll_by(css("h1"), 0.0, pixels) }
+  expect tab.bounding_box(css(board)) == top
 }
