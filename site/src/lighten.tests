@@ -1,4 +1,4 @@
-import test_tabs { BrowserTab, css, open_tab, wait }
+import test_tabs { BrowserTab, css, open_tab, role, wait }
 import ./page_helpers {
   advice_in, begin_drag, click_by_hand, comparison_in, enter, hatched_count, hatching, metal_count,
   paint,
@@ -316,4 +316,29 @@ test "erasing all the metal drops the original, and Undo brings back both" {
   for _ in 0..2 { tab.click("Undo") }
   expect metal_count(tab) == 384 - 220 and comparison_in(tab)[..2] == ["Weight", "1.66 kg"]
   expect tab.is_visible("Make this the original")
+}
+
+test "a click on Remove that has an entry refused takes nothing, and the next takes the cut" {
+  tab = open_tab("/")
+  (field, entry, before, refusal) = each(
+    ("End load", "1,500", "600", "End load: That could be two numbers."),
+    ("Length", "0", "400", "Length has to be from 1 to 20,000 mm"),
+    ("Deflection limit", "1/16", "1", "Deflection limit: This isn't valid."),
+  )
+  tab.type(field, entry)
+  tab.click("Remove 220 cells")
+  expect metal_count(tab) == 384 and hatched_count(tab) == 220 and tab.value(field) == before
+  expect tab.has_text(role(:alert), refusal)
+
+  wait(1s)
+  tab.click("Remove 220 cells")
+  expect metal_count(tab) == 164
+}
+
+test "an entry that Enter has had refused doesn't stop Remove" {
+  tab = open_tab("/")
+  enter(tab, "End load", each("0", "1,500"))
+  expect tab.has_text(role(:alert), "End load")
+  tab.click("Remove 220 cells")
+  expect metal_count(tab) == 164
 }
