@@ -1,4 +1,5 @@
 import ./job { Material }
+import ./refusal { Refusal }
 import ./setting { Setting }
 import ./units { Units }
 import ./workshop
@@ -37,10 +38,16 @@ pub view JobForm() {
 }
 
 view Field(setting: Setting) {
+  var was_taken = false
   var was_refused = false
   live entry = workshop.units.to_entry(setting.quantity, setting.amount_in(workshop.job))
 
-  <label>
+  <label
+    on.change={
+      refusal.hear_change(setting.name, event.handle, @was_taken)
+      @was_taken = false
+    }
+  >
     {setting.label}
     <span class="input">
       <input
@@ -49,13 +56,16 @@ view Field(setting: Setting) {
         aria-describedby="unit-{setting.name}"
         value={@entry}
         on.focus={@was_refused = false}
-        on.change={@was_refused = not workshop.set_amount(setting, value)}
+        on.change={
+          @was_taken = workshop.set_amount(setting, value)
+          @was_refused = not @was_taken
+        }
       />
       <span id="unit-{setting.name}">{workshop.units.symbol(setting.quantity)}</span>
     </span>
   </label>
   if @was_refused {
-    <p class="refusal danger" role="alert">"{setting.label} has to be from {setting.range}."</p>
+    <Refusal name={setting.name}>"{setting.label} has to be from {setting.range}."</Refusal>
   }
 }
 

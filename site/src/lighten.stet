@@ -5,6 +5,7 @@ import ./cut { Cut }
 import ./cutter { widest_cutter }
 import ./grid { Cell }
 import ./planner { Approach, Method }
+import ./refusal
 import ./suggestion
 import ./target_field { TargetField }
 import ./verdict { Verdict }
@@ -52,14 +53,28 @@ view RemoveButton(count: Int) {
   // or drop a stroke, and so change the hatching before the click. A script's click has no press.
   var seen: List<Cell>? = none
 
+  fn begin_press() {
+    @seen = suggestion.marked
+    refusal.forget()
+  }
+
+  // If the press has had an entry refused, the cut is for a figure that was being replaced.
+  fn end_press() {
+    if @seen is not none and refusal.source is some(name) {
+      refusal.bring_into_view(name)
+    } else {
+      suggestion.accept(@seen else suggestion.marked)
+    }
+  }
+
   // The second half of a double click would accept a further cut that nobody had seen.
   <button
     class="primary"
     disabled={suggestion.marked.is_empty()}
-    on.pointerdown={@seen = suggestion.marked}
-    on.keydown={@seen = suggestion.marked}
+    on.pointerdown={begin_press()}
+    on.keydown={begin_press()}
     on.click={
-      if event.click_count < 2 { suggestion.accept(@seen else suggestion.marked) }
+      if event.click_count < 2 { end_press() }
       @seen = none
     }
   >

@@ -2,4 +2,3 @@
 .target { display: grid; grid-template-columns: 8.5rem minmax(0, 1fr); align-items: end; gap: 0.6rem }
 input { min-width: 0 }
 p { font-size: 0.8rem; line-height: 1.3 }
-.refusal { grid-column: 1 / -1 }

@@ -1,4 +1,5 @@
 // The field for a target weight, and the line that says how the arm compares with it.
+import ./refusal { Refusal }
 import ./suggestion
 import ./target { margin }
 import ./units { Units }
@@ -13,6 +14,7 @@ pub view TargetField() {
   <div class="target">
     <label
       on.change={
+        refusal.hear_change("target", event.handle, @was_taken)
         @was_refused = not @was_taken
         @was_taken = false
       }
@@ -39,9 +41,9 @@ pub view TargetField() {
       }
     </p>
     if @was_refused {
-      <p class="refusal danger" role="alert">
+      <Refusal name="target">
         "Target weight has to be from 0.001 to 10,000 kg (0.0023 to 22,046 lb)."
-      </p>
+      </Refusal>
     }
   </div>
 }
