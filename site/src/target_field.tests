@@ -213,3 +213,41 @@ test "the heaviest arm can be compared with the lightest target" {
   expect hatched_count(tab) == 784
   expect standing_in(tab) == "Even the largest cut leaves the arm 102,000 kg over the target."
 }
+
+// The point on the slider that's this far from its first position to its last. The thumb's middle
+// stops short of each end.
+fn along_slider(tab: BrowserTab, share: F64) -> (F64, F64) {
+  track = tab.bounding_box(slider)
+  (8.0 + (track.width - 16.0) * share, track.height / 2.0)
+}
+
+fn drag_slider_by_finger(tab: BrowserTab, from: F64, to: F64) {
+  (start, end) = (along_slider(tab, from), along_slider(tab, to))
+  tab.finger_down(slider, start.0, start.1)
+  tab.finger_move(slider, end.0, end.1)
+  tab.finger_up()
+}
+
+test "a finger on the slider takes over from a target that's only been typed" {
+  tab = open_tab("/")
+  tab.resize(390, 800)
+  tab.type(field, "1.4")
+  drag_slider_by_finger(tab, 1.0, 42.0 / 54.0)
+  expect tab.value(slider) == "43" and tab.value(field) == "" and hatched_count(tab) == 172
+  tab.tap("Remove 172 cells")
+  expect tab.is_visible("212 of 4 mm²")
+  tab.reload()
+  expect tab.value(field) == ""
+}
+
+test "a click on the slider's track takes over from a typed target, and then a refused one" {
+  tab = open_tab("/")
+  tab.type(field, "1.4")
+  tab.click(slider)
+  expect tab.value(field) == "" and hatched_count(tab) == 112
+
+  enter(tab, field, "0")
+  expect refusals_in(tab) == [range]
+  click_by_hand(tab, slider)
+  expect refusals_in(tab) == [] and hatched_count(tab) < 112
+}
