@@ -251,3 +251,48 @@ test "a click on the slider's track takes over from a typed target, and then a r
   click_by_hand(tab, slider)
   expect refusals_in(tab) == [] and hatched_count(tab) < 112
 }
+
+type Means = track | thumb | finger | arrow_key
+
+// Each of these brings the slider to its 28th position, in the middle.
+fn move_slider(tab: BrowserTab, means: Means) {
+  position = tab.value(slider).to_float() else panic("it's a number")
+  share = (position - 1.0) / 54.0
+  match means {
+    :track => tab.click(slider)
+    :thumb => {
+      (start, end) = (along_slider(tab, share), along_slider(tab, 0.5))
+      tab.point_at(slider, start.0, start.1)
+      tab.pointer_down()
+      tab.point_at(slider, end.0, end.1)
+      tab.pointer_up()
+    }
+    :finger => drag_slider_by_finger(tab, share, 0.5)
+    :arrow_key => {
+      tab.press_in(slider, "home")
+      for _ in 1..28 { tab.press("right") }
+    }
+  }
+}
+
+test "however the slider is moved, it takes over from whatever was put in the field" {
+  set_time_limit(120s)
+  (tab, means) = (open_tab("/"), each(Means.all))
+  tab.resize(1280, 1200)
+  for (entry, is_entered) in [
+    ("1.4", true), ("1.3", false), ("2", false), ("0", true), ("0", false), ("light", true),
+    ("1,500", false),
+  ] {
+    // The focus can't reach the slider without applying this, and then there's no cut to slide.
+    if entry == "2" and means == :arrow_key { continue }
+    tab.type(slider, "50")
+    if is_entered { enter(tab, field, entry) } else { tab.type(field, entry) }
+    move_slider(tab, means)
+    expect tab.value(field) == "" and tab.count(css("[role=alert]")) == 0
+
+    // Nothing is left over, to be applied when the focus moves on.
+    tab.focus("Length")
+    expect tab.value(slider) == "28" and hatched_count(tab) == 112
+    expect (tab.stored(:local, "target") else "null") == "null"
+  }
+}
