@@ -124,13 +124,17 @@ view Offer(cut: Cut, on.preview) {
   if suggestion.cuts.size > 1 {
     <div class="depth hint">
       "A little"
+      // A mouse takes the focus before it moves the thumb, and a typed target that's already met
+      // would then take the slider away.
       <input
         type="range"
         aria-label="How much to remove"
         min="1"
         max={suggestion.cuts.size}
         value={suggestion.steps}
+        on.mousedown={target_field.drop_typing()}
         on.input={
+          target_field.give_way()
           suggestion.set_steps(value)
           on.preview()
         }

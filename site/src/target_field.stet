@@ -1,13 +1,30 @@
 // The field for a target weight, and the line that says how the arm compares with it.
+import notices
 import ./refusal { Refusal }
 import ./suggestion
 import ./target { margin }
 import ./units { Units }
 import ./workshop
 
+const label = "Target weight"
+
+var was_refused = false
+
+// A field keeps what's typed in it, and applies that when the focus leaves. A new key replaces the
+// field, so that it does neither.
+var field_key = 0
+
+pub fn drop_typing() { @field_key += 1 }
+
+// Nothing that was put in the field outlasts a move of the slider.
+pub fn give_way() {
+  drop_typing()
+  @was_refused = false
+  for notice in notices.all.filter(it => it.text.starts_with(label)) { notice.choose(:dismiss) }
+}
+
 pub view TargetField() {
   var was_taken = false
-  var was_refused = false
   live entry = workshop.target.map(target => workshop.units.weight_to_entry(target))
 
   // The field's own handler isn't run for text that isn't a number, but the label hears of it.
@@ -19,11 +36,12 @@ pub view TargetField() {
         @was_taken = false
       }
     >
-      "Target weight"
+      {label}
       <span class="input">
         <input
+          key={@field_key}
           inputmode="decimal"
-          aria-label="Target weight"
+          aria-label={label}
           aria-describedby="unit-target standing"
           value={@entry}
           on.focus={@was_refused = false}
