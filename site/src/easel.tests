@@ -1,5 +1,5 @@
 import test_tabs { css, open_tab }
-import ./page_helpers { begin_drag, metal_count, paint, point_at_cell }
+import ./page_helpers { begin_drag, enter, metal_count, paint, point_at_cell }
 
 with test_tabs
 
@@ -143,4 +143,23 @@ test "pointing at a cell gives its stress and its work" {
     == ["This cell: up to 9.77 MPa of compression at the wall, and 0.632 × the average work."]
   point_at_cell(tab, 1, 21)
   expect tab.has_text(css(".reading"), "Drag on the grid")
+}
+
+// It's exactly 0.3625 in from the base, half way between two readings.
+test "the balance point reads the same all the way down the grid, and across it" {
+  set_time_limit(120s)
+  tab = open_tab("/")
+  for choice in ["Clear", "Inch"] { tab.click(choice) }
+  enter(tab, "Cell size", "0.125")
+  paint(tab, (0, 0), (6, 0))
+  paint(tab, (0, 1), (0, 3))
+  balance = tab.texts(css("#properties dd"))[3..5].list()
+  expect balance[0] == "0.325 in" and balance[1] is "0.362 in" | "0.363 in"
+
+  for key in List.filled(28, "shift+down") + List.filled(25, "shift+right") {
+    tab.press_in(css("#board"), key)
+    expect tab.texts(css("#properties dd"))[3..5] == balance
+  }
+
+  expect tab.count(css(".cells [x='31'][y='28'], .cells [x='25'][y='31']")) == 2
 }
