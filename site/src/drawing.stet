@@ -1,7 +1,7 @@
 // What's on the board. Each change gives a new Drawing, which makes Undo simple.
 import ./cut { Cut, is_safe }
 import ./grid { Cell, grid_size }
-import ./inertia { Inertia, moving_keeps_stiffness }
+import ./inertia { Balance, Inertia, moving_keeps_balance, moving_keeps_stiffness }
 import ./job { Job }
 import ./seam { has_same_shear, moving_keeps_shear }
 import ./section { Section, is_shift }
@@ -77,6 +77,7 @@ pub fn Drawing.painted(self, cells: [Cell], ink: Ink) -> Drawing {
 pub fn Drawing.moved(self, right: Int, down: Int) -> Drawing {
   claim Inertia.of(result.metal) == Inertia.of(@metal)
   claim has_same_shear(@metal, result.metal)
+  claim identical(Balance.of(result.metal), Balance.of(@metal))
   claim never panics
 
   // The metal and the kept cells go together.
@@ -97,6 +98,7 @@ pub fn Drawing.moved(self, right: Int, down: Int) -> Drawing {
   proof moving_keeps_stiffness(@metal, across, along)
   metal = @metal.moved(across, along) else panic("the move was limited to the grid")
   proof moving_keeps_shear(@metal, metal, across, along)
+  proof moving_keeps_balance(@metal, metal, across, along)
   Drawing { ..self, metal, kept: @kept.moved(across, along) else panic("only metal is kept") }
 }
 

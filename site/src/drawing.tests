@@ -1,4 +1,7 @@
+import ./bending { Arm }
+import ./designs { Design }
 import ./helpers { cell, drawn, picture }
+import ./planner { plan }
 
 fn hook() -> Drawing {
   Drawing.of(drawn(["#.", "#.", "##"])).painted([cell(0, 0), cell(1, 0)], :keep)
@@ -39,4 +42,33 @@ test "four turns or two mirrorings change nothing" (metal: List<Cell>, kept: Lis
   half_turned = drawing.flipped(:quarter_turn).flipped(:quarter_turn)
   expect half_turned.flipped(:quarter_turn).flipped(:quarter_turn) == drawing
   expect drawing.flipped(:mirror).flipped(:mirror) == drawing
+}
+
+// All that the page works out for a section, before any of it is rounded to be shown.
+fn figures_of(section: Section, job: Job) -> List<F64?> {
+  arm = Arm.of(section, job) else panic("it's empty")
+  (balance, axes, end) = (Balance.of(section), arm.pattern.inertia.axes(), arm.deflection())
+  (compression, tension) = arm.stress_range()
+  var figures: List<F64?> = [
+    balance?.from_left, balance?.from_base, axes.strong, axes.weak, axes.tilt, end.sag, end.drift,
+    arm.shear(), arm.peak_stress(), compression, tension, arm.peak_work(), arm.kilograms(),
+  ]
+  for place in section.cells { figures.extend([arm.stress(place), arm.pattern.work(place)]) }
+  figures
+}
+
+test "a move changes no figure in its last bit, as drawn or after the cut" (
+  seed: u64,
+  right: i8,
+  down: i8,
+) {
+  set_time_limit(120s)
+  Design { section, kept, job, approach, .. } = Design.drawn(seed)
+  here = Drawing.of(section).painted(kept, :keep)
+  [before, after] = [here, here.moved(right, down)].map(drawing => {
+    lightest = plan(drawing.metal, drawing.kept.cells, job, approach).last()?.remaining
+    (figures_of(drawing.metal, job), lightest.map(left => figures_of(left, job)))
+  }) else panic("there are two")
+
+  expect after == before
 }

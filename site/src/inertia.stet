@@ -121,6 +121,23 @@ pub fn balance_point(section: Section) -> Point {
   }
 }
 
+// Where the balance point is in the box round the metal, in cells.
+pub data Balance { from_left: F64, from_base: F64 }
+
+pub fn Balance.of(section: Section) -> Balance? {
+  bounds = try section.bounds()
+  center = balance_point(section)
+  Balance { from_left: center.x - F64(bounds.left), from_base: F64(bounds.bottom + 1) - center.y }
+}
+
+// It's the same to the last bit, so it can't be rounded two ways.
+pub proof fn moving_keeps_balance(before: Section, after: Section, right: Int, down: Int) {
+  require is_shift(before.cells, after.cells, right, down)
+  claim identical(Balance.of(after), Balance.of(before))
+
+  shifted_sums(before.cells, after.cells, right, down)
+}
+
 // Turns one of the scaled moments into cells⁴.
 pub fn Inertia.unscaled(self, moment: Int) -> F64 { F64(moment) / F64(12 * @count) }
 

@@ -1,12 +1,12 @@
 // The figures that depend only on the shape and its scale.
 import ./bending { Arm }
-import ./inertia { balance_point }
+import ./inertia { Balance }
 import ./units { Units }
 
 pub view Properties(arm: Arm, units: Units) {
   bounds = arm.section.bounds() else return
-  (side, center, axes) =
-    (F64(arm.job.cell_side), balance_point(arm.section), arm.pattern.inertia.axes())
+  balance = Balance.of(arm.section) else return
+  (side, axes) = (F64(arm.job.cell_side), arm.pattern.inertia.axes())
   cell_area = units.show_exactly(:area, arm.job.cell_side * arm.job.cell_side)
 
   <section class="panel" id="properties">
@@ -17,12 +17,8 @@ pub view Properties(arm: Arm, units: Units) {
       </Fact>
       <Fact label="Cells">"{arm.section.count().with_commas()} of {cell_area}"</Fact>
       <Fact label="Area">{units.show_exactly(:area, arm.section.area(arm.job.cell_side))}</Fact>
-      <Fact label="Balance, from left">
-        {units.show(:length, (center.x - F64(bounds.left)) * side)}
-      </Fact>
-      <Fact label="Balance, from base">
-        {units.show(:length, (F64(bounds.bottom + 1) - center.y) * side)}
-      </Fact>
+      <Fact label="Balance, from left">{units.show(:length, balance.from_left * side)}</Fact>
+      <Fact label="Balance, from base">{units.show(:length, balance.from_base * side)}</Fact>
       <Fact label="I, strong axis">{units.show(:second_moment, axes.strong * side.powi(4))}</Fact>
       <Fact label="I, weak axis">{units.show(:second_moment, axes.weak * side.powi(4))}</Fact>
       <Fact label="Strong axis">{describe_tilt(axes.tilt)}</Fact>
