@@ -124,10 +124,13 @@ pub fn balance_point(section: Section) -> Point {
 // Where the balance point is in the box round the metal, in cells.
 pub data Balance { from_left: F64, from_base: F64 }
 
+// The shape's place on the grid is taken away in whole numbers, before anything is rounded.
 pub fn Balance.of(section: Section) -> Balance? {
-  bounds = try section.bounds()
-  center = balance_point(section)
-  Balance { from_left: center.x - F64(bounds.left), from_base: F64(bounds.bottom + 1) - center.y }
+  (bounds, count) = (try section.bounds(), section.count())
+  Balance {
+    from_left: F64(column_sum(section.cells) - count * bounds.left) / F64(count) + 0.5,
+    from_base: F64(count * bounds.bottom - row_sum(section.cells)) / F64(count) + 0.5,
+  }
 }
 
 // It's the same to the last bit, so it can't be rounded two ways.
@@ -136,6 +139,13 @@ pub proof fn moving_keeps_balance(before: Section, after: Section, right: Int, d
   claim identical(Balance.of(after), Balance.of(before))
 
   shifted_sums(before.cells, after.cells, right, down)
+  if before.bounds() is some(here) and after.bounds() is some(there) {
+    prove there.left == here.left + right and there.bottom == here.bottom + down
+    spec count = before.count()
+    prove column_sum(after.cells) - count * there.left
+      == column_sum(before.cells) - count * here.left
+    prove count * there.bottom - row_sum(after.cells) == count * here.bottom - row_sum(before.cells)
+  }
 }
 
 // Turns one of the scaled moments into cells⁴.
