@@ -128,3 +128,29 @@ test "a thin web gives in shear too, and that takes this I over the limit" {
   expect tab.has_text(css("#lighten"), "already over a limit")
   expect tab.count(css("#lighten .primary")) == 0
 }
+
+// The bar is 1 in square, so its stress is 6 × 10 in × the load ÷ 1 in³.
+test "an arm that's exactly at a limit in ksi passes, after a reload and in metric too" {
+  set_time_limit(120s)
+  tab = open_tab("/")
+  for choice in ["Clear", "Box", "Inch"] { tab.click(choice) }
+  paint(tab, (3, 3), (10, 10))
+  enter(tab, "Cell size", "0.125")
+  enter(tab, "Length", "10")
+  enter(tab, "Deflection limit", "0.25")
+  for (load, limit) in [("300", "18"), ("350", "21"), ("400", "24"), ("250", "15")] {
+    enter(tab, "End load", load)
+    enter(tab, "Stress limit", limit)
+    for step in ["", "reload", "Metric", "Inch"] {
+      if step == "reload" { tab.reload() } else if step != "" { tab.click(step) }
+      expect tab.is_visible("Within limits") and tab.count(css(".over")) == 0
+      expect tab.attribute(css(".overstressed"), "d") == ""
+    }
+
+    expect tab.texts(css(".gauge strong"))[1] == "{limit}.0 ksi"
+  }
+
+  enter(tab, "End load", "250.001")
+  expect tab.is_visible("Overstressed") and tab.texts(css(".over strong")) == ["15.0 ksi"]
+  expect tab.attribute(css(".overstressed"), "d")?.bytes.count(it => it == 'M') == 16
+}
