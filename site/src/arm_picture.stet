@@ -1,6 +1,7 @@
 // The whole arm, sticking out of its wall toward the reader and bending under its load.
 import ./bending { Arm }
 import ./inertia { Point, balance_point }
+import ./job { micronewtons, nanometers }
 import ./outline { Edge, exposed_edges, fill_path }
 import ./units { Units }
 
@@ -46,7 +47,7 @@ pub view ArmPicture(arm: Arm, units: Units) {
       </g>
     </g>
     <path class="load" d="M338 30v42m-5-8l5 8l5-8"/>
-    <text x="350" y="21" text-anchor="end">{units.show(:force, F64(arm.job.load))}</text>
+    <text x="350" y="21" text-anchor="end">{units.show(:force, micronewtons(arm.job.load))}</text>
     <text x="12" y="127">"The bend is not to scale."</text>
     <text x="12" y="141">"The ring is your deflection limit."</text>
   </svg>
@@ -54,7 +55,8 @@ pub view ArmPicture(arm: Arm, units: Units) {
 
 fn end_shift(arm: Arm) -> Point {
   deflection = arm.deflection()
-  scale = min(limit_radius / F64(arm.job.deflection_limit), farthest_shift / deflection.total())
+  scale =
+    min(limit_radius / nanometers(arm.job.deflection_limit), farthest_shift / deflection.total())
   Point { x: (deflection.drift * scale).round_to(1), y: (deflection.sag * scale).round_to(1) }
 }
 

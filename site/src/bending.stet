@@ -7,7 +7,7 @@
 // an estimate of its greatest stress × length / G.
 import ./grid { Cell, grid_size }
 import ./inertia { Inertia, column_sum, row_sum }
-import ./job { Job, unit_pressure }
+import ./job { Job, micronewtons, nano_pressure, nanometers }
 import ./seam { Seam, worst_seam }
 import ./section { Section }
 import ./shear { shear_across }
@@ -72,8 +72,10 @@ pub data Deflection { sag: F64, drift: F64 }
 pub fn Deflection.total(self) -> F64 { @sag.hypot(@drift) }
 
 pub fn Deflection.from_bending(inertia: Inertia, job: Job) -> Deflection {
-  push = F64(job.load) * F64(job.length).powi(3) * F64(unit_pressure) * F64(4 * inertia.count)
-  resistance = F64(job.material.modulus()) * F64(inertia.determinant()) * F64(job.cell_side).powi(4)
+  push =
+    micronewtons(job.load) * nanometers(job.length).powi(3) * nano_pressure * F64(4 * inertia.count)
+  resistance =
+    F64(job.material.modulus()) * F64(inertia.determinant()) * nanometers(job.cell_side).powi(4)
   Deflection {
     sag: push * F64(inertia.sideways) / resistance,
     drift: push * F64(-inertia.product) / resistance,
@@ -110,7 +112,7 @@ pub fn Arm.shear(self) -> F64? { shear_across(@seam, @pattern.inertia, @job) }
 
 // In nanometers.
 pub fn Arm.sag_from_shear(self) -> F64? {
-  @shear().map(shear => shear * F64(@job.length) / @job.material.shear_modulus())
+  @shear().map(shear => shear * nanometers(@job.length) / @job.material.shear_modulus())
 }
 
 // Metal that isn't joined has no shear to go by, so that arm's sag is from bending alone.
@@ -145,16 +147,12 @@ pub fn Arm.stress_range(self) -> (F64, F64) {
 }
 
 fn Arm.stress_for(self, lever: Int) -> F64 {
-  moment = F64(@job.load) * F64(@job.length) * F64(unit_pressure)
-  6.0 * moment * F64(lever) / (F64(@pattern.inertia.determinant()) * F64(@job.cell_side).powi(3))
+  moment = micronewtons(@job.load) * nanometers(@job.length) * nano_pressure
+  6.0 * moment * F64(lever)
+    / (F64(@pattern.inertia.determinant()) * nanometers(@job.cell_side).powi(3))
 }
 
 pub fn Arm.peak_work(self) -> F64 {
   busiest = @section.cells.max_by(cell => @pattern.lever(cell).abs())
   @pattern.work(busiest else panic("an arm has some metal"))
-}
-
-// Stresses are rounded to the pascal here, so that a cell that's exactly at the limit isn't marked.
-pub fn Arm.overstressed(self) -> List<Cell> {
-  @section.cells.filter(cell => @stress(cell).abs().round() > F64(@job.stress_limit))
 }

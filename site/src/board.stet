@@ -3,6 +3,7 @@ import ./bending { Arm }
 import ./easel
 import ./grid { Cell, grid_size }
 import ./heat { Measure, patches }
+import ./limits { overstressed }
 import ./marks { Marks }
 import ./outline { fill_path, outline_path }
 
@@ -62,5 +63,5 @@ view Cells(arm: Arm, measure: Measure) {
       />
     }
   </g>
-  <path class="overstressed" d={fill_path(arm.overstressed())} fill="url(#crosses)"/>
+  <path class="overstressed" d={fill_path(overstressed(arm))} fill="url(#crosses)"/>
 }

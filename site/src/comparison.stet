@@ -2,6 +2,7 @@
 import fields
 import extra/data_table
 import ./bending { Arm }
+import ./job { nanometers }
 import ./units { Quantity, Units, percent_change }
 
 pub data Line { name: Text, before: Text, after: Text, change: Text }
@@ -19,7 +20,7 @@ fn Aspect.amount_in(self, arm: Arm) -> F64 {
     :weight => arm.kilograms()
     :deflection => arm.deflection().total()
     :stress => arm.peak_stress()
-    :weak_axis => arm.pattern.inertia.axes().weak * F64(arm.job.cell_side).powi(4)
+    :weak_axis => arm.pattern.inertia.axes().weak * nanometers(arm.job.cell_side).powi(4)
   }
 }
 

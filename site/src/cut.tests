@@ -2,7 +2,7 @@ import ./bending { Arm }
 import ./designs { Design }
 import ./grid { Mask, all_cells }
 import ./helpers { can_cut }
-import ./job { millimeter, newton }
+import ./job { millimeter, nanometer, nanometers, newton, pascal, pascals }
 import ./model { Air, Model, Part, first_piece, folds_of, has_hole, placings }
 import ./planner { Approach, Method, plan }
 import ./stock { Stock }
@@ -21,14 +21,15 @@ test "a plain model agrees with each suggested cut, and finds it within the limi
       it => ribs.get(it.row) is some((left, right)) and 3 - left <= it.column <= 5 + right
     )
   )
-  loose_job = Job { cell_side: 10_000_000 }
+  loose_job = Job { cell_side: 10 * millimeter }
   solid = Model.of(section.cells, loose_job)
   job = Job {
     ..loose_job,
-    stress_limit: (solid.stress() * if is_stress_tight { 1.3 } else { 9.0 }).to_int_clamped(),
+    stress_limit: (solid.stress() * if is_stress_tight { 1.3 } else { 9.0 }).to_int_clamped()
+      * pascal,
     deflection_limit: (
       solid.deflection() * if is_stress_tight { 9e9 } else { 1.3e9 }
-    ).to_int_clamped(),
+    ).to_int_clamped() * nanometer,
   }
 
   cuts = plan(section, [], job, Approach { method, wall: 1, cutter: 1 })
@@ -38,8 +39,8 @@ test "a plain model agrees with each suggested cut, and finds it within the limi
     arm = Arm.of(cut.remaining, job) else panic("a cut leaves some metal")
     expect arm.peak_stress().is_near(expected.stress(), 0.01)
     expect arm.deflection().total().is_near(expected.deflection() * 1e9, 0.01)
-    expect expected.stress() <= F64(job.stress_limit) + 0.01
-    expect expected.deflection() * 1e9 <= F64(job.deflection_limit) + 0.01
+    expect expected.stress() <= pascals(job.stress_limit) + 0.01
+    expect expected.deflection() * 1e9 <= nanometers(job.deflection_limit) + 0.01
   }
 }
 
@@ -65,7 +66,7 @@ test "the model agrees with the figures and the verdict for any design" (seed: u
   check_figures(arm, model)
   expect (Verdict.of(arm) == :sound) == (model.usage(job) <= 1.0)
 
-  (axes, scale) = (arm.pattern.inertia.axes(), (F64(job.cell_side) / 1e9).powi(4))
+  (axes, scale) = (arm.pattern.inertia.axes(), (nanometers(job.cell_side) / 1e9).powi(4))
   expect agrees(axes.strong * scale, model.first, model.first)
   expect agrees(axes.weak * scale, model.second, model.first)
 
@@ -199,9 +200,11 @@ test "designs of every kind are cut, and each of the limits stops some" {
     if has_hole(section.cells) { seen.add("hole") }
     if section.count() > 800 { seen.add("large") }
     if is_mirrored and kept.any(it => section.has(it)) { seen.add("mirrored and kept") }
-    if lightest.stress() > 0.99 * F64(job.stress_limit) { seen.add("stress") }
-    if lightest.shear * (3.0).sqrt() > 0.95 * F64(job.stress_limit) { seen.add("shear") }
-    if lightest.deflection() * 1e9 > 0.99 * F64(job.deflection_limit) { seen.add("deflection") }
+    if lightest.stress() > 0.99 * pascals(job.stress_limit) { seen.add("stress") }
+    if lightest.shear * (3.0).sqrt() > 0.95 * pascals(job.stress_limit) { seen.add("shear") }
+    if lightest.deflection() * 1e9 > 0.99 * nanometers(job.deflection_limit) {
+      seen.add("deflection")
+    }
   }
 
   expect seen.keys().sorted() == [

@@ -1,7 +1,7 @@
 // Designs for tests, of any size on the grid, with holes and kept cells, and for any job.
 import random
 import ./grid { Cell, all_cells }
-import ./job { Job, Material }
+import ./job { Job, Material, micronewton, nanometer, newton, pascal }
 import ./model { Model, first_piece }
 import ./planner { Approach, Method }
 import ./section { Section }
@@ -65,20 +65,20 @@ fn job_for(cells: [Cell], height: Int, edit rng: random.Rng) -> Job {
   length = between(edit rng, 0.1, 100.0) * F64(height) * cell_side
   trial = Job {
     material: Material.all[rng.below(Material.all.size)],
-    cell_side: cell_side.to_int_clamped(10_000, 50_000_000),
-    length: length.to_int_clamped(1_000_000, 20_000_000_000),
-    load: 1_000_000,
+    cell_side: cell_side.to_int_clamped(10_000, 50_000_000) * nanometer,
+    length: length.to_int_clamped(1_000_000, 20_000_000_000) * nanometer,
+    load: newton,
   }
 
   load = 1e6 * between(edit rng, 1e6, 5e8) / Model.of(cells, trial).stress()
-  loaded = Job { ..trial, load: load.to_int_clamped(10_000, 1_000_000_000_000) }
+  loaded = Job { ..trial, load: load.to_int_clamped(10_000, 1_000_000_000_000) * micronewton }
   model = Model.of(cells, loaded)
   stress = max(model.stress(), model.shear * (3.0).sqrt()) * between(edit rng, 0.9, 3.0)
   deflection = model.deflection() * 1e9 * between(edit rng, 0.9, 3.0)
   Job {
     ..loaded,
-    stress_limit: stress.to_int_clamped(100_000, 5_000_000_000),
-    deflection_limit: deflection.to_int_clamped(1000, 1_000_000_000),
+    stress_limit: stress.to_int_clamped(100_000, 5_000_000_000) * pascal,
+    deflection_limit: deflection.to_int_clamped(1000, 1_000_000_000) * nanometer,
   }
 }
 

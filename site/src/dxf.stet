@@ -27,8 +27,8 @@ pub fn dxf_of(section: Section, cell_side: CellSide, units: Units) -> Text {
     file.add(groups([(0, "POLYLINE"), (8, "0"), (66, "1")]))
     file.add(groups([(10, "0.0"), (20, "0.0"), (30, "0.0"), (70, "1")]))
     for corner in contour.corners {
-      x = units.to_six_places(:length, (corner.x - bounds.left) * cell_side)
-      y = units.to_six_places(:length, (bounds.bottom + 1 - corner.y) * cell_side)
+      x = units.to_six_places((corner.x - bounds.left) * cell_side)
+      y = units.to_six_places((bounds.bottom + 1 - corner.y) * cell_side)
       file.add(groups([(0, "VERTEX"), (8, "0"), (10, x), (20, y), (30, "0.0")]))
     }
 

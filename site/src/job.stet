@@ -1,18 +1,41 @@
 // What the arm is made of, what it has to carry, and how much it's allowed to give.
 //
-// Amounts are whole numbers of very small units. A ten-thousandth of an inch is exactly 2,540 nm,
-// so sizes are exact in inches as well as in millimeters.
+// Amounts are whole numbers of units so small that any entry in range is exact, to all 17 of the
+// digits that a field can read, in inch units as well as in metric. The limits are checked in
+// those. The figures that are shown are worked out in nanometers, micronewtons and pascals.
 import json { Json }
+import ./old_job { OldJob }
 
-pub const millimeter = 1_000_000
-pub const newton = 1_000_000
-pub const megapascal = 1_000_000
+pub const nanometer: i128 = 10_000_000_000_000_000
+pub const millimeter = 1_000_000 * nanometer
+pub const inch = 25_400_000 * nanometer
 
-// A cubic nanometer at 1 kg/m³ is the unit of weight, so every arm weighs a whole number.
+pub const micronewton: i128 = 100_000_000_000_000_000_000_000_000
+pub const newton = 1_000_000 * micronewton
+pub const pound_force = newton / 10_000_000_000_000 * 44_482_216_152_605
+
+// A square inch is 645.16 mm², so those digits are a factor here, to make a ksi a whole number.
+pub const pascal: i128 = 64_516 * 100_000_000_000_000_000_000
+pub const megapascal = 1_000_000 * pascal
+pub const ksi = megapascal / 64_516 / 100_000_000 * 44_482_216_152_605
+
+// A cubic nanometer at 1 kg/m³ is the unit of a target weight.
 pub const kilogram: i128 = 1_000_000_000_000_000_000_000_000_000
 
 // A micronewton on a square nanometer is this many pascals.
-pub const unit_pressure = 1_000_000_000_000
+pub const nano_pressure = 1e12
+
+// A whole unit of force on the square of a whole unit of length is this many.
+pub const unit_pressure = 1_000_000_000_000_000_000
+
+pub fn nanometers(length: i128) -> F64 { how_many(nanometer, length) }
+
+pub fn micronewtons(force: i128) -> F64 { how_many(micronewton, force) }
+
+pub fn pascals(stress: i128) -> F64 { how_many(pascal, stress) }
+
+// The whole ones are counted apart, so that a round amount comes out exactly.
+fn how_many(unit: i128, amount: i128) -> F64 { F64(amount / unit) + F64(amount % unit) / F64(unit) }
 
 // These are typical handbook values. The density is in kg/m³.
 pub table Material | label: Str             | modulus_gpa: Int | yield_mpa: Int | density: Int {
@@ -27,17 +50,18 @@ pub table Material | label: Str             | modulus_gpa: Int | yield_mpa: Int 
 
 pub Material is Json
 
-pub fn Material.modulus(self) -> Int { @modulus_gpa * 1000 * megapascal }
+// The moduli are in pascals.
+pub fn Material.modulus(self) -> Int { @modulus_gpa * 1_000_000_000 }
 
 pub fn Material.shear_modulus(self) -> F64 { F64(@modulus()) / 2.6 }
 
-pub fn Material.yield_stress(self) -> Int { @yield_mpa * megapascal }
+pub fn Material.yield_stress(self) -> i128 { @yield_mpa * megapascal }
 
-pub type CellSide = Int where millimeter / 100 <= it <= 50 * millimeter
-pub type Length = Int where millimeter <= it <= 20_000 * millimeter
-pub type Load = Int where newton / 100 <= it <= 1_000_000 * newton
-pub type StressLimit = Int where megapascal / 10 <= it <= 5000 * megapascal
-pub type DeflectionLimit = Int where millimeter / 1000 <= it <= 1000 * millimeter
+pub type CellSide = i128 where millimeter / 100 <= it <= 50 * millimeter
+pub type Length = i128 where millimeter <= it <= 20_000 * millimeter
+pub type Load = i128 where newton / 100 <= it <= 1_000_000 * newton
+pub type StressLimit = i128 where megapascal / 10 <= it <= 5000 * megapascal
+pub type DeflectionLimit = i128 where millimeter / 1000 <= it <= 1000 * millimeter
 
 // The arm is a cantilever. One end is fixed, and the load hangs from the other.
 pub data Job {
@@ -49,11 +73,15 @@ pub data Job {
   deflection_limit: DeflectionLimit = millimeter,
 }
 
-pub Job is Json
+pub Job is Json {
+  is_saved = true
+  version = 2
+  fn upgrade(take old: OldJob) -> Job { old.upgraded() }
+}
 
 // The weight of an arm that has this many cells in its section.
 pub fn Job.kilograms(self, cell_count: Int) -> F64 {
-  cubic_meters = F64(cell_count) * F64(@cell_side).powi(2) * F64(@length) * 1e-27
+  cubic_meters = F64(cell_count) * nanometers(@cell_side).powi(2) * nanometers(@length) * 1e-27
   cubic_meters * F64(@material.density)
 }
 
@@ -62,6 +90,6 @@ expect Job {}.kilograms(16 * 24).is_near(1.65888, 1e-9)
 
 // The force that moves the arm's end by a nanometer, for a second moment in cells⁴. It's 3EI/L³.
 pub fn Job.spring_rate(self, second_moment: F64) -> F64 {
-  rigidity = F64(@material.modulus()) * second_moment * F64(@cell_side).powi(4)
-  3.0 * rigidity / (F64(@length).powi(3) * F64(unit_pressure))
+  rigidity = F64(@material.modulus()) * second_moment * nanometers(@cell_side).powi(4)
+  3.0 * rigidity / (nanometers(@length).powi(3) * nano_pressure)
 }

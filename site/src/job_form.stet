@@ -1,4 +1,4 @@
-import ./job { Material }
+import ./job { Material, pascals }
 import ./refusal { Refusal }
 import ./setting { Setting }
 import ./units { Units }
@@ -71,7 +71,7 @@ view Field(setting: Setting) {
 
 view YieldNote() {
   live yield_stress = workshop.job.material.yield_stress()
-  live shown = workshop.units.show(:stress, F64(@yield_stress))
+  live shown = workshop.units.show(:stress, pascals(@yield_stress))
 
   if workshop.job.stress_limit > @yield_stress {
     <p class="yield danger">"It bends for good at {@shown}, under your limit."</p>

@@ -2,6 +2,7 @@
 import ./bending { Arm }
 import ./grid { Cell }
 import ./heat { Measure, strip }
+import ./limits { overstressed }
 import ./units { Units, figure }
 
 const swatches = 40
@@ -38,7 +39,7 @@ pub view Reading(arm: Arm?, cursor: Cell?, units: Units) {
       <strong>{units.show(:stress, stress.abs())}</strong>
       " of {kind} at the wall, and "
       <strong>"{figure(loaded.pattern.work(cell))} ×"</strong> " the average work."
-    } else if arm is some(loaded) and not loaded.overstressed().is_empty() {
+    } else if arm is some(loaded) and not overstressed(loaded).is_empty() {
       "The cells marked × are over your stress limit."
     } else {
       "Drag on the grid to paint. Point at a cell to read its stress."

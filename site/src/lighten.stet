@@ -113,9 +113,7 @@ view ApproachPicker(approach: Approach) {
   </div>
 }
 
-fn width_of(cells: Int) -> Text {
-  workshop.units.show_exactly(:length, cells * workshop.job.cell_side)
-}
+fn width_of(cells: Int) -> Text { workshop.units.show_length(cells * workshop.job.cell_side) }
 
 view Offer(cut: Cut, on.preview) {
   live saved = workshop.units.show(:mass, cut.job.kilograms(cut.removed.size))

@@ -5,10 +5,10 @@ import big { Integer }
 import ./bending { Arm, Deflection, Pattern }
 import ./grid { Cell, Mask }
 import ./inertia { Inertia, determinant_is_positive }
-import ./job { Job, unit_pressure }
+import ./job { Job, nanometers, pascal, unit_pressure }
 import ./moments { Moments, squared }
 import ./seam { Seam, idle, joints_round, pull_of }
-import ./section { Section }
+import ./section { Section, cell_area }
 import ./statics { lever_at }
 
 part proofs/limits
@@ -35,7 +35,7 @@ spec fn bears(lever: Int, moments: Moments, job: Job) -> Bool {
   moment_of(job) * lever <= capacity_of(moments, job)
 }
 
-spec fn moment_of(job: Job) -> Int { 6 * unit_pressure * job.load * job.length }
+spec fn moment_of(job: Job) -> Int { 6 * unit_pressure * pascal * job.load * job.length }
 
 spec fn capacity_of(moments: Moments, job: Job) -> Int {
   cubed(job.cell_side) * moments.determinant() * job.stress_limit
@@ -107,6 +107,34 @@ pub fn is_strong_enough(section: Section, job: Job) -> Bool {
   moment(job).mul_int(worst_lever).compare(capacity(pattern.inertia, job)) <= 0
 }
 
+// The cells to mark. They go by the same whole numbers as the verdict, so the two can't disagree.
+pub fn overstressed(arm: Arm) -> List<Cell> {
+  spec cells = arm.section.cells
+  claim every cell in cells {
+    result.has(cell) == not bears(worst_corner(cells, cell), Moments.of(cells), arm.job)
+  }
+
+  greatest = greatest_lever(arm.pattern.inertia, arm.job)
+  prove every cell in cells { arm.pattern.corner_lever(cell) == worst_corner(cells, cell) } by {
+    finds_worst_corner(arm.section, cell)
+  }
+
+  arm.section.cells.filter(cell => greatest is some(most) and arm.pattern.corner_lever(cell) > most)
+}
+
+// The greatest lever that the job's limit allows. It's none if that's more than any Int.
+fn greatest_lever(inertia: Inertia, job: Job) -> Int? {
+  proved require inertia.count > 0
+  claim every lever: Int {
+    if lever <= Int.max_value() {
+      bears(lever, inertia.moments(), job) == (lever <= (result else lever))
+    }
+  }
+
+  share = capacity(inertia, job).div_rem_floor(moment(job)) else panic("there's a load")
+  share.quotient.to_int()
+}
+
 proof fn finds_worst_corner(section: Section, cell: Cell) {
   claim Pattern.of(section).corner_lever(cell) == worst_corner(section.cells, cell)
 }
@@ -114,13 +142,16 @@ proof fn finds_worst_corner(section: Section, cell: Cell) {
 fn moment(job: Job) -> Integer {
   claim result.value() == moment_of(job)
 
-  Integer.from_int(6 * unit_pressure).mul_int(job.load).mul_int(job.length)
+  Integer.from_i128(job.load)
+    .mul(Integer.from_i128(job.length))
+    .mul(Integer.from_i128(pascal))
+    .mul_int(6 * unit_pressure)
 }
 
 fn capacity(inertia: Inertia, job: Job) -> Integer {
   claim result.value() == capacity_of(inertia.moments(), job)
 
-  cube(job.cell_side).mul_int(inertia.determinant()).mul_int(job.stress_limit)
+  cube(job.cell_side).mul_int(inertia.determinant()).mul(Integer.from_i128(job.stress_limit))
 }
 
 // If some metal isn't joined on, this goes by bending alone, as the deflection that's shown does.
@@ -140,8 +171,8 @@ pub fn is_stiff_enough(arm: Arm) -> Bool {
 // Roughly the shear, in pascals, that would use up all the sag that bending leaves.
 pub fn shear_to_spare(inertia: Inertia, job: Job) -> F64 {
   bent = Deflection.from_bending(inertia, job)
-  spare = (F64(job.deflection_limit).powi(2) - bent.drift.powi(2)).sqrt() - bent.sag
-  spare * job.material.shear_modulus() / F64(job.length)
+  spare = (nanometers(job.deflection_limit).powi(2) - bent.drift.powi(2)).sqrt() - bent.sag
+  spare * job.material.shear_modulus() / nanometers(job.length)
 }
 
 // Whether the end would be within the limit, if this seam had the most shear.
@@ -159,30 +190,38 @@ pub fn allows(seam: Seam, inertia: Inertia, job: Job) -> Bool {
 fn is_within(sag: Integer, drift: Integer, radius: Integer) -> Bool {
   claim result == (squared(sag.value()) + squared(drift.value()) <= squared(radius.value()))
 
+  // The numbers are long, so they're only squared if their sum doesn't settle it.
+  if sag.abs().add(drift.abs()).compare(radius) <= 0 { return true }
   sag.mul(sag).add(drift.mul(drift)).compare(radius.mul(radius)) <= 0
 }
 
 fn push(inertia: Inertia, job: Job) -> Integer {
   claim result.value() == push_of(inertia.moments(), job)
 
-  cube(job.length).mul_int(job.load).mul_int(inertia.count).mul_int(4 * unit_pressure)
+  cube(job.length)
+    .mul(Integer.from_i128(job.load))
+    .mul_int(inertia.count)
+    .mul_int(4 * unit_pressure)
 }
 
 fn slip(job: Job) -> Integer {
   claim result.value() == slip_of(job)
 
-  moment(job).mul_int(13).mul_int(job.cell_side).mul_int(job.cell_side)
+  load = Integer.from_i128(job.load).mul_int(6 * unit_pressure).mul_int(13)
+  load.mul(Integer.from_i128(job.length)).mul(cell_area(job.cell_side))
 }
 
 fn allowance(inertia: Inertia, job: Job) -> Integer {
   claim result.value() == allowance_of(inertia.moments(), job)
 
-  rigidity = cube(job.cell_side).mul_int(job.cell_side).mul_int(job.material.modulus())
-  rigidity.mul_int(inertia.determinant()).mul_int(job.deflection_limit)
+  area = cell_area(job.cell_side)
+  rigidity = area.mul(area).mul_int(job.material.modulus())
+  rigidity.mul_int(inertia.determinant()).mul(Integer.from_i128(job.deflection_limit))
 }
 
-fn cube(number: Int) -> Integer {
+fn cube(number: i128) -> Integer {
   claim result.value() == cubed(number)
 
-  Integer.from_int(number).mul_int(number).mul_int(number)
+  whole = Integer.from_i128(number)
+  whole.mul(whole).mul(whole)
 }

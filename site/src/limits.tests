@@ -1,6 +1,6 @@
 import ./grid { Cell }
 import ./helpers { bar, can_cut }
-import ./job { DeflectionLimit, StressLimit, megapascal, millimeter, newton }
+import ./job { DeflectionLimit, StressLimit, megapascal, millimeter, nanometer, newton }
 
 // A steel bar of 30 × 60 mm has a stress of exactly 54 MPa here, and sags by exactly 3 mm from
 // bending. Its shear of 0.81 MPa adds exactly 0.01053 mm.
@@ -16,18 +16,21 @@ fn is_stiff_within(deflection_limit: DeflectionLimit, section: Section, job: Job
   is_stiff_enough(Arm.of(section, Job { ..job, deflection_limit }) else panic("it's empty"))
 }
 
-test "a section that's exactly at a limit passes, and one pascal or nanometer over doesn't" {
+test "a section that's exactly at a limit passes, and one that's the least bit over doesn't" {
   section = bar(3, 6)
   expect is_strong_enough(section, tight_job)
   expect not is_strong_enough(section, Job { ..tight_job, stress_limit: 54 * megapascal - 1 })
-  expect is_stiff_within(3_010_530, section, tight_job)
-  expect not is_stiff_within(3_010_529, section, tight_job)
+  expect is_stiff_within(3_010_530 * nanometer, section, tight_job)
+  expect not is_stiff_within(3_010_530 * nanometer - 1, section, tight_job)
 }
 
-test "a cut may leave an arm exactly at its deflection limit, but not a nanometer over" {
+test "a cut may leave an arm exactly at its deflection limit, but not the least bit over" {
   (section, edge) = (bar(4, 6), bar(1, 6).cells)
-  expect can_cut(section, edge, Job { ..tight_job, deflection_limit: 3_010_530 })
-  expect not can_cut(section, edge, Job { ..tight_job, deflection_limit: 3_010_529 })
+  expect can_cut(section, edge, Job { ..tight_job, deflection_limit: 3_010_530 * nanometer })
+  expect not can_cut(section, edge, Job {
+    ..tight_job,
+    deflection_limit: 3_010_530 * nanometer - 1,
+  })
 }
 
 test "the verdicts agree with the figures that are shown" (first: Cell, others: List<Cell>) {
@@ -36,14 +39,14 @@ test "the verdicts agree with the figures that are shown" (first: Cell, others: 
   arm = Arm.of(section, light_job) else panic("it's empty")
 
   stress = arm.peak_stress().round().to_int_clamped()
-  if StressLimit.of(stress - 1) is some(under) {
+  if StressLimit.of((stress - 1) * pascal) is some(under) {
     expect not is_strong_enough(section, Job { ..light_job, stress_limit: under })
-    expect is_strong_enough(section, Job { ..light_job, stress_limit: stress + 1 })
+    expect is_strong_enough(section, Job { ..light_job, stress_limit: (stress + 1) * pascal })
   }
 
   movement = arm.deflection().total().round().to_int_clamped()
-  if DeflectionLimit.of(movement - 1) is some(under) {
+  if DeflectionLimit.of((movement - 1) * nanometer) is some(under) {
     expect not is_stiff_within(under, section, light_job)
-    expect is_stiff_within(movement + 1, section, light_job)
+    expect is_stiff_within((movement + 1) * nanometer, section, light_job)
   }
 }

@@ -1,7 +1,7 @@
 // A plain model in meters, newtons and pascals, which shares no formula with the page. It splits
 // the load along the principal axes, and bends the arm about each one separately.
 import ./grid { Cell }
-import ./job { Job }
+import ./job { Job, megapascal, millimeter, newton }
 
 pub type Model {
   cells: List<Cell>,
@@ -18,8 +18,10 @@ pub type Model {
   pub readonly shear: F64 = 0.0,
 }
 
+fn meters(length: i128) -> F64 { F64(length) / F64(1000 * millimeter) }
+
 pub fn Model.of(cells: [Cell], job: Job) -> Model {
-  side = F64(job.cell_side) / 1e9
+  side = meters(job.cell_side)
   mean_column = F64(cells.sum(it => it.column)) / F64(cells.size)
   mean_row = F64(cells.sum(it => it.row)) / F64(cells.size)
   middles =
@@ -40,7 +42,7 @@ pub fn Model.of(cells: [Cell], job: Job) -> Model {
   }
 
   (length, load, modulus) =
-    (F64(job.length) / 1e9, F64(job.load) / 1e6, 1e9 * F64(job.material.modulus_gpa))
+    (meters(job.length), F64(job.load) / F64(newton), 1e9 * F64(job.material.modulus_gpa))
   bent = Model {
     cells,
     side,
@@ -193,7 +195,8 @@ fn stranded(metal: [Bool], take forces: List<F64>, strength: F64) -> List<Bool> 
 // The greatest share of any of its limits that the arm uses.
 pub fn Model.usage(self, job: Job) -> F64 {
   stress = max(@stress(), @shear * (3.0).sqrt())
-  max(stress / F64(job.stress_limit), @deflection() * 1e9 / F64(job.deflection_limit))
+  allowed = 1e6 * F64(job.stress_limit) / F64(megapascal)
+  max(stress / allowed, @deflection() / meters(job.deflection_limit))
 }
 
 // The model's grid has a margin of empty places around it, so it has no edges to think about.

@@ -37,8 +37,10 @@ test "a bar is hollowed into a tube, or cut into an I-beam" {
 }
 
 test "a cut that bending alone would allow isn't made, if shear takes it over the limit" {
-  expect lightened(bar(5, 6), hollowing, job: Job { ..steel_job, deflection_limit: 1_220_000 })
-    == ["#####", "##.##", "#...#", "#...#", "##.##", "#####"]
+  expect lightened(bar(5, 6), hollowing, job: Job {
+    ..steel_job,
+    deflection_limit: 122 * millimeter / 100,
+  }) == ["#####", "##.##", "#...#", "#...#", "##.##", "#####"]
 }
 
 // Without the six middle cells, I = 88 and the stress is 18.41 MPa.

@@ -1,13 +1,15 @@
 // The figures that depend only on the shape and its scale.
 import ./bending { Arm }
 import ./inertia { Balance }
+import ./job { nanometers }
+import ./section { cell_area }
 import ./units { Units }
 
 pub view Properties(arm: Arm, units: Units) {
   bounds = arm.section.bounds() else return
   balance = Balance.of(arm.section) else return
-  (side, axes) = (F64(arm.job.cell_side), arm.pattern.inertia.axes())
-  cell_area = units.show_exactly(:area, arm.job.cell_side * arm.job.cell_side)
+  (side, axes) = (nanometers(arm.job.cell_side), arm.pattern.inertia.axes())
+  one_cell = units.show_area(cell_area(arm.job.cell_side))
 
   <section class="panel" id="properties">
     <h2>"The section"</h2>
@@ -15,8 +17,8 @@ pub view Properties(arm: Arm, units: Units) {
       <Fact label="Size">
         "{units.show(:length, F64(bounds.width()) * side)} × {units.show(:length, F64(bounds.height()) * side)}"
       </Fact>
-      <Fact label="Cells">"{arm.section.count().with_commas()} of {cell_area}"</Fact>
-      <Fact label="Area">{units.show_exactly(:area, arm.section.area(arm.job.cell_side))}</Fact>
+      <Fact label="Cells">"{arm.section.count().with_commas()} of {one_cell}"</Fact>
+      <Fact label="Area">{units.show_area(arm.section.area(arm.job.cell_side))}</Fact>
       <Fact label="Balance, from left">{units.show(:length, balance.from_left * side)}</Fact>
       <Fact label="Balance, from base">{units.show(:length, balance.from_base * side)}</Fact>
       <Fact label="I, strong axis">{units.show(:second_moment, axes.strong * side.powi(4))}</Fact>

@@ -1,4 +1,5 @@
 // A cross section is the cells that have been painted in metal.
+import big { Integer }
 import ./grid { Cell, Line, Mask, grid_size }
 
 pub type Section { pub readonly cells: List<Cell> }
@@ -36,10 +37,15 @@ pub fn Section.count(self) -> Int { @cells.size }
 pub fn Section.is_empty(self) -> Bool { @cells.is_empty() }
 
 // The area is in the square of whatever unit `cell_side` is in.
-pub fn Section.area(self, cell_side: Int) -> Int {
-  claim result == @cells.size * (cell_side * cell_side)
+pub fn Section.area(self, cell_side: i128) -> Integer {
+  claim result.value() == @cells.size * (cell_side * cell_side)
 
-  @cells.sum(_ => cell_side * cell_side)
+  cell_area(cell_side).mul_int(@count())
+}
+
+pub fn cell_area(cell_side: i128) -> Integer {
+  side = Integer.from_i128(cell_side)
+  side.mul(side)
 }
 
 pub fn Section.plus(self, added: [Cell]) -> Section {

@@ -3,7 +3,7 @@ import ./helpers { bar, cell, drawn, picture }
 test "a cell that's painted twice counts once" {
   section = bar(2, 2).plus([cell(1, 1), cell(2, 1), cell(2, 1)])
   expect picture(section) == ["##.", "###"]
-  expect section.area(3) == 45
+  expect section.area(3).to_int() == 45
 }
 
 test "erasing an empty cell changes nothing" {

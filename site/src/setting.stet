@@ -10,7 +10,7 @@ pub table Setting  | label: Str         | quantity: Quantity | range: Str {
   deflection_limit | "Deflection limit" | :length            | "0.001 to 1,000 mm (0.00004 to 39.3 in)"
 }
 
-pub fn Setting.amount_in(self, job: Job) -> Int {
+pub fn Setting.amount_in(self, job: Job) -> i128 {
   match self {
     :cell_side => job.cell_side
     :length => job.length
@@ -21,7 +21,7 @@ pub fn Setting.amount_in(self, job: Job) -> Int {
 }
 
 // Returns none if the amount is out of the setting's range.
-pub fn Setting.changed(self, job: Job, amount: Int) -> Job? {
+pub fn Setting.changed(self, job: Job, amount: i128) -> Job? {
   match self {
     :cell_side => Job { ..job, cell_side: try CellSide.of(amount) }
     :length => Job { ..job, length: try Length.of(amount) }

@@ -2,7 +2,7 @@
 import json
 import ./bending { Arm }
 import ./helpers { bar, can_cut }
-import ./section { Section }
+import ./limits { overstressed }
 import ./units { Units }
 import ./verdict { Verdict }
 
@@ -21,7 +21,7 @@ fn check_limit(size: (Int, Int), job: Job, setting: Setting, limit: F64, units: 
     limited = job.typed(setting, entry, units: units)
     arm = Arm.of(section, limited) else panic("it's empty")
     expect Verdict.of(arm) == verdict
-    expect arm.overstressed().size == if verdict == :overstressed { 2 * size.0 } else { 0 }
+    expect overstressed(arm).size == if verdict == :overstressed { 2 * size.0 } else { 0 }
     expect can_cut(wider, wider.minus(section.cells).cells, limited) == (verdict == :sound)
   }
 }
@@ -76,4 +76,31 @@ test "the load and the limit may be typed in different units" {
   check_limit((8, 8), inch_bar, :stress_limit, 15.0, :inch)
   metric_bar = loose.typed(:length, 60.0).typed(:load, 250.0, units: :inch)
   check_limit((5, 5), metric_bar, :stress_limit, 400.339945373445, :metric)
+}
+
+// The last digit is worth least at the bottom of a range.
+test "every digit of an entry counts, at both ends of every range" {
+  (setting, units, lowest, highest) = each(
+    (Setting.cell_side, Units.metric, 0.01, 50.0),
+    (Setting.cell_side, Units.inch, 0.000394, 1.968),
+    (Setting.length, Units.metric, 1.0, 20_000.0),
+    (Setting.length, Units.inch, 0.0394, 787.4),
+    (Setting.load, Units.metric, 0.01, 1e6),
+    (Setting.load, Units.inch, 0.00225, 224_808.9),
+    (Setting.stress_limit, Units.metric, 0.1, 5000.0),
+    (Setting.stress_limit, Units.inch, 0.01451, 725.18),
+    (Setting.deflection_limit, Units.metric, 0.001, 1000.0),
+    (Setting.deflection_limit, Units.inch, 0.0000394, 39.37),
+  )
+  var low = lowest, high = highest, amounts = List<i128>()
+  for _ in 0..20 {
+    for entry in [low, high] {
+      amounts.push(setting.amount_in(Job {}.typed(setting, entry, units: units)))
+    }
+
+    low = low.nextafter(highest)
+    high = high.nextafter(lowest)
+  }
+
+  expect Set.of(amounts).size == amounts.size
 }

@@ -6,13 +6,13 @@ import ./bending { Arm, Pattern }
 import ./flow { Hints }
 import ./grid { Mask }
 import ./inertia { Inertia }
-import ./job { Job, unit_pressure }
+import ./job { Job, micronewtons, nano_pressure, nanometers, pascal, pascals, unit_pressure }
 import ./limits {
   allows, ends_within, meets_deflection_limit, shear_to_spare, unbeaten_ends_within,
 }
 import ./moments { Moments, squared }
 import ./seam { Seam, idle, joints_round, most_searches, pull_of }
-import ./section { Section }
+import ./section { Section, cell_area }
 
 part proofs/shear
 
@@ -32,7 +32,7 @@ spec fn holds(pull: Int, joints: Int, moments: Moments, job: Job) -> Bool {
   3 * squared(force_of(job) * pull) <= squared(strength_of(moments, job) * joints)
 }
 
-spec fn force_of(job: Job) -> Int { 6 * unit_pressure * job.load }
+spec fn force_of(job: Job) -> Int { 6 * unit_pressure * pascal * job.load }
 
 spec fn strength_of(moments: Moments, job: Job) -> Int {
   job.stress_limit * moments.determinant() * job.cell_side * job.cell_side
@@ -84,8 +84,8 @@ pub fn shear_across(seam: Seam, inertia: Inertia, job: Job) -> F64? {
 }
 
 fn pascals_per_pull(inertia: Inertia, job: Job) -> F64 {
-  6.0 * F64(unit_pressure) * F64(job.load)
-    / (F64(inertia.determinant()) * F64(job.cell_side).powi(2))
+  6.0 * nano_pressure * micronewtons(job.load)
+    / (F64(inertia.determinant()) * nanometers(job.cell_side).powi(2))
 }
 
 // One joint that only just keeps both limits. Starting from there, a single search decides nearly
@@ -94,7 +94,7 @@ fn near_the_limit(inertia: Inertia, job: Job) -> Seam {
   claim result.joints == 1 and holds(result.pull, 1, inertia.moments(), job)
   claim result == idle or ends_within(result.pull, 1, inertia.moments(), job)
 
-  shear = min(F64(job.stress_limit) / (3.0).sqrt(), shear_to_spare(inertia, job))
+  shear = min(pascals(job.stress_limit) / (3.0).sqrt(), shear_to_spare(inertia, job))
   pull = 0.999999 * shear / pascals_per_pull(inertia, job)
   guess = Seam { pull: pull.to_int_clamped(0, 1_000_000_000_000_000), joints: 1 }
   if keeps_limits(guess, inertia, job) { guess } else { idle }
@@ -107,7 +107,8 @@ fn keeps_limits(seam: Seam, inertia: Inertia, job: Job) -> Bool {
 fn bears(seam: Seam, inertia: Inertia, job: Job) -> Bool {
   claim result == holds(seam.pull, seam.joints, inertia.moments(), job)
 
-  force = Integer.from_int(6 * unit_pressure).mul_int(job.load).mul_int(seam.pull)
+  load = Integer.from_i128(job.load).mul(Integer.from_i128(pascal))
+  force = load.mul_int(6 * unit_pressure).mul_int(seam.pull)
   allowed = strength(inertia, job).mul_int(seam.joints)
   force.mul(force).mul_int(3).compare(allowed.mul(allowed)) <= 0
 }
@@ -115,8 +116,5 @@ fn bears(seam: Seam, inertia: Inertia, job: Job) -> Bool {
 fn strength(inertia: Inertia, job: Job) -> Integer {
   claim result.value() == strength_of(inertia.moments(), job)
 
-  Integer.from_int(job.stress_limit)
-    .mul_int(inertia.determinant())
-    .mul_int(job.cell_side)
-    .mul_int(job.cell_side)
+  Integer.from_i128(job.stress_limit).mul_int(inertia.determinant()).mul(cell_area(job.cell_side))
 }

@@ -65,12 +65,12 @@ test "any metal at all has a shear, or else is in pieces" (cells: List<Cell>, is
 
 // 18.5 MPa × √3 is 32,042,939.9 Pa.
 test "the shear limit is kept to the pascal" {
-  expect bears_shear(arm_of(bar(5, 6), Job { ..heavy_job, stress_limit: 32_042_940 }))
-  expect not bears_shear(arm_of(bar(5, 6), Job { ..heavy_job, stress_limit: 32_042_939 }))
+  expect bears_shear(arm_of(bar(5, 6), Job { ..heavy_job, stress_limit: 32_042_940 * pascal }))
+  expect not bears_shear(arm_of(bar(5, 6), Job { ..heavy_job, stress_limit: 32_042_939 * pascal }))
 
   stub = Job { ..heavy_job, length: 10 * millimeter }
-  expect can_cut(bar(5, 6), [], Job { ..stub, stress_limit: 32_042_940 })
-  expect not can_cut(bar(5, 6), [], Job { ..stub, stress_limit: 32_042_939 })
+  expect can_cut(bar(5, 6), [], Job { ..stub, stress_limit: 32_042_940 * pascal })
+  expect not can_cut(bar(5, 6), [], Job { ..stub, stress_limit: 32_042_939 * pascal })
 }
 
 test "a single row has no web to shear" {

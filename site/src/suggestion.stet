@@ -88,7 +88,7 @@ pub fn set_steps(count: Steps) {
 // out of range.
 pub fn enter_target(entry: F64?) -> Bool {
   if entry is some(typed) {
-    weight = workshop.units.weight_from_entry(typed) else return false
+    weight = workshop.units.from_entry(:mass, typed) else return false
     workshop.set_target(Target.of(weight) else return false)
   } else {
     workshop.set_target(none)

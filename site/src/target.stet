@@ -1,7 +1,8 @@
 // A weight to bring the arm down to. It's compared in whole numbers, so that rounding can't cost an
 // arm that's exactly at its target another cut.
+import big { Integer }
 import ./cut { Cut }
-import ./job { Job, kilogram }
+import ./job { Job, kilogram, nanometer }
 import ./search { goes_deeper }
 import ./section { Section }
 
@@ -9,8 +10,11 @@ pub type Target = i128 where kilogram / 1000 <= it <= 10_000 * kilogram
 
 // Its volume times its density is no more than the target.
 pub spec fn meets(target: Target, section: Section, job: Job) -> Bool {
-  weight_of(section, job) <= target
+  weight_of(section, job) <= allowance_of(target)
 }
+
+// An arm is weighed in the cube of the unit of length, which is finer than a target's nanometer.
+spec fn allowance_of(target: Target) -> Int { target * nanometer * nanometer * nanometer }
 
 spec fn weight_of(section: Section, job: Job) -> Int {
   opaque
@@ -18,12 +22,30 @@ spec fn weight_of(section: Section, job: Job) -> Int {
   section.cells.size * (job.cell_side * job.cell_side) * job.length * job.material.density
 }
 
-// How far under the target the arm is. It's negative if the arm is over.
-pub fn margin(target: Target, section: Section, job: Job) -> i128 {
-  claim result == target - weight_of(section, job)
+// How far under the target the arm is, in kilograms. It's negative if the arm is over.
+pub fn kilograms_under(target: Target, section: Section, job: Job) -> F64 {
+  margin(target, section, job).divide_to_float(allowance(kilogram)) else panic("it's a weight")
+}
 
-  cell_weight = i128(job.cell_side) * job.cell_side * job.length * job.material.density
-  target - cell_weight * section.count()
+fn is_light_enough(target: Target, section: Section, job: Job) -> Bool {
+  claim result == meets(target, section, job)
+
+  margin(target, section, job).sign() >= 0
+}
+
+fn margin(target: Target, section: Section, job: Job) -> Integer {
+  claim result.value() == allowance_of(target) - weight_of(section, job)
+
+  volume = section.area(job.cell_side).mul(Integer.from_i128(job.length))
+  allowance(target).sub(volume.mul_int(job.material.density))
+}
+
+fn allowance(target: Target) -> Integer {
+  claim result.value() == allowance_of(target)
+
+  Integer.from_i128(target)
+    .mul(Integer.from_i128(nanometer * nanometer))
+    .mul(Integer.from_i128(nanometer))
 }
 
 // How many of a plan's steps it takes to meet the target, or all of them if it's out of reach. Only
@@ -34,8 +56,8 @@ pub fn steps_to_meet(target: Target, section: Section, job: Job, cuts: [Cut]) ->
   claim (result == 0) == (cuts.is_empty() or meets(target, section, job))
   claim if cuts.get(result - 1) is some(chosen) { is_just_enough(chosen, cuts, target, job) }
 
-  if margin(target, section, job) >= 0 { return 0 }
-  first = cuts.find_where(cut => margin(target, cut.remaining, job) >= 0) else return cuts.size
+  if is_light_enough(target, section, job) { return 0 }
+  first = cuts.find_where(cut => is_light_enough(target, cut.remaining, job)) else return cuts.size
   first + 1
 }
 

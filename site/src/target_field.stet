@@ -2,7 +2,7 @@
 import notices
 import ./refusal { Refusal }
 import ./suggestion
-import ./target { margin }
+import ./target { kilograms_under }
 import ./units { Units }
 import ./workshop
 
@@ -25,7 +25,7 @@ pub fn give_way() {
 
 pub view TargetField() {
   var was_taken = false
-  live entry = workshop.target.map(target => workshop.units.weight_to_entry(target))
+  live entry = workshop.target.map(target => workshop.units.to_entry(:mass, target))
 
   // The field's own handler isn't run for text that isn't a number, but the label hears of it.
   <div class="target">
@@ -53,7 +53,13 @@ pub view TargetField() {
     <p id="standing" role="status" class.muted={workshop.target is none}>
       if workshop.target is some(target) {
         left = suggestion.cut?.remaining else workshop.sketch.metal
-        {standing(margin(target, left, workshop.job), suggestion.cut is not none, workshop.units)}
+        {
+          standing(
+            kilograms_under(target, left, workshop.job),
+            suggestion.cut is not none,
+            workshop.units,
+          )
+        }
       } else {
         "Enter a weight to hatch just enough to meet it."
       }
@@ -66,10 +72,10 @@ pub view TargetField() {
   </div>
 }
 
-fn standing(spare: i128, is_after_cut: Bool, units: Units) -> Text {
-  side = if spare > 0 { "under" } else { "over" }
-  gap = if spare == 0 { "exactly at" } else { "{units.show_gap(spare.abs())} {side}" }
-  match (is_after_cut, spare >= 0) {
+fn standing(spare: F64, is_after_cut: Bool, units: Units) -> Text {
+  side = if spare > 0.0 { "under" } else { "over" }
+  gap = if spare == 0.0 { "exactly at" } else { "{units.show_gap(spare.abs())} {side}" }
+  match (is_after_cut, spare >= 0.0) {
     (true, true) => "After the cut, the arm is {gap} the target."
     (true, false) => "Even the largest cut leaves the arm {gap} the target."
     (false, true) => "The arm is light enough. It's {gap} the target."

@@ -1,6 +1,10 @@
 // Turns the small whole units of job.stet into those that people read and type.
+import big { Integer }
 import json { Json }
-import ./job { kilogram, megapascal, millimeter, newton }
+import ./job {
+  inch, kilogram, ksi, megapascal, micronewtons, millimeter, nanometer, nanometers, newton, pascals,
+  pound_force,
+}
 
 const pound = kilogram / 100_000_000 * 45_359_237
 
@@ -14,8 +18,8 @@ pub Units is Json
 pub type Quantity = length | area | second_moment | force | stress | mass | spring_rate
 
 pub fn Units.symbol(self, quantity: Quantity) -> Str {
-  (metric, inch) = symbols(quantity)
-  if self == :metric { metric } else { inch }
+  (in_metric, in_inches) = symbols(quantity)
+  if self == :metric { in_metric } else { in_inches }
 }
 
 table symbols(quantity: Quantity) -> (Str, Str) {
@@ -28,16 +32,28 @@ table symbols(quantity: Quantity) -> (Str, Str) {
   :spring_rate   => ("N/mm", "lbf/in")
 }
 
-// How many of the program's own units are in one that's shown.
+// How many whole units are in one that's typed.
+table whole_size(quantity: Quantity, units: Units) -> i128 {
+  :length | :metric => millimeter
+  :length | :inch   => inch
+  :force  | :metric => newton
+  :force  | :inch   => pound_force
+  :stress | :metric => megapascal
+  :stress | :inch   => ksi
+  :mass   | :metric => kilogram
+  :mass   | :inch   => pound
+  _       | _       => panic("it's never typed")
+}
+
+// How many of the units that figures are worked out in are in one that's shown.
 fn Units.size(self, quantity: Quantity) -> F64 {
-  is_metric = self == :metric
   match quantity {
-    :length => F64(millimeter) * if is_metric { 1.0 } else { 25.4 }
+    :length => nanometers(whole_size(:length, self))
     :area => @size(:length).powi(2)
     :second_moment => @size(:length).powi(4)
-    :force => F64(newton) * if is_metric { 1.0 } else { 4.4482216152605 }
-    :stress => F64(megapascal) * if is_metric { 1.0 } else { 6.894757293168 }
-    :mass => if is_metric { 1.0 } else { 0.45359237 }
+    :force => micronewtons(whole_size(:force, self))
+    :stress => pascals(whole_size(:stress, self))
+    :mass => if self == :metric { 1.0 } else { 0.45359237 }
     :spring_rate => @size(:force) / @size(:length)
   }
 }
@@ -47,57 +63,74 @@ pub fn Units.show(self, quantity: Quantity, amount: F64) -> Text {
   "{figure(amount / @size(quantity))} {@symbol(quantity)}"
 }
 
+pub fn Units.show_length(self, length: i128) -> Text { @show_exactly(:length, nanometers(length)) }
+
+pub fn Units.show_area(self, area: Integer) -> Text {
+  square_nanometers = area.divide_to_float(Integer.from_i128(nanometer * nanometer))
+  @show_exactly(:area, square_nanometers else panic("it fits the grid"))
+}
+
 // An amount in full. One whose digits go on and on, as a metric size's do in inches, is marked as
 // rounded.
-pub fn Units.show_exactly(self, quantity: Quantity, amount: Int) -> Text {
-  value = F64(amount) / @size(quantity)
+fn Units.show_exactly(self, quantity: Quantity, amount: F64) -> Text {
+  value = amount / @size(quantity)
   short = rounded(value, 12)
-  if (short - value).abs() > value * 1e-15 { return "≈ {@show(quantity, F64(amount))}" }
+  if (short - value).abs() > value * 1e-15 { return "≈ {@show(quantity, amount)}" }
   "{with_commas(short.without_exponent())} {@symbol(quantity)}"
 }
 
 // The number to put in a field.
-pub fn Units.to_entry(self, quantity: Quantity, amount: Int) -> F64 {
-  rounded(F64(amount) / @size(quantity), 6)
+pub fn Units.to_entry(self, quantity: Quantity, amount: i128) -> F64 {
+  rounded(F64(amount) / F64(whole_size(quantity, self)), 6)
 }
 
 // The number to put in a file.
-pub fn Units.to_six_places(self, quantity: Quantity, amount: Int) -> Text {
-  (F64(amount) / @size(quantity)).to_fixed(6)
+pub fn Units.to_six_places(self, length: i128) -> Text {
+  (nanometers(length) / @size(:length)).to_fixed(6)
 }
-
-pub fn Units.from_entry(self, quantity: Quantity, entry: F64) -> Int? {
-  (entry * @size(quantity)).round().to_int()
-}
-
-// The number to put in a field, for a weight in whole units.
-pub fn Units.weight_to_entry(self, weight: i128) -> F64 { rounded(@in_shown_units(weight), 6) }
 
 // This goes by the entry's decimal digits, since multiplying a float would round it. It returns
-// none if the weight is too large, or isn't a whole number of units. From 0.001 up, it always is.
-pub fn Units.weight_from_entry(self, entry: F64) -> i128? {
-  (digits, exponent) = try entry.decimal_digits()
-  var weight = if self == :metric { kilogram } else { pound }
-  for _ in exponent..0 {
-    if weight % 10 != 0 { return none }
-    weight /= 10
+// none if the amount is too large, or isn't a whole number of units. One that's in range always is.
+pub fn Units.from_entry(self, quantity: Quantity, entry: F64) -> i128? {
+  // Nothing is rounded: the amount is the digits × 10^exponent × the unit.
+  claim if result is some(amount) {
+    entry.decimal_digits() is some((digits, exponent))
+      and amount * power_of_ten(-exponent)
+        == digits * power_of_ten(exponent) * whole_size(quantity, self)
   }
 
-  for _ in 0..exponent { weight = try weight.checked_mul(10) }
-  weight.checked_mul(digits)
+  (digits, exponent) = try entry.decimal_digits()
+  var amount = whole_size(quantity, self)
+  for place in exponent..0 {
+    invariant amount * power_of_ten(place - exponent) == whole_size(quantity, self)
+
+    if amount % 10 != 0 { return none }
+    amount /= 10
+  }
+
+  for place in 0..exponent {
+    invariant amount * power_of_ten(-exponent) == power_of_ten(place) * whole_size(quantity, self)
+
+    amount = try amount.checked_mul(10)
+  }
+
+  amount.checked_mul(digits)
+}
+
+// It's 1 for any count under 1.
+spec fn power_of_ten(count: Int) -> Int {
+  if count <= 0 { 1 } else { 10 * power_of_ten(count - 1) }
 }
 
 // A gap between two weights, to three significant digits however small it is, with no zeros added.
-pub fn Units.show_gap(self, weight: i128) -> Text {
-  require weight > 0
+pub fn Units.show_gap(self, kilograms: F64) -> Text {
+  require kilograms > 0.0
 
-  value = @in_shown_units(weight)
+  value = kilograms / @size(:mass)
   exponent = (value.log10().floor() - 2.0).to_int_clamped(high: 0)
   short = F64.from_decimal((value / (10.0).powi(exponent)).round().to_int_clamped(), exponent)
   "{with_commas(short.without_exponent())} {@symbol(:mass)}"
 }
-
-fn Units.in_shown_units(self, weight: i128) -> F64 { F64(weight) / F64(kilogram) / @size(:mass) }
 
 pub fn figure(value: F64) -> Text {
   require value >= 0.0

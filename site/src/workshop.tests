@@ -1,5 +1,8 @@
+import json
 import test_tabs { css, open_tab }
+import ./helpers { bar }
 import ./page_helpers { enter, metal_count }
+import ./saved { SavedDrawing }
 
 with test_tabs
 
@@ -59,4 +62,24 @@ test "the page still works when nothing can be saved" {
   tab.set_storage_full(true)
   tab.click("Angle")
   expect metal_count(tab) == 320
+}
+
+test "a design that was saved in rounded units opens as it was typed, and then saves" {
+  tab = open_tab("/")
+  tab.store(:local, "drawing", json.encode(SavedDrawing { metal: bar(8, 8).cells }))
+  tab.store(:local, "units", `"inch"`)
+  tab.store(
+    :local,
+    "job",
+    `{"material": "mild_steel", "cell_side": 3175000, "length": 254000000, "load": 1112055404, "stress_limit": 103421359, "deflection_limit": 6350000}`,
+  )
+  tab.reload()
+  fields = ["Material", "Cell size", "Length", "End load", "Stress limit", "Deflection limit"]
+  expect fields.map(field => tab.value(field)) == ["mild_steel", "0.125", "10", "250", "15", "0.25"]
+  expect tab.is_visible("Within limits")
+
+  enter(tab, "Deflection limit", "0.5")
+  tab.reload()
+  expect fields.map(field => tab.value(field)) == ["mild_steel", "0.125", "10", "250", "15", "0.5"]
+  expect tab.is_visible("Within limits")
 }
