@@ -154,3 +154,29 @@ test "an arm that's exactly at a limit in ksi passes, after a reload and in metr
   expect tab.is_visible("Overstressed") and tab.texts(css(".over strong")) == ["15.0 ksi"]
   expect tab.attribute(css(".overstressed"), "d")?.bytes.count(it => it == 'M') == 16
 }
+
+// The field shows six digits, so the entry is the same text that was already there.
+test "a figure that's typed over its own rounded form is taken as it's typed" {
+  set_time_limit(120s)
+  tab = open_tab("/")
+  for choice in ["Clear", "Box", "Inch"] { tab.click(choice) }
+  paint(tab, (3, 3), (10, 10))
+  figures = [
+    ("Deflection limit", "0.25", none),
+    ("Cell size", "0.125", some("0.12499999")),
+    ("Length", "10", some("10.000001")),
+    ("End load", "250", some("250.0001")),
+    ("Stress limit", "15", some("14.999999")),
+  ]
+  for (field, exact, _) in figures { enter(tab, field, exact) }
+
+  key = each("enter", "tab")
+  for (field, exact, worse) in figures {
+    enter(tab, field, worse else continue)
+    tab.focus("Material")
+    expect tab.is_visible("Overstressed") and tab.value(field) == exact
+    tab.type(field, exact)
+    tab.press(key)
+    expect tab.is_visible("Within limits")
+  }
+}
