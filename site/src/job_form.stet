@@ -38,12 +38,24 @@ pub view JobForm() {
 }
 
 view Field(setting: Setting) {
+  var is_typed_in = false
   var was_taken = false
   var was_refused = false
   live entry = workshop.units.to_entry(setting.quantity, setting.amount_in(workshop.job))
 
+  // The browser reports no change if the text ends up as it was. But that text may have been
+  // rounded, and what's typed is exact.
+  fn finish_typing() {
+    if @is_typed_in { Window.report_change("field-{setting.name}") }
+  }
+
   <label
+    id="field-{setting.name}"
+    on.input={@is_typed_in = true}
+    on.keyup.enter={finish_typing()}
+    on.focusout={finish_typing()}
     on.change={
+      @is_typed_in = false
       refusal.hear_change(setting.name, event.handle, @was_taken)
       @was_taken = false
     }
