@@ -1,5 +1,8 @@
 # Reviews
 
+Bugs 1 to 4 below have been mended, and so has question 6. The owner wants no change to the page for
+the other questions. README.md says what holds today.
+
 ## 2027-01-09, at 09275c1
 
 A second look at the same code, for what the review below didn't try. It found two more bugs, and
