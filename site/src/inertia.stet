@@ -141,10 +141,6 @@ pub proof fn moving_keeps_balance(before: Section, after: Section, right: Int, d
   shifted_sums(before.cells, after.cells, right, down)
   if before.bounds() is some(here) and after.bounds() is some(there) {
     prove there.left == here.left + right and there.bottom == here.bottom + down
-    spec count = before.count()
-    prove column_sum(after.cells) - count * there.left
-      == column_sum(before.cells) - count * here.left
-    prove count * there.bottom - row_sum(after.cells) == count * here.bottom - row_sum(before.cells)
   }
 }
 

@@ -104,20 +104,26 @@ pub fn is_strong_enough(section: Section, job: Job) -> Bool {
     finds_worst_corner(section, cell)
   }
 
+  // A smaller lever is borne if the worst one is.
+  prove every cell in section.cells {
+    moment_of(job) * worst_corner(section.cells, cell) <= moment_of(job) * worst_lever
+  } by {
+    mul_monotonic(worst_corner(section.cells, cell), worst_lever, moment_of(job))
+  }
+
   moment(job).mul_int(worst_lever).compare(capacity(pattern.inertia, job)) <= 0
 }
 
 // The cells to mark. They go by the same whole numbers as the verdict, so the two can't disagree.
 pub fn overstressed(arm: Arm) -> List<Cell> {
   spec cells = arm.section.cells
+  claim every cell in result { cells.has(cell) }
   claim every cell in cells {
     result.has(cell) == not bears(worst_corner(cells, cell), Moments.of(cells), arm.job)
   }
 
   greatest = greatest_lever(arm.pattern.inertia, arm.job)
-  prove every cell in cells { arm.pattern.corner_lever(cell) == worst_corner(cells, cell) } by {
-    finds_worst_corner(arm.section, cell)
-  }
+  prove every cell in cells { arm.pattern.corner_lever(cell) == worst_corner(cells, cell) }
 
   arm.section.cells.filter(cell => greatest is some(most) and arm.pattern.corner_lever(cell) > most)
 }

@@ -36,9 +36,9 @@ pub fn OldJob.upgraded(self) -> Job {
 
 type Unit = i128 where megapascal <= it <= pound_force
 
-// A figure in lbf or ksi wasn't saved exactly. This finds the figure with the fewest decimals, up to
-// four, that would have been saved as this amount. The two differ by no more than half a millionth
-// of the metric unit.
+// A figure in lbf or ksi wasn't saved exactly. This finds the figure with the fewest decimals, up
+// to four, that would have been saved as this amount. The two differ by no more than half a
+// millionth of the metric unit.
 fn as_typed(amount: i128, metric_unit: Unit, inch_unit: Unit) -> i128 {
   require 0 <= amount <= 1_000_000 * newton
 
