@@ -1,13 +1,20 @@
 import test_tabs { css, open_tab }
+import ./page_helpers { facts_in }
 
 with test_tabs
 
 test "the page opens on a solid bar, with the handbook's figures" {
   tab = open_tab("/")
   expect tab.count(css(".cells rect")) == 384
-  expect tab.texts(css("#properties dd")) == [
-    "32.0 mm × 48.0 mm", "384 of 4 mm²", "1,536 mm²", "16.0 mm", "24.0 mm", "294,912 mm⁴",
-    "131,072 mm⁴", "level",
+  expect facts_in(tab, "#properties") == [
+    "Size: 32.0 mm × 48.0 mm",
+    "Cells: 384 of 4 mm²",
+    "Area: 1,536 mm²",
+    "Balance, from left: 16.0 mm",
+    "Balance, from base: 24.0 mm",
+    "I, strong axis: 294,912 mm⁴",
+    "I, weak axis: 131,072 mm⁴",
+    "Strong axis: level",
   ]
   expect tab.count(css(".neutral")) == 0
 }
@@ -16,9 +23,15 @@ test "the page opens on a solid bar, with the handbook's figures" {
 test "an angle has its balance point off center, and tilted axes" {
   tab = open_tab("/")
   tab.click("Angle")
-  expect tab.texts(css("#properties dd")) == [
-    "40.0 mm × 56.0 mm", "320 of 4 mm²", "1,280 mm²", "14.0 mm", "22.0 mm", "395,947 mm⁴",
-    "98,987 mm⁴", "rises 23.2°",
+  expect facts_in(tab, "#properties") == [
+    "Size: 40.0 mm × 56.0 mm",
+    "Cells: 320 of 4 mm²",
+    "Area: 1,280 mm²",
+    "Balance, from left: 14.0 mm",
+    "Balance, from base: 22.0 mm",
+    "I, strong axis: 395,947 mm⁴",
+    "I, weak axis: 98,987 mm⁴",
+    "Strong axis: rises 23.2°",
   ]
   expect tab.attribute(css(".balance"), "transform") == "translate(13 19)"
   expect tab.attribute(css(".strong"), "transform") == "translate(13 19) rotate(-23.2)"

@@ -1,5 +1,5 @@
 import test_tabs { BoundingBox, BrowserTab, css, open_tab }
-import ./page_helpers { metal_count, paint }
+import ./page_helpers { fact, metal_count, paint }
 
 with test_tabs
 
@@ -59,7 +59,7 @@ test "the first box on an empty grid is the one that's dragged out, on a scrolle
   hand = Hand.pressed(tab, is_finger, 8.5, 4.5)
   hand.slide_to(23.5, 19.5)
   hand.lift()
-  expect tab.texts(css("#properties dd"))[..2] == ["32.0 mm × 32.0 mm", "256 of 4 mm²"]
+  expect fact(tab, "Size") == "32.0 mm × 32.0 mm" and fact(tab, "Cells") == "256 of 4 mm²"
   expect tab.is_visible("Bends too far") and tab.texts(css(".over strong")) == ["2.14 mm"]
 }
 

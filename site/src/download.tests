@@ -1,7 +1,7 @@
 import json
 import test_tabs { BrowserTab, css, open_tab }
 import ./grid { all_cells }
-import ./page_helpers { enter, paint }
+import ./page_helpers { enter, fact, paint }
 import ./saved { SavedDrawing }
 
 with test_tabs
@@ -65,7 +65,7 @@ test "the Tube's file has its hatched cells until they're removed" {
     }
   }
 
-  expect area < 1216.0 and tab.texts(css("#properties dd"))[2] == "{area} mm²"
+  expect area < 1216.0 and fact(tab, "Area") == "{area} mm²"
 }
 
 test "there's no file without metal, and there is one for metal that's in pieces" {

@@ -1,5 +1,5 @@
 import test_tabs { css, open_tab }
-import ./page_helpers { begin_drag, enter, metal_count, paint, point_at_cell }
+import ./page_helpers { begin_drag, enter, fact, metal_count, paint, point_at_cell }
 
 with test_tabs
 
@@ -10,7 +10,8 @@ test "a shape is painted from nothing, and metal that's painted twice counts onc
   expect tab.has_text(css(".results"), "There's no metal yet.") and tab.is_disabled("Clear")
   paint(tab, (5, 5), (5, 10))
   paint(tab, (5, 10), (8, 10))
-  expect tab.texts(css("#properties dd"))[..3] == ["8.00 mm × 12.0 mm", "9 of 4 mm²", "36 mm²"]
+  expect fact(tab, "Size") == "8.00 mm × 12.0 mm"
+  expect fact(tab, "Cells") == "9 of 4 mm²" and fact(tab, "Area") == "36 mm²"
   expect tab.is_visible("rises 22.5°")
   tab.click("Mirror")
   expect tab.is_visible("falls 22.5°") and tab.has_text(css("#results"), "mm right")
@@ -153,12 +154,13 @@ test "the balance point reads the same all the way down the grid, and across it"
   enter(tab, "Cell size", "0.125")
   paint(tab, (0, 0), (6, 0))
   paint(tab, (0, 1), (0, 3))
-  balance = tab.texts(css("#properties dd"))[3..5].list()
-  expect balance[0] == "0.325 in" and balance[1] is "0.362 in" | "0.363 in"
+  from_base = fact(tab, "Balance, from base")
+  expect fact(tab, "Balance, from left") == "0.325 in" and from_base is "0.362 in" | "0.363 in"
 
   for key in List.filled(28, "shift+down") + List.filled(25, "shift+right") {
     tab.press_in(css("#board"), key)
-    expect tab.texts(css("#properties dd"))[3..5] == balance
+    expect fact(tab, "Balance, from left") == "0.325 in"
+    expect fact(tab, "Balance, from base") == from_base
   }
 
   expect tab.count(css(".cells [x='31'][y='28'], .cells [x='25'][y='31']")) == 2

@@ -1,7 +1,7 @@
 import test_tabs { BrowserTab, css, open_tab, role, wait }
 import ./page_helpers {
-  advice_in, begin_drag, click_by_hand, comparison_in, enter, hatched_count, hatching, metal_count,
-  paint,
+  Compared, advice_in, begin_drag, click_by_hand, compared, comparison_in, enter, fact, gauge,
+  hatched_count, hatching, metal_count, paint,
 }
 import ./setting { Setting }
 
@@ -24,13 +24,13 @@ test "a cut is compared with the original, before it's accepted and after" {
 
   tab.click("Remove 240 cells")
   expect metal_count(tab) == 144 and hatched_count(tab) == 0
-  expect tab.texts(css(".gauge strong")) == ["1.14 mm", "34.5 MPa"]
+  expect gauge(tab, "Deflection") == "1.14 mm" and gauge(tab, "Peak stress") == "34.5 MPa"
   expect comparison_in(tab) == bar_and_tube
 
   tab.type("Thinnest wall", "2 mm wall")
-  expect comparison_in(tab)[..3] == ["Weight", "1.66 kg", "0.328 kg"]
+  expect compared(tab, "Weight") == Compared { original: "1.66 kg", lightened: "0.328 kg" }
   tab.click("Make this the original")
-  expect comparison_in(tab)[..3] == ["Weight", "0.622 kg", "0.328 kg"]
+  expect compared(tab, "Weight") == Compared { original: "0.622 kg", lightened: "0.328 kg" }
 }
 
 test "every stock shape is still within its limits after its cut, which can be undone" {
@@ -47,10 +47,10 @@ test "every stock shape is still within its limits after its cut, which can be u
     tab.type("Cutter", if needs_finest { "2 mm cutter" } else { "4 mm cutter" })
     (before, hatched) = (metal_count(tab), hatched_count(tab))
     expect hatched >= least[i]
-    promised = comparison_in(tab)[6]
+    promised = compared(tab, "Deflection").lightened
     tab.click("Remove {hatched} cells")
     expect metal_count(tab) == before - hatched and tab.is_visible("Within limits")
-    expect tab.texts(css(".gauge strong"))[0] == promised
+    expect gauge(tab, "Deflection") == promised
     expect promised.strip_suffix(" mm")?.to_float() is some(deflection) and deflection <= 1.0
     tab.click("Undo")
     expect metal_count(tab) == before
@@ -149,7 +149,7 @@ test "an I with a web that's thinner than the wall is still within limits, and c
   tab.click("Cut anywhere")
   expect tab.is_visible("Within limits") and hatched_count(tab) >= 40
   tab.click(css("#lighten .primary"))
-  expect tab.texts(css("#results dd"))[2] == "none" and tab.is_visible("Within limits")
+  expect fact(tab, "Drift") == "none" and tab.is_visible("Within limits")
 }
 
 test "the whole grid can be lightened, at the extremes of every field" {
@@ -180,7 +180,7 @@ test "the original turns with the section that was cut from it" {
   tab = open_tab("/")
   tab.click("Remove 220 cells")
   tab.click("Turn")
-  expect comparison_in(tab)[4..6] == ["Deflection", "1.42 mm"]
+  expect compared(tab, "Deflection").original == "1.42 mm"
 }
 
 // One hand could hold a stroke open while the other pressed Enter on the button.
@@ -230,7 +230,7 @@ test "a tee that's kept on one side still sags straight down after its cut" {
   paint(tab, (13, 10), (13, 16))
   expect hatched_count(tab) > 20
   tab.click(css("#lighten .primary"))
-  expect tab.texts(css("#results dd"))[2] == "none" and tab.is_visible("Within limits")
+  expect fact(tab, "Drift") == "none" and tab.is_visible("Within limits")
 }
 
 test "a click that also applies a new limit shows the new cut, and the next click takes it" {
@@ -310,11 +310,11 @@ test "erasing all the metal drops the original, and Undo brings back both" {
   paint(tab, (0, 0), (31, 31))
   tab.click("Metal")
   paint(tab, (6, 1), (25, 30))
-  expect comparison_in(tab)[..2] == ["Weight", "2.59 kg"]
+  expect compared(tab, "Weight").original == "2.59 kg"
   expect not tab.is_visible("Make this the original")
 
   for _ in 0..2 { tab.click("Undo") }
-  expect metal_count(tab) == 384 - 220 and comparison_in(tab)[..2] == ["Weight", "1.66 kg"]
+  expect metal_count(tab) == 384 - 220 and compared(tab, "Weight").original == "1.66 kg"
   expect tab.is_visible("Make this the original")
 }
 

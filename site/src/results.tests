@@ -1,5 +1,5 @@
 import test_tabs { css, open_tab, role }
-import ./page_helpers { enter, paint }
+import ./page_helpers { enter, fact, facts_in, gauge, gauge_share, paint }
 
 with test_tabs
 
@@ -7,10 +7,16 @@ with test_tabs
 // 0.586 × 400 × 2.6 / 69,000 to that sag of 0.629 mm.
 test "the first bar sags straight down" {
   tab = open_tab("/")
-  expect tab.texts(css(".gauge strong")) == ["0.638 mm", "19.5 MPa"]
-  expect tab.texts(css(".gauge .hint")) == ["64% of your limit", "18% of your limit"]
-  expect tab.texts(css("#results dd")) == ["0.638 mm", "1.66 kg", "none", "0.586 MPa", "0.00883 mm"]
-  expect tab.texts(css("#results dt")) == ["Sag", "Weight", "Drift", "Shear", "Sag from shear"]
+  expect gauge(tab, "Deflection") == "0.638 mm" and gauge(tab, "Peak stress") == "19.5 MPa"
+  expect gauge_share(tab, "Deflection") == "64% of your limit"
+  expect gauge_share(tab, "Peak stress") == "18% of your limit"
+  expect facts_in(tab, "#results") == [
+    "Sag: 0.638 mm",
+    "Weight: 1.66 kg",
+    "Drift: none",
+    "Shear: 0.586 MPa",
+    "Sag from shear: 0.00883 mm",
+  ]
   expect tab.is_visible("Within limits")
 }
 
@@ -21,8 +27,14 @@ test "each field feeds the figures" {
   enter(tab, "Cell size", "1")
   enter(tab, "Length", "200")
   enter(tab, "End load", "900")
-  expect tab.texts(css(".gauge strong")) == ["0.660 mm", "117 MPa"]
-  expect tab.texts(css("#results dd")) == ["0.660 mm", "0.603 kg", "none", "3.52 MPa", "0.00914 mm"]
+  expect gauge(tab, "Deflection") == "0.660 mm" and gauge(tab, "Peak stress") == "117 MPa"
+  expect facts_in(tab, "#results") == [
+    "Sag: 0.660 mm",
+    "Weight: 0.603 kg",
+    "Drift: none",
+    "Shear: 3.52 MPa",
+    "Sag from shear: 0.00914 mm",
+  ]
   expect tab.is_visible("Overstressed") and tab.texts(css(".over strong")) == ["117 MPa"]
 
   // Only the top and bottom rows are over 110 MPa.
@@ -37,16 +49,16 @@ test "each field feeds the figures" {
 test "an angle drifts sideways, and that counts toward its deflection" {
   tab = open_tab("/")
   tab.click("Angle")
-  expect tab.texts(css("#results dd"))[..3] == ["0.701 mm", "1.38 kg", "0.509 mm left"]
-  expect tab.texts(css("#results dd"))[4] == "0.0146 mm"
-  expect tab.texts(css(".gauge strong"))[0] == "0.866 mm"
+  expect fact(tab, "Sag") == "0.701 mm" and fact(tab, "Sag from shear") == "0.0146 mm"
+  expect fact(tab, "Drift") == "0.509 mm left" and fact(tab, "Weight") == "1.38 kg"
+  expect gauge(tab, "Deflection") == "0.866 mm"
 }
 
 test "inches show the same arm, and can be typed" {
   tab = open_tab("/")
   tab.click("Inch")
   expect tab.value("Length") == "15.748"
-  expect tab.texts(css(".gauge strong")) == ["0.0251 in", "2.83 ksi"]
+  expect gauge(tab, "Deflection") == "0.0251 in" and gauge(tab, "Peak stress") == "2.83 ksi"
   enter(tab, "Cell size", "0.125")
   expect tab.is_visible("384 of 0.015625 in²") and tab.is_visible("6 in²")
   tab.click("Metric")
@@ -82,7 +94,7 @@ test "the page warns of a limit past yield, a stubby arm and a web that shears" 
 test "no shear is given for metal that isn't joined on" {
   tab = open_tab("/")
   paint(tab, (2, 2), (2, 2))
-  expect tab.is_visible("In pieces") and tab.texts(css("#results dd"))[3] == "not joined"
+  expect tab.is_visible("In pieces") and fact(tab, "Shear") == "not joined"
 }
 
 test "metal that isn't joined sags from bending alone, and its gauge goes by that" {
@@ -90,8 +102,13 @@ test "metal that isn't joined sags from bending alone, and its gauge goes by tha
   for choice in ["Box", "Erase"] { tab.click(choice) }
   paint(tab, (8, 8), (23, 23))
   expect tab.is_visible("In pieces") and tab.count(css(".over")) == 0
-  expect tab.texts(css("#results dd"))
-    == ["0.894 mm", "0.553 kg", "none", "not joined", "not joined"]
+  expect facts_in(tab, "#results") == [
+    "Sag: 0.894 mm",
+    "Weight: 0.553 kg",
+    "Drift: none",
+    "Shear: not joined",
+    "Sag from shear: not joined",
+  ]
   enter(tab, "Deflection limit", "0.89")
   expect tab.texts(css(".over strong")) == ["0.894 mm"]
 }
@@ -106,7 +123,7 @@ test "an arm that's exactly at the deflection limit passes" {
   enter(tab, "End load", "1000")
   enter(tab, "Stress limit", "200")
   enter(tab, "Deflection limit", "0.25975")
-  expect tab.texts(css("#results dd"))[4] == "0.00975 mm"
+  expect fact(tab, "Sag from shear") == "0.00975 mm"
   expect tab.is_visible("Within limits") and tab.count(css(".over")) == 0
   enter(tab, "Deflection limit", "0.259749")
   expect tab.is_visible("Bends too far") and tab.texts(css(".over strong")) == ["0.260 mm"]
@@ -124,7 +141,7 @@ test "a thin web gives in shear too, and that takes this I over the limit" {
   paint(tab, (14, 24), (17, 24))
   paint(tab, (8, 25), (23, 27))
   expect tab.is_visible("Bends too far") and tab.texts(css(".over strong")) == ["1.14 mm"]
-  expect tab.texts(css("#results dd"))[3..] == ["15.8 MPa", "0.149 mm"]
+  expect fact(tab, "Shear") == "15.8 MPa" and fact(tab, "Sag from shear") == "0.149 mm"
   expect tab.has_text(css("#lighten"), "already over a limit")
   expect tab.count(css("#lighten .primary")) == 0
 }
@@ -147,7 +164,7 @@ test "an arm that's exactly at a limit in ksi passes, after a reload and in metr
       expect tab.attribute(css(".overstressed"), "d") == ""
     }
 
-    expect tab.texts(css(".gauge strong"))[1] == "{limit}.0 ksi"
+    expect gauge(tab, "Peak stress") == "{limit}.0 ksi"
   }
 
   enter(tab, "End load", "250.001")

@@ -1,5 +1,5 @@
 import test_tabs { BrowserTab, css, open_tab }
-import ./page_helpers { enter }
+import ./page_helpers { enter, facts_in }
 
 with test_tabs
 
@@ -15,13 +15,13 @@ fn passes_through(tab: BrowserTab, name: Str, x: F64, y: F64) -> Bool {
 test "the rose shows the bar's stiffness, and the lightened one's on the same scale" {
   tab = open_tab("/")
   enter(tab, "Deflection limit", "2")
-  expect tab.texts(css("#rose :is(dt, dd)")) == ["Pushed straight down", "954 N/mm"]
+  expect facts_in(tab, "#rose") == ["Pushed straight down: 954 N/mm"]
   expect tab.has_text(css("#rose"), "for bending alone")
   expect passes_through(tab, "drawn", 0.0, 100.0) and passes_through(tab, "drawn", 44.4, 0.0)
   expect passes_through(tab, "after", 0.0, 56.6)
 
   tab.type("Direction of push", "-90")
-  expect tab.texts(css("#rose :is(dt, dd)")) == ["Pushed straight left", "424 N/mm"]
+  expect facts_in(tab, "#rose") == ["Pushed straight left: 424 N/mm"]
   expect tab.attribute(css("#rose .tip"), "cx") == "-44.4"
 }
 
@@ -29,6 +29,6 @@ test "an angle is stiffest when it's pushed 23° to the right of down" {
   tab = open_tab("/")
   tab.click("Angle")
   tab.type("Direction of push", "23")
-  expect tab.texts(css("#rose dd")) == ["1,281 N/mm"]
+  expect facts_in(tab, "#rose") == ["Pushed 23° right of down: 1,281 N/mm"]
   expect passes_through(tab, "drawn", 39.4, 91.9)
 }

@@ -1,6 +1,7 @@
 import test_tabs { BrowserTab, css, open_tab }
 import ./page_helpers {
-  advice_in, click_by_hand, comparison_in, enter, hatched_count, hatching, metal_count, paint,
+  Compared, advice_in, click_by_hand, compared, comparison_in, enter, fact, gauge, hatched_count,
+  hatching, metal_count, paint,
 }
 
 with test_tabs
@@ -28,11 +29,11 @@ test "a target hatches the first position of the slider that meets it" {
 
   enter(tab, field, "1.4")
   expect hatched_count(tab) == 60 and hatching(tab) == fifteenth and tab.value(slider) == "15"
-  expect comparison_in(tab)[..3] == ["Weight", "1.66 kg", "1.40 kg"]
-  expect comparison_in(tab)[4..7] == ["Deflection", "0.638 mm", "0.668 mm"]
+  expect compared(tab, "Weight") == Compared { original: "1.66 kg", lightened: "1.40 kg" }
+  expect compared(tab, "Deflection") == Compared { original: "0.638 mm", lightened: "0.668 mm" }
   expect standing_in(tab) == "After the cut, the arm is 0.00032 kg under the target."
-  expect tab.texts(css(".gauge strong"))[0] == "0.638 mm"
-  expect tab.texts(css("#results dd"))[1] == "1.66 kg"
+  expect gauge(tab, "Deflection") == "0.638 mm"
+  expect fact(tab, "Weight") == "1.66 kg"
   expect metal_count(tab) == 324  // The slider switched to the preview.
 }
 
@@ -59,7 +60,7 @@ test "Remove leaves an arm that's light enough, and Undo brings back the hatchin
   tab.click("Remove 60 cells")
   expect metal_count(tab) == 324 and hatched_count(tab) == 0 and advice_in(tab) == ""
   expect standing_in(tab) == "The arm is light enough. It's 0.00032 kg under the target."
-  expect comparison_in(tab)[..3] == ["Weight", "1.66 kg", "1.40 kg"]
+  expect compared(tab, "Weight") == Compared { original: "1.66 kg", lightened: "1.40 kg" }
   tab.click("Undo")
   expect metal_count(tab) == 384 and hatched_count(tab) == 60
 }
@@ -120,7 +121,7 @@ test "a step is taken whole, even if part of it would make the weight" {
   tab = bar_with_target("1.399")
   expect hatched_count(tab) == 64 and tab.value(slider) == "16"
   tab.click("Remove 64 cells")
-  expect tab.texts(css("#results dd"))[2] == "none"
+  expect fact(tab, "Drift") == "none"
 }
 
 test "a target that's out of reach gets all the arm can spare, and the line says that it's over" {
