@@ -1,20 +1,12 @@
 import ./designs { Design }
-import ./helpers { bar, cell, drawn }
-import ./job { millimeter, newton }
+import ./helpers { arm_of, bar, cell, drawn, steel_job }
 
-const steel_job = Job {
-  material: :mild_steel,
-  cell_side: 10 * millimeter,
-  length: 1000 * millimeter,
-  load: 900 * newton,
-}
-
-fn arm_of(section: Section) -> Arm { Arm.of(section, steel_job) else panic("it's empty") }
+const handbook_job = steel_job(900)
 
 // I = 30 × 60³ / 12 = 540,000 mm⁴, so PL³/3EI = 2.778 mm and Mc/I = 50 MPa. Its shear is
 // 0.75 MPa, which adds 0.00975 mm.
 test "a rectangular bar sags straight down, as the handbook says" {
-  arm = arm_of(bar(3, 6))
+  arm = arm_of(bar(3, 6), handbook_job)
   expect arm.sag_from_shear() is some(sag) and sag.is_near(9750.0, 1e-6)
   expect arm.deflection().sag.is_near(2_777_778.0 + 9750.0, 1.0)
   expect arm.deflection().drift == 0.0
@@ -27,7 +19,7 @@ test "a rectangular bar sags straight down, as the handbook says" {
 // upright leg, 1.67 mm left of the balance point and 38.33 mm above it. The most shear is
 // 2.157 MPa, under the leg's third cell, and adds 0.028 mm to a sag of 6.994 mm.
 test "an angle drifts toward its heel" {
-  arm = arm_of(drawn(["#", "#", "#", "#", "#", "####"]))
+  arm = arm_of(drawn(["#", "#", "#", "#", "#", "####"]), handbook_job)
   expect arm.deflection().sag.is_near(7.022e6, 1e3)
   expect arm.deflection().drift.is_near(-6.506e6, 1e3)
   expect arm.peak_stress().is_near(154.35e6, 0.01e6)
@@ -35,16 +27,17 @@ test "an angle drifts toward its heel" {
 }
 
 test "the cells' work averages to one" (first: Cell, others: List<Cell>) {
-  arm = arm_of(Section.of(others).plus([first]))
+  arm = arm_of(Section.of(others).plus([first]), handbook_job)
   var total = 0.0
   for metal in arm.section.cells { total += arm.pattern.work(metal) }
   expect total.is_near(F64(arm.section.count()), 1e-6)
 }
 
 test "moving a shape changes no deflection or stress" (first: Cell, others: List<Cell>) {
-  arm = arm_of(Section.of(others).plus([first]))
+  arm = arm_of(Section.of(others).plus([first]), handbook_job)
   bounds = arm.section.bounds() else panic("it's empty")
-  moved = arm_of(arm.section.moved(-bounds.left, 31 - bounds.bottom) else panic("it fits"))
+  moved =
+    arm_of(arm.section.moved(-bounds.left, 31 - bounds.bottom) else panic("it fits"), handbook_job)
   expect moved.deflection() == arm.deflection()
   expect moved.section.cells.map(it => moved.stress(it))
     == arm.section.cells.map(it => arm.stress(it))
@@ -54,14 +47,14 @@ test "moving a shape changes no deflection or stress" (first: Cell, others: List
 test "moving a shape that's in one piece changes neither part of its sag" (seed: u64) {
   section = Design.drawn(seed).section
   bounds = section.bounds() else panic("it's empty")
-  arm = arm_of(section)
-  moved = arm_of(section.moved(31 - bounds.right, -bounds.top) else panic("it fits"))
+  arm = arm_of(section, handbook_job)
+  moved = arm_of(section.moved(31 - bounds.right, -bounds.top) else panic("it fits"), handbook_job)
   expect arm.sag_from_shear() is some(sag) and moved.sag_from_shear() == sag
   expect moved.deflection() == arm.deflection()
 }
 
 test "the full grid doesn't overflow" {
-  expect arm_of(bar(32, 32)).peak_stress().is_near(0.164795e6, 1.0)
+  expect arm_of(bar(32, 32), handbook_job).peak_stress().is_near(0.164795e6, 1.0)
 }
 
-expect Arm.of(Section.of([]), steel_job) is none
+expect Arm.of(Section.of([]), handbook_job) is none

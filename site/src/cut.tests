@@ -1,7 +1,7 @@
 import ./bending { Arm }
 import ./designs { Design }
 import ./grid { Mask, all_cells }
-import ./helpers { can_cut }
+import ./helpers { arm_of, can_cut }
 import ./job { millimeter, nanometer, nanometers, newton, pascal, pascals }
 import ./model { Air, Model, Part, first_piece, folds_of, has_hole, placings }
 import ./planner { Approach, Method, plan }
@@ -36,7 +36,7 @@ test "a plain model agrees with each suggested cut, and finds it within the limi
   expect not cuts.is_empty()
   for cut in cuts {
     expected = Model.of(cut.remaining.cells, job)
-    arm = Arm.of(cut.remaining, job) else panic("a cut leaves some metal")
+    arm = arm_of(cut.remaining, job)
     expect arm.peak_stress().is_near(expected.stress(), 0.01)
     expect arm.deflection().total().is_near(expected.deflection() * 1e9, 0.01)
     expect expected.stress() <= pascals(job.stress_limit) + 0.01
@@ -62,7 +62,7 @@ fn check_figures(arm: Arm, model: Model) {
 
 test "the model agrees with the figures and the verdict for any design" (seed: u64) {
   Design { section, job, .. } = Design.drawn(seed)
-  (arm, model) = (Arm.of(section, job) else panic("it's empty"), Model.of(section.cells, job))
+  (arm, model) = (arm_of(section, job), Model.of(section.cells, job))
   check_figures(arm, model)
   expect (Verdict.of(arm) == :sound) == (model.usage(job) <= 1.0)
 
@@ -108,7 +108,7 @@ fn check_plan(design: Design) -> Model? {
 
     earlier = cut.removed.size
     model = Model.of(left, job)
-    check_figures(Arm.of(cut.remaining, job) else panic("a cut leaves some metal"), model)
+    check_figures(arm_of(cut.remaining, job), model)
     expect model.usage(job) <= 1.0 + rounding
     expect first_piece(left).size == left.size == section.count() - cut.removed.size
     if is_mirrored { expect agrees(model.drift(), 0.0, model.sag()) }

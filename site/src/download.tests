@@ -1,8 +1,6 @@
-import json
 import test_tabs { BrowserTab, css, open_tab }
 import ./grid { all_cells }
-import ./page_helpers { enter, fact, paint }
-import ./saved { SavedDrawing }
+import ./page_helpers { enter, fact, paint, remove_button, store_drawing }
 
 with test_tabs
 
@@ -56,7 +54,7 @@ test "the Tube's file has its hatched cells until they're removed" {
     == ["(0, 0) (40, 0) (40, 52) (0, 52)", "(8, 8) (8, 44) (32, 44) (32, 8)"]
 
   // A hole's outline runs the other way round, so its area comes out negative.
-  tab.click(css("#lighten .primary"))
+  tab.click(remove_button)
   var area = 0.0
   for points in points_in(saved_file(tab)) {
     for i, (x, y) in points {
@@ -81,8 +79,7 @@ test "there's no file without metal, and there is one for metal that's in pieces
 
 test "a checkerboard, which has the most outlines, has them all in its file" {
   tab = open_tab("/")
-  metal = all_cells.filter(it => (it.column + it.row) % 2 == 0)
-  tab.store(:local, "drawing", json.encode(SavedDrawing { metal }))
+  store_drawing(tab, all_cells.filter(it => (it.column + it.row) % 2 == 0))
   tab.reload()
   expect points_in(saved_file(tab)).map(points => points.size) == List.filled(512, 4)
 }

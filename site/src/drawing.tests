@@ -1,6 +1,5 @@
-import ./bending { Arm }
 import ./designs { Design }
-import ./helpers { cell, drawn, picture }
+import ./helpers { arm_of, cell, drawn, picture }
 import ./planner { plan }
 
 fn hook() -> Drawing {
@@ -46,7 +45,7 @@ test "four turns or two mirrorings change nothing" (metal: List<Cell>, kept: Lis
 
 // All that the page works out for a section, before any of it is rounded to be shown.
 fn figures_of(section: Section, job: Job) -> List<F64?> {
-  arm = Arm.of(section, job) else panic("it's empty")
+  arm = arm_of(section, job)
   (balance, axes, end) = (Balance.of(section), arm.pattern.inertia.axes(), arm.deflection())
   (compression, tension) = arm.stress_range()
   var figures: List<F64?> = [

@@ -4,6 +4,7 @@ import ./heat { Measure }
 import ./helpers { drawn }
 import ./job { Job }
 import ./model { Model }
+import ./page_helpers { remove_button, store_drawing }
 import ./saved { SavedDrawing }
 import ./section { Section }
 
@@ -48,7 +49,7 @@ fn check_legend(tab: BrowserTab, cells: [Cell]) {
 
 fn check_legend_for(section: Section) {
   tab = open_tab("/")
-  tab.store(:local, "drawing", json.encode(SavedDrawing { metal: section.cells }))
+  store_drawing(tab, section.cells)
   check_legend(tab, section.cells)
 }
 
@@ -67,7 +68,7 @@ test "the legend follows the section after the cut, when that's the one that's s
   uncut = labels(tab)
   tab.click("Stress after the cut")
   previewed = labels(tab)
-  tab.click(css("#lighten .primary"))
+  tab.click(remove_button)
   tab.click("Stress")
   expect labels(tab) == previewed and previewed != uncut
   check_legend(tab, json.decode<SavedDrawing>(tab.stored(:local, "drawing") else "").metal)

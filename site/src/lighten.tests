@@ -1,7 +1,7 @@
 import test_tabs { BrowserTab, css, open_tab, role, wait }
 import ./page_helpers {
   Compared, advice_in, begin_drag, click_by_hand, compared, comparison_in, enter, fact, gauge,
-  hatched_count, hatching, metal_count, paint,
+  hatched_count, hatching, metal_count, paint, remove_button,
 }
 import ./setting { Setting }
 
@@ -148,7 +148,7 @@ test "an I with a web that's thinner than the wall is still within limits, and c
   enter(tab, "End load", "400")
   tab.click("Cut anywhere")
   expect tab.is_visible("Within limits") and hatched_count(tab) >= 40
-  tab.click(css("#lighten .primary"))
+  tab.click(remove_button)
   expect fact(tab, "Drift") == "none" and tab.is_visible("Within limits")
 }
 
@@ -187,9 +187,9 @@ test "the original turns with the section that was cut from it" {
 test "Remove takes nothing during a stroke, when nothing is hatched" {
   tab = open_tab("/")
   begin_drag(tab, (7, 4), (7, 5))
-  expect hatched_count(tab) == 0 and tab.is_disabled(css("#lighten .primary"))
+  expect hatched_count(tab) == 0 and tab.is_disabled(remove_button)
   tab.pointer_up()
-  expect metal_count(tab) == 386 and not tab.is_disabled(css("#lighten .primary"))
+  expect metal_count(tab) == 386 and not tab.is_disabled(remove_button)
 }
 
 // Says whether the board draws metal at each of the hatched cells.
@@ -229,7 +229,7 @@ test "a tee that's kept on one side still sags straight down after its cut" {
   for choice in ["Tee", "Cut anywhere", "Keep"] { tab.click(choice) }
   paint(tab, (13, 10), (13, 16))
   expect hatched_count(tab) > 20
-  tab.click(css("#lighten .primary"))
+  tab.click(remove_button)
   expect fact(tab, "Drift") == "none" and tab.is_visible("Within limits")
 }
 
@@ -256,8 +256,6 @@ test "a click that applies an entry still removes the cut, if the hatching stays
   expect metal_count(tab) == 384 - count and tab.value("Stress limit") == "120"
 }
 
-const remove = "#lighten .primary"
-
 test "whichever entry a press of Remove applies, it takes the cells hatched before it, or none" {
   set_time_limit(120s)
   tab = open_tab("/")
@@ -267,7 +265,7 @@ test "whichever entry a press of Remove applies, it takes the cells hatched befo
   (path, count) = (hatching(tab), hatched_count(tab))
 
   tab.type(setting.label, (amount * factor).to_fixed(4))
-  if each(true, false) { tab.tap(css(remove)) } else { click_by_hand(tab, css(remove)) }
+  if each(true, false) { tab.tap(remove_button) } else { click_by_hand(tab, remove_button) }
   expect tab.value(setting.label).to_float() is some(entry) and entry.is_near(amount * factor, 1e-6)
   if changes_hatching {
     expect metal_count(tab) == 384 and hatched_count(tab) > 0 and hatching(tab) != path
@@ -284,7 +282,7 @@ test "a press of Remove that ends a keyboard's stroke takes nothing" {
   tab.press_in(css("#board"), "space")
   expect hatched_count(tab) == 0
 
-  (panel, button) = (tab.bounding_box(css("#lighten")), tab.bounding_box(css(remove)))
+  (panel, button) = (tab.bounding_box(css("#lighten")), tab.bounding_box(remove_button))
   tab.point_at(css("#lighten"), button.x - panel.x + 10.0, button.y - panel.y + 10.0)
   tab.pointer_down()
   tab.pointer_up()
@@ -294,12 +292,12 @@ test "a press of Remove that ends a keyboard's stroke takes nothing" {
 test "the keyboard takes the cut that's shown, even after a pointer was dragged off Remove" {
   tab = open_tab("/")
   tab.resize(1280, 1200)
-  tab.point_at(css(remove), 10.0, 10.0)
+  tab.point_at(remove_button, 10.0, 10.0)
   tab.pointer_down()
   tab.point_at(css("h1"), 10.0, 10.0)
   tab.pointer_up()
   enter(tab, "Deflection limit", "2.5")
-  tab.press_in(css(remove), each("enter", "space"))
+  tab.press_in(remove_button, each("enter", "space"))
   expect metal_count(tab) == 384 - 240
 }
 

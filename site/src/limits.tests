@@ -1,19 +1,13 @@
 import ./grid { Cell }
-import ./helpers { bar, can_cut }
+import ./helpers { arm_of, bar, can_cut, steel_job }
 import ./job { DeflectionLimit, StressLimit, megapascal, millimeter, nanometer, newton }
 
 // A steel bar of 30 × 60 mm has a stress of exactly 54 MPa here, and sags by exactly 3 mm from
 // bending. Its shear of 0.81 MPa adds exactly 0.01053 mm.
-const tight_job = Job {
-  material: :mild_steel,
-  cell_side: 10 * millimeter,
-  length: 1000 * millimeter,
-  load: 972 * newton,
-  stress_limit: 54 * megapascal,
-}
+const tight_job = Job { ..steel_job(972), stress_limit: 54 * megapascal }
 
 fn is_stiff_within(deflection_limit: DeflectionLimit, section: Section, job: Job) -> Bool {
-  is_stiff_enough(Arm.of(section, Job { ..job, deflection_limit }) else panic("it's empty"))
+  is_stiff_enough(arm_of(section, Job { ..job, deflection_limit }))
 }
 
 test "a section that's exactly at a limit passes, and one that's the least bit over doesn't" {
@@ -36,7 +30,7 @@ test "a cut may leave an arm exactly at its deflection limit, but not the least 
 test "the verdicts agree with the figures that are shown" (first: Cell, others: List<Cell>) {
   section = Section.of(others).plus([first])
   light_job = Job { ..tight_job, load: 400 * newton }
-  arm = Arm.of(section, light_job) else panic("it's empty")
+  arm = arm_of(section, light_job)
 
   stress = arm.peak_stress().round().to_int_clamped()
   if StressLimit.of((stress - 1) * pascal) is some(under) {

@@ -1,4 +1,15 @@
+// Steps and questions that the page tests share.
+import json
 import test_tabs { BrowserTab, css }
+import ./grid { Cell }
+import ./saved { SavedDrawing }
+
+// Its label changes with the number of cells, so this finds it whatever the cut.
+pub const remove_button = css("#lighten .primary")
+
+pub fn store_drawing(tab: BrowserTab, metal: [Cell]) {
+  tab.store(:local, "drawing", json.encode(SavedDrawing { metal }))
+}
 
 pub fn enter(tab: BrowserTab, field: Str, text: Str) {
   tab.type(field, text)

@@ -1,14 +1,11 @@
-import ./helpers { bar, cell, drawn, picture }
+import ./helpers { bar, cell, drawn, picture, steel_job }
 import ./job { megapascal, millimeter, newton }
 import ./bending { Pattern }
 import ./stock { Stock }
 
 // A solid bar of 5 × 6 cells has I = 90 cells⁴, bends by 1 mm and has a stress of 18 MPa.
-const steel_job = Job {
-  material: :mild_steel,
-  cell_side: 10 * millimeter,
-  length: 1000 * millimeter,
-  load: 540 * newton,
+const bar_job = Job {
+  ..steel_job(540),
   stress_limit: 100 * megapascal,
   deflection_limit: 123 * millimeter / 100,
 }
@@ -21,7 +18,7 @@ fn lightened(
   section: Section,
   approach: Approach,
   kept: List<Cell> = [],
-  job: Job = steel_job,
+  job: Job = bar_job,
 ) -> List<Text> {
   picture(plan(section, kept, job, approach).last()?.remaining else section)
 }
@@ -31,27 +28,27 @@ fn lightened(
 test "a bar is hollowed into a tube, or cut into an I-beam" {
   expect lightened(bar(5, 6), hollowing) == ["#####", "#...#", "#...#", "#...#", "#...#", "#####"]
   expect lightened(bar(5, 6), cutting) == ["#####", ".###.", "..#..", "..#..", ".###.", "#####"]
-  looser_job = Job { ..steel_job, deflection_limit: 133 * millimeter / 100 }
+  looser_job = Job { ..bar_job, deflection_limit: 133 * millimeter / 100 }
   expect lightened(bar(5, 6), cutting, job: looser_job)
     == ["#####", "..#..", "..#..", "..#..", "..#..", "#####"]
 }
 
 test "a cut that bending alone would allow isn't made, if shear takes it over the limit" {
   expect lightened(bar(5, 6), hollowing, job: Job {
-    ..steel_job,
+    ..bar_job,
     deflection_limit: 122 * millimeter / 100,
   }) == ["#####", "##.##", "#...#", "#...#", "##.##", "#####"]
 }
 
 // Without the six middle cells, I = 88 and the stress is 18.41 MPa.
 test "the stress limit stops a cut too" {
-  weak_job = Job { ..steel_job, stress_limit: 185 * megapascal / 10 }
+  weak_job = Job { ..bar_job, stress_limit: 185 * megapascal / 10 }
   expect lightened(bar(5, 6), hollowing, job: weak_job)
     == ["#####", "#####", "#...#", "#...#", "#####", "#####"]
 }
 
 test "a kept cell stays, and so does something to hold it on" {
-  easy_job = Job { ..steel_job, deflection_limit: 2 * millimeter }
+  easy_job = Job { ..bar_job, deflection_limit: 2 * millimeter }
   expect lightened(bar(5, 5), hollowing, kept: [cell(2, 2)], job: easy_job)
       .join("").bytes
       .count(it => it == '#')
@@ -59,19 +56,19 @@ test "a kept cell stays, and so does something to hold it on" {
 }
 
 test "the wall is measured from the outside, so a hole can be widened" {
-  easy_job = Job { ..steel_job, deflection_limit: 100 * millimeter }
+  easy_job = Job { ..bar_job, deflection_limit: 100 * millimeter }
   pierced = bar(7, 7).minus([cell(3, 3)])
   expect plan(pierced, [], easy_job, Approach { wall: 2 }).last()?.removed.size == 8
 }
 
 test "nothing is suggested for a section that's empty, in pieces or over a limit" {
   for section in [Section.of([]), bar(5, 6).plus([cell(9, 9)]), drawn(["#####"])] {
-    expect plan(section, [], steel_job, cutting).is_empty()
+    expect plan(section, [], bar_job, cutting).is_empty()
   }
 }
 
 test "the last cell is never removed" {
-  expect lightened(bar(3, 3), cutting, job: Job { ..steel_job, load: newton / 100 }) == ["#"]
+  expect lightened(bar(3, 3), cutting, job: Job { ..bar_job, load: newton / 100 }) == ["#"]
 }
 
 test "the suggestion doesn't depend on where the shape is" {
@@ -83,7 +80,7 @@ test "the suggestion doesn't depend on where the shape is" {
 }
 
 test "each cut goes further than the last, and none makes a symmetric arm drift" {
-  cuts = plan(bar(each(6, 7), each(8, 9)), [], steel_job, each(hollowing, cutting))
+  cuts = plan(bar(each(6, 7), each(8, 9)), [], bar_job, each(hollowing, cutting))
   expect cuts.size > 3
   for i in 1..cuts.size {
     expect cuts[i].remaining.count() < cuts[i - 1].remaining.count()
@@ -94,7 +91,7 @@ test "each cut goes further than the last, and none makes a symmetric arm drift"
 
 // A web of one cell would bend well enough here, but its shear would be over 78 MPa.
 test "a short arm with a heavy load keeps two cells of web" {
-  stubby_job = Job { ..steel_job, length: 50 * millimeter, load: 37_000 * newton }
+  stubby_job = Job { ..bar_job, length: 50 * millimeter, load: 37_000 * newton }
   expect lightened(bar(5, 6), cutting, job: stubby_job)
     == ["#####", ".#.#.", ".#.#.", ".#.#.", ".#.#.", "#####"]
 }
@@ -102,13 +99,13 @@ test "a short arm with a heavy load keeps two cells of web" {
 // The neck's shear is 58.2 MPa, and 57.7 is allowed. Trimming the cap would ease that.
 test "nothing is suggested for an arm that has too much shear already" {
   mushroom = drawn(["#######", "...#...", "..###..", "..###..", "..###..", "..###..", "..###.."])
-  stubby_job = Job { ..steel_job, length: 10 * millimeter, load: 32_000 * newton }
+  stubby_job = Job { ..bar_job, length: 10 * millimeter, load: 32_000 * newton }
   expect plan(mushroom, [], stubby_job, cutting).size == 0
 }
 
 test "keeping a cell on one side of a symmetric arm doesn't make it drift" {
   tee = drawn(["#######", "#######", "..###..", "..###..", "..###..", "..###..", "..###.."])
-  easy_job = Job { ..steel_job, deflection_limit: 9 * millimeter }
+  easy_job = Job { ..bar_job, deflection_limit: 9 * millimeter }
   cuts = plan(each(tee, bar(7, 7)), [cell(2, 2)], easy_job, cutting)
   expect cuts.size > 3
   expect cuts.count(it => Pattern.of(it.remaining).inertia.product != 0) == 0
@@ -123,7 +120,7 @@ test "keeping one face of a bar doesn't keep the opposite face too" {
 // The pocket has room for 3 × 2 cells. From left to right, the kept corner's image blocks the
 // cutter.
 test "if one mirror leaves the cutter no room, the other is tried" {
-  easy_job = Job { ..steel_job, load: newton }
+  easy_job = Job { ..bar_job, load: newton }
   expect lightened(bar(7, 6), Approach {}, kept: [cell(2, 2)], job: easy_job)
     == ["#######", "#######", "###..##", "###..##", "#######", "#######"]
 }

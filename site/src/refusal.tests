@@ -1,5 +1,5 @@
 import test_tabs { BrowserTab, css, open_tab, role, wait }
-import ./page_helpers { hatched_count, metal_count }
+import ./page_helpers { hatched_count, metal_count, remove_button }
 import ./setting { Setting }
 
 with test_tabs
@@ -14,16 +14,15 @@ fn open_window(is_phone: Bool) -> BrowserTab {
 
 fn press_remove(tab: BrowserTab, is_phone: Bool) {
   wait(1s)  // Or it would be the second half of a double click.
-  remove = css("#lighten .primary")
   if is_phone {
-    tab.finger_down(remove, 10.0, 10.0)
+    tab.finger_down(remove_button, 10.0, 10.0)
     tab.finger_up()
   } else {
     // The target's message pushes the button down, so the mouse follows it, and can't just miss.
     tab.scroll_by(css("main"), 0.0, F64(height))
-    tab.point_at(remove, 10.0, 10.0)
+    tab.point_at(remove_button, 10.0, 10.0)
     tab.pointer_down()
-    tab.point_at(remove, 10.0, 10.0)
+    tab.point_at(remove_button, 10.0, 10.0)
     tab.pointer_up()
   }
 }

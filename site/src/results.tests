@@ -1,5 +1,5 @@
 import test_tabs { css, open_tab, role }
-import ./page_helpers { enter, fact, facts_in, gauge, gauge_share, paint }
+import ./page_helpers { enter, fact, facts_in, gauge, gauge_share, paint, remove_button }
 
 with test_tabs
 
@@ -143,7 +143,7 @@ test "a thin web gives in shear too, and that takes this I over the limit" {
   expect tab.is_visible("Bends too far") and tab.texts(css(".over strong")) == ["1.14 mm"]
   expect fact(tab, "Shear") == "15.8 MPa" and fact(tab, "Sag from shear") == "0.149 mm"
   expect tab.has_text(css("#lighten"), "already over a limit")
-  expect tab.count(css("#lighten .primary")) == 0
+  expect tab.count(remove_button) == 0
 }
 
 // The bar is 1 in square, so its stress is 6 × 10 in × the load ÷ 1 in³.

@@ -1,7 +1,6 @@
 // The proofs start from a Job, so these start from the figures that are typed.
 import json
-import ./bending { Arm }
-import ./helpers { bar, can_cut }
+import ./helpers { arm_of, bar, can_cut }
 import ./limits { overstressed }
 import ./units { Units }
 import ./verdict { Verdict }
@@ -19,7 +18,7 @@ fn check_limit(size: (Int, Int), job: Job, setting: Setting, limit: F64, units: 
   over = if setting == :stress_limit { Verdict.overstressed } else { :too_flexible }
   for (entry, verdict) in [(limit, Verdict.sound), (limit.nextafter(0.0), over)] {
     limited = job.typed(setting, entry, units: units)
-    arm = Arm.of(section, limited) else panic("it's empty")
+    arm = arm_of(section, limited)
     expect Verdict.of(arm) == verdict
     expect overstressed(arm).size == if verdict == :overstressed { 2 * size.0 } else { 0 }
     expect can_cut(wider, wider.minus(section.cells).cells, limited) == (verdict == :sound)

@@ -1,11 +1,9 @@
 import ./grid { Cell }
-import ./helpers { bar, can_cut, drawn }
+import ./helpers { arm_of, bar, can_cut, drawn }
 import ./job { millimeter, newton }
 import ./pieces { holds_together }
 
 const heavy_job = Job { cell_side: 10 * millimeter, load: 37_000 * newton }
-
-fn arm_of(section: Section, job: Job) -> Arm { Arm.of(section, job) else panic("it's empty") }
 
 fn shear_in(section: Section, job: Job) -> F64 {
   arm_of(section, job).shear() else panic("it's in pieces")

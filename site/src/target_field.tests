@@ -1,7 +1,7 @@
 import test_tabs { BrowserTab, css, open_tab }
 import ./page_helpers {
   Compared, advice_in, click_by_hand, compared, comparison_in, enter, fact, gauge, hatched_count,
-  hatching, metal_count, paint,
+  hatching, metal_count, paint, remove_button,
 }
 
 with test_tabs
@@ -172,8 +172,7 @@ test "a press of Remove that applies a target takes the cells hatched before it,
   tab = open_tab("/")
   (weight, left, hatched) = each(("1.4", 384, 60), ("2", 384, 0), ("0.71", 164, 0))
   tab.type(field, weight)
-  remove = css("#lighten .primary")
-  if each(true, false) { tab.tap(remove) } else { click_by_hand(tab, remove) }
+  if each(true, false) { tab.tap(remove_button) } else { click_by_hand(tab, remove_button) }
   expect tab.value(field) == weight and metal_count(tab) == left and hatched_count(tab) == hatched
 }
 

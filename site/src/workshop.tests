@@ -1,8 +1,6 @@
-import json
 import test_tabs { css, open_tab }
 import ./helpers { bar }
-import ./page_helpers { enter, metal_count }
-import ./saved { SavedDrawing }
+import ./page_helpers { enter, metal_count, remove_button, store_drawing }
 
 with test_tabs
 
@@ -11,7 +9,7 @@ test "the design outlasts a reload" {
   tab.click("Angle")
   enter(tab, "Length", "350")
   for choice in ["Inch", "Cut anywhere"] { tab.click(choice) }
-  tab.click(css("#lighten .primary"))
+  tab.click(remove_button)
   figures = tab.texts(css("dd, td, [aria-pressed=true]"))
   tab.reload()
   expect tab.texts(css("dd, td, [aria-pressed=true]")) == figures
@@ -66,7 +64,7 @@ test "the page still works when nothing can be saved" {
 
 test "a design that was saved in rounded units opens as it was typed, and then saves" {
   tab = open_tab("/")
-  tab.store(:local, "drawing", json.encode(SavedDrawing { metal: bar(8, 8).cells }))
+  store_drawing(tab, bar(8, 8).cells)
   tab.store(:local, "units", `"inch"`)
   tab.store(
     :local,
