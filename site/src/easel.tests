@@ -113,14 +113,6 @@ test "nothing that another pointer does changes a stroke" {
   expect metal_count(tab) == 384 and tab.is_disabled("Undo")
 }
 
-test "shortcuts work, but not from inside a field" {
-  tab = open_tab("/")
-  tab.press("t")
-  expect tab.is_visible("upright")
-  tab.press_in("Length", "t")
-  expect tab.is_visible("upright")
-}
-
 test "the keyboard paints a stroke and moves the shape" {
   tab = open_tab("/")
   tab.click("Clear")

@@ -33,6 +33,22 @@ test "a cut is compared with the original, before it's accepted and after" {
   expect compared(tab, "Weight") == Compared { original: "0.622 kg", lightened: "0.328 kg" }
 }
 
+test "the table's heading follows the cut, and Undo brings back an original that was replaced" {
+  tab = open_tab("/")
+  tab.click("Inch")
+  (headings, weights) =
+    (css(".comparison thead th"), Compared { original: "3.66 lb", lightened: "1.56 lb" })
+  expect tab.texts(css(".offer strong")) == ["2.10 lb"] and compared(tab, "Weight") == weights
+  expect tab.texts(headings) == ["Figure", "Original", "After the cut", "Change"]
+
+  tab.click(remove_button)
+  expect tab.texts(headings) == ["Figure", "Original", "Now", "Change"]
+  tab.click("Make this the original")
+  expect tab.count(css(".comparison")) == 0
+  tab.click("Undo")
+  expect compared(tab, "Weight") == weights and metal_count(tab) == 164
+}
+
 test "every stock shape is still within its limits after its cut, which can be undone" {
   set_time_limit(120s)
   tab = open_tab("/")

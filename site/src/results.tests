@@ -91,6 +91,15 @@ test "the page warns of a limit past yield, a stubby arm and a web that shears" 
   expect tab.is_visible("It bends for good at 276 MPa, under your limit.")
 }
 
+// The Bar is 48 mm deep.
+test "an arm is only short for its depth if it's under five times as long" {
+  tab = open_tab("/")
+  enter(tab, "Length", "240")
+  expect not tab.has_text(css("#results"), "short for its depth")
+  enter(tab, "Length", "239.999")
+  expect tab.has_text(css("#results"), "short for its depth")
+}
+
 test "no shear is given for metal that isn't joined on" {
   tab = open_tab("/")
   paint(tab, (2, 2), (2, 2))

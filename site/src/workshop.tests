@@ -1,6 +1,6 @@
 import test_tabs { css, open_tab }
 import ./helpers { bar }
-import ./page_helpers { enter, metal_count, remove_button, store_drawing }
+import ./page_helpers { enter, fact, metal_count, paint, remove_button, store_drawing }
 
 with test_tabs
 
@@ -31,6 +31,22 @@ test "two tabs share the design, and one can't undo over the other's work" {
   enter(first, "End load", "300")
   expect metal_count(first) == 320 and first.is_disabled("Undo")
   expect second.value("End load") == "300"
+}
+
+test "Undo goes back 200 changes, and no further" {
+  set_time_limit(300s)
+  tab = open_tab("/")
+  for choice in ["Clear", "Oval"] { tab.click(choice) }
+  paint(tab, (4, 4), (13, 13))
+  expect metal_count(tab) == 80 and fact(tab, "Size") == "20.0 mm × 20.0 mm"
+
+  for _ in 0..205 { tab.click("Turn") }
+  for _ in 0..200 {
+    expect tab.is_enabled("Undo")
+    tab.click("Undo")
+  }
+
+  expect tab.is_disabled("Undo") and metal_count(tab) == 80
 }
 
 test "damaged saves do no harm" {
