@@ -1,7 +1,7 @@
 import random
+import ./geometry_model { count_pieces_and_holes }
 import ./grid { all_cells }
 import ./helpers { bar, drawn }
-import ./model { count_pieces_and_holes }
 
 fn corners_of(rows: [Str]) -> List<Text> {
   contours_of(drawn(rows)).map(it => it.corners.map(node => "{node.x},{node.y}").join(" "))

@@ -1,9 +1,10 @@
+import ./beam_model { Model }
 import ./bending { Arm }
 import ./designs { Design }
+import ./geometry_model { Air, Part, first_piece, folds_of, has_hole, placings }
 import ./grid { Mask, all_cells }
 import ./helpers { arm_of, can_cut }
 import ./job { millimeter, nanometer, nanometers, newton, pascal, pascals }
-import ./model { Air, Model, Part, first_piece, folds_of, has_hole, placings }
 import ./planner { Approach, Method, plan }
 import ./stock { Stock }
 import ./verdict { Verdict }

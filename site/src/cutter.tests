@@ -1,7 +1,7 @@
 import ./designs { Design }
+import ./geometry_model { Part, folds_of, placings }
 import ./helpers { bar, cell, picture }
 import ./mirror { mirrors_of }
-import ./model { Part, folds_of, placings }
 
 fn pictures(section: Section, free: Section, cutter: Cutter) -> List<Text> {
   bites_of(section, free, cutter, mirrors_of(section))

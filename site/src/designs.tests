@@ -1,8 +1,9 @@
 // Designs for tests, of any size on the grid, with holes and kept cells, and for any job.
 import random
+import ./beam_model { Model }
+import ./geometry_model { first_piece }
 import ./grid { Cell, all_cells }
 import ./job { Job, Material, micronewton, nanometer, newton, pascal }
-import ./model { Model, first_piece }
 import ./planner { Approach, Method }
 import ./section { Section }
 

@@ -1,9 +1,9 @@
 import json
 import test_tabs { BrowserTab, css, open_tab }
+import ./beam_model { Model }
 import ./heat { Measure }
 import ./helpers { drawn }
 import ./job { Job }
-import ./model { Model }
 import ./page_helpers { remove_button, store_drawing }
 import ./saved { SavedDrawing }
 import ./section { Section }

@@ -1,6 +1,6 @@
 import random
+import ./geometry_model { Part }
 import ./helpers { bar, drawn }
-import ./model { Part }
 
 // The thickest wall that a cut leaves, or 0. In the picture, "x" is a removed cell.
 fn wall_left(rows: [Str]) -> Int {
