@@ -1,5 +1,8 @@
+import ./agreement { agrees, check_figures, rounding }
+import ./beam_model { Model }
 import ./designs { Design }
 import ./helpers { arm_of, bar, cell, drawn, steel_job }
+import ./verdict { Verdict }
 
 const handbook_job = steel_job(900)
 
@@ -58,3 +61,24 @@ test "the full grid doesn't overflow" {
 }
 
 expect Arm.of(Section.of([]), handbook_job) is none
+
+test "the model agrees with the figures and the verdict for any design" (seed: u64) {
+  Design { section, job, .. } = Design.drawn(seed)
+  (arm, model) = (arm_of(section, job), Model.of(section.cells, job))
+  check_figures(arm, model)
+  expect (Verdict.of(arm) == :sound) == (model.usage(job) <= 1.0)
+
+  (axes, scale) = (arm.pattern.inertia.axes(), (nanometers(job.cell_side) / 1e9).powi(4))
+  expect agrees(axes.strong * scale, model.first, model.first)
+  expect agrees(axes.weak * scale, model.second, model.first)
+
+  peak = model.stress()
+  var total_energy = 0.0
+  for cell in section.cells { total_energy += model.energy_in(cell) }
+  for cell in section.cells {
+    work = model.energy_in(cell) * F64(section.count()) / total_energy
+    expect agrees(arm.pattern.work(cell), work, 1.0 + work)
+    expect agrees(arm.stress(cell).abs(), model.stress_in(cell), peak)
+    expect arm.stress(cell) * model.tension(cell) >= -peak * peak * rounding
+  }
+}

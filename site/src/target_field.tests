@@ -1,7 +1,7 @@
 import test_tabs { BrowserTab, css, open_tab }
 import ./page_helpers {
-  Compared, advice_in, click_by_hand, compared, comparison_in, enter, fact, gauge, hatched_count,
-  hatching, metal_count, paint, remove_button,
+  Compared, advice_in, click_by_hand, compared, enter, fact, gauge, hatched_count, hatching,
+  metal_count, paint, remove_button,
 }
 
 with test_tabs
