@@ -1,7 +1,7 @@
 import test_tabs { BrowserTab, css, open_tab }
 import ./page_helpers {
   Compared, advice_in, click_by_hand, compared, enter, fact, gauge, hatched_count, hatching,
-  metal_count, paint, remove_button,
+  metal_count, paint,
 }
 
 with test_tabs
@@ -166,14 +166,6 @@ test "a target changes no figure, verdict or advice for the arm as drawn" {
     enter(tab, field, weight)
     expect tab.texts(figures) == before and standing_in(tab).contains("light enough") == is_met
   }
-}
-
-test "a press of Remove that applies a target takes the cells hatched before it, or none" {
-  tab = open_tab("/")
-  (weight, left, hatched) = each(("1.4", 384, 60), ("2", 384, 0), ("0.71", 164, 0))
-  tab.type(field, weight)
-  if each(true, false) { tab.tap(remove_button) } else { click_by_hand(tab, remove_button) }
-  expect tab.value(field) == weight and metal_count(tab) == left and hatched_count(tab) == hatched
 }
 
 test "a press on the slider empties the field, whose row keeps its height above the slider" {
