@@ -1,5 +1,5 @@
 import ./job { Material, pascals }
-import ./refusal { Refusal }
+import ./number_field { Field, NumberField }
 import ./setting { Setting }
 import ./units { Units }
 import ./workshop
@@ -27,58 +27,30 @@ pub view JobForm() {
       </select>
     </label>
     <div class="fields">
-      <Field setting={:length}/>
-      <Field setting={:load}/>
-      <Field setting={:stress_limit}/>
-      <Field setting={:deflection_limit}/>
-      <Field setting={:cell_side}/>
+      <SettingField setting={:length}/>
+      <SettingField setting={:load}/>
+      <SettingField setting={:stress_limit}/>
+      <SettingField setting={:deflection_limit}/>
+      <SettingField setting={:cell_side}/>
       <YieldNote/>
     </div>
   </section>
 }
 
-view Field(setting: Setting) {
-  var is_typed_in = false
-  var was_taken = false
-  var was_refused = false
-  live entry = workshop.units.to_entry(setting.quantity, setting.amount_in(workshop.job))
-
-  // The browser reports no change if the text ends up as it was. But that text may have been
-  // rounded, and what's typed is exact.
-  fn finish_typing() {
-    if @is_typed_in { Window.report_change("field-{setting.name}") }
+view SettingField(setting: Setting) {
+  live field = Field {
+    kind: :setting,
+    name: setting.name,
+    label: setting.label,
+    quantity: setting.quantity,
+    range: setting.range,
   }
 
-  <label
-    id="field-{setting.name}"
-    on.input={@is_typed_in = true}
-    on.keyup.enter={finish_typing()}
-    on.focusout={finish_typing()}
-    on.change={
-      @is_typed_in = false
-      refusal.hear_change(setting.name, event.handle, @was_taken)
-      @was_taken = false
-    }
-  >
-    {setting.label}
-    <span class="input">
-      <input
-        inputmode="decimal"
-        aria-label={setting.label}
-        aria-describedby="unit-{setting.name}"
-        value={@entry}
-        on.focus={@was_refused = false}
-        on.change={
-          @was_taken = workshop.set_amount(setting, value)
-          @was_refused = not @was_taken
-        }
-      />
-      <span id="unit-{setting.name}">{workshop.units.symbol(setting.quantity)}</span>
-    </span>
-  </label>
-  if @was_refused {
-    <Refusal name={setting.name}>"{setting.label} has to be from {setting.range}."</Refusal>
-  }
+  <NumberField
+    field={@field}
+    value={workshop.units.to_entry(setting.quantity, setting.amount_in(workshop.job))}
+    on.change={number_field.report(workshop.set_amount(setting, value))}
+  />
 }
 
 view YieldNote() {

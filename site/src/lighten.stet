@@ -6,7 +6,7 @@ import ./cutter { widest_cutter }
 import ./planner { Approach, Method }
 import ./remove_button { RemoveButton }
 import ./suggestion
-import ./target_field { TargetField }
+import ./target_field { CutSlider, TargetField }
 import ./verdict { Verdict }
 import ./wall { thickest_wall }
 import ./workshop
@@ -84,27 +84,7 @@ view Offer(cut: Cut, on.preview) {
   live saved = workshop.units.show(:mass, cut.job.kilograms(cut.removed.size))
 
   <p class="offer">"The hatched cells can go, which saves " <strong>{@saved}</strong> "."</p>
-  if suggestion.cuts.size > 1 {
-    <div class="depth hint">
-      "A little"
-      // A mouse takes the focus before it moves the thumb, and a typed target that's already met
-      // would then take the slider away.
-      <input
-        type="range"
-        aria-label="How much to remove"
-        min="1"
-        max={suggestion.cuts.size}
-        value={suggestion.steps}
-        on.mousedown={target_field.drop_typing()}
-        on.input={
-          target_field.give_way()
-          suggestion.set_steps(value)
-          on.preview()
-        }
-      />
-      "All it can spare"
-    </div>
-  }
+  if suggestion.cuts.size > 1 { <CutSlider on.preview={on.preview()}/> }
 }
 
 fn why_no_cut(verdict: Verdict, approach: Approach) -> Text {

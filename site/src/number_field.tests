@@ -1,5 +1,5 @@
 import test_tabs { BrowserTab, css, open_tab, role }
-import ./page_helpers { enter, hatched_count }
+import ./page_helpers { enter, hatched_count, paint }
 
 with test_tabs
 
@@ -9,6 +9,15 @@ const target_range = "Target weight has to be from 0.001 to 10,000 kg (0.0023 to
 // A field's own message, and any notice of Stet's, without its button.
 fn messages_in(tab: BrowserTab) -> List<Text> {
   tab.texts(role(:alert)).map(text => text.replace(" Dismiss", ""))
+}
+
+test "an entry that's out of range is refused, with the reason" {
+  tab = open_tab("/")
+  enter(tab, "Length", each("0", "-5", "20001", "99999999999999999999999"))
+  expect tab.texts(role(:alert)).has(length_range)
+  expect tab.value("Length") == "400"
+  enter(tab, "Length", "20000")
+  expect tab.count(css(".refusal")) == 0
 }
 
 test "each field refuses an entry that's just out of its range, and keeps its figure" {
@@ -23,6 +32,13 @@ test "each field refuses an entry that's just out of its range, and keeps its fi
   enter(tab, field, entry)
   expect messages_in(tab) == ["{field} has to be from {range}."]
   expect tab.value(field) == before and tab.texts(css("dd, .gauge")) == figures
+}
+
+test "a field that's left blank or garbled gets its number back" {
+  tab = open_tab("/")
+  tab.type("End load", each("", "heavy"))
+  tab.press("tab")
+  expect tab.value("End load") == "600" and tab.is_visible("19.5 MPa")
 }
 
 test "a refusal goes once the old figure is entered, and only a target gives its range for a word" {
@@ -71,4 +87,30 @@ test "the six digits that are shown, typed over themselves, change a length but 
   enter(tab, "Length", "15.748")
   tab.click("Metric")
   expect tab.value("Length") == "399.999"
+}
+
+// The field shows six digits, so the entry is the same text that was already there.
+test "a figure that's typed over its own rounded form is taken as it's typed" {
+  set_time_limit(120s)
+  tab = open_tab("/")
+  for choice in ["Clear", "Box", "Inch"] { tab.click(choice) }
+  paint(tab, (3, 3), (10, 10))
+  figures = [
+    ("Deflection limit", "0.25", none),
+    ("Cell size", "0.125", some("0.12499999")),
+    ("Length", "10", some("10.000001")),
+    ("End load", "250", some("250.0001")),
+    ("Stress limit", "15", some("14.999999")),
+  ]
+  for (field, exact, _) in figures { enter(tab, field, exact) }
+
+  key = each("enter", "tab")
+  for (field, exact, worse) in figures {
+    enter(tab, field, worse else continue)
+    tab.focus("Material")
+    expect tab.is_visible("Overstressed") and tab.value(field) == exact
+    tab.type(field, exact)
+    tab.press(key)
+    expect tab.is_visible("Within limits")
+  }
 }

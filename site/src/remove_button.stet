@@ -1,36 +1,38 @@
 // The button that takes the hatched cells.
 import ./grid { Cell }
-import ./refusal
+import ./number_field
 import ./suggestion
 
-pub view RemoveButton(count: Int) {
-  // What was hatched as the press began. The press then takes the focus, which may apply an entry
-  // or drop a stroke, and so change the hatching before the click. A script's click has no press.
-  var seen: List<Cell>? = none
+// How things stood as a press began. The press then takes the focus, which may apply an entry, have
+// one refused or drop a stroke, all before the click comes.
+data Press { hatched: List<Cell>, refusal_count: Int }
 
-  fn begin_press() {
-    @seen = suggestion.marked
-    refusal.forget()
-  }
+fn Press.now() -> Press {
+  Press { hatched: suggestion.marked, refusal_count: number_field.refusal_count }
+}
 
+fn finish(press: Press) {
   // If the press has had an entry refused, the cut is for a figure that was being replaced.
-  fn end_press() {
-    if @seen is not none and refusal.source is some(name) {
-      refusal.bring_into_view(name)
-    } else {
-      suggestion.accept(@seen else suggestion.marked)
-    }
+  if number_field.refusal_count > press.refusal_count {
+    number_field.scroll_to_last_refusal()
+  } else {
+    suggestion.accept(press.hatched)
   }
+}
+
+pub view RemoveButton(count: Int) {
+  // A script's click has no press.
+  var press: Press? = none
 
   // The second half of a double click would accept a further cut that nobody had seen.
   <button
     class="primary"
     disabled={suggestion.marked.is_empty()}
-    on.pointerdown={begin_press()}
-    on.keydown={begin_press()}
+    on.pointerdown={@press = Press.now()}
+    on.keydown={@press = Press.now()}
     on.click={
-      if event.click_count < 2 { end_press() }
-      @seen = none
+      if event.click_count < 2 { finish(@press else Press.now()) }
+      @press = none
     }
   >
     "Remove {count.with_noun("cell", "cells")}"

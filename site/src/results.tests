@@ -1,4 +1,4 @@
-import test_tabs { css, open_tab, role }
+import test_tabs { css, open_tab }
 import ./page_helpers { enter, fact, facts_in, gauge, gauge_share, paint, remove_button }
 
 with test_tabs
@@ -63,22 +63,6 @@ test "inches show the same arm, and can be typed" {
   expect tab.is_visible("384 of 0.015625 in²") and tab.is_visible("6 in²")
   tab.click("Metric")
   expect tab.value("Length") == "400" and tab.value("Cell size") == "3.175"
-}
-
-test "an entry that's out of range is refused, with the reason" {
-  tab = open_tab("/")
-  enter(tab, "Length", each("0", "-5", "20001", "99999999999999999999999"))
-  expect tab.texts(role(:alert)).has("Length has to be from 1 to 20,000 mm (0.04 to 787 in).")
-  expect tab.value("Length") == "400"
-  enter(tab, "Length", "20000")
-  expect tab.count(css(".refusal")) == 0
-}
-
-test "a field that's left blank or garbled gets its number back" {
-  tab = open_tab("/")
-  tab.type("End load", each("", "heavy"))
-  tab.press("tab")
-  expect tab.value("End load") == "600" and tab.is_visible("19.5 MPa")
 }
 
 test "the page warns of a limit past yield, a stubby arm and a web that shears" {
@@ -179,30 +163,4 @@ test "an arm that's exactly at a limit in ksi passes, after a reload and in metr
   enter(tab, "End load", "250.001")
   expect tab.is_visible("Overstressed") and tab.texts(css(".over strong")) == ["15.0 ksi"]
   expect tab.attribute(css(".overstressed"), "d")?.bytes.count(it => it == 'M') == 16
-}
-
-// The field shows six digits, so the entry is the same text that was already there.
-test "a figure that's typed over its own rounded form is taken as it's typed" {
-  set_time_limit(120s)
-  tab = open_tab("/")
-  for choice in ["Clear", "Box", "Inch"] { tab.click(choice) }
-  paint(tab, (3, 3), (10, 10))
-  figures = [
-    ("Deflection limit", "0.25", none),
-    ("Cell size", "0.125", some("0.12499999")),
-    ("Length", "10", some("10.000001")),
-    ("End load", "250", some("250.0001")),
-    ("Stress limit", "15", some("14.999999")),
-  ]
-  for (field, exact, _) in figures { enter(tab, field, exact) }
-
-  key = each("enter", "tab")
-  for (field, exact, worse) in figures {
-    enter(tab, field, worse else continue)
-    tab.focus("Material")
-    expect tab.is_visible("Overstressed") and tab.value(field) == exact
-    tab.type(field, exact)
-    tab.press(key)
-    expect tab.is_visible("Within limits")
-  }
 }

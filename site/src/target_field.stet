@@ -1,75 +1,42 @@
-// The field for a target weight, and the line that says how the arm compares with it.
-import notices
-import ./refusal { Refusal }
+// The two ways to choose how much to remove: a target weight, and the slider that overrides it.
+import ./number_field { Field, NumberField, dismiss_messages, drop_typing }
 import ./suggestion
 import ./target { kilograms_under }
 import ./units { Units }
 import ./workshop
 
-const label = "Target weight"
-
-var was_refused = false
-
-// A field keeps what's typed in it, and applies that when the focus leaves. A new key replaces the
-// field, so that it does neither.
-var field_key = 0
-
-pub fn drop_typing() { @field_key += 1 }
-
-// Nothing that was put in the field outlasts a move of the slider.
-pub fn give_way() {
-  drop_typing()
-  @was_refused = false
-  for notice in notices.all.filter(it => it.text.starts_with(label)) { notice.choose(:dismiss) }
+const target_weight = Field {
+  kind: :target,
+  name: "target",
+  label: "Target weight",
+  quantity: :mass,
+  range: "0.001 to 10,000 kg (0.0023 to 22,046 lb)",
 }
 
 pub view TargetField() {
-  var was_taken = false
-  live entry = workshop.target.map(target => workshop.units.to_entry(:mass, target))
-
-  // The field's own handler isn't run for text that isn't a number, but the label hears of it.
   <div class="target">
-    <label
-      on.change={
-        refusal.hear_change("target", event.handle, @was_taken)
-        @was_refused = not @was_taken
-        @was_taken = false
-      }
+    <NumberField
+      field={target_weight}
+      note_id="standing"
+      value={workshop.target.map(target => workshop.units.to_entry(:mass, target))}
+      on.change={number_field.report(suggestion.enter_target(value))}
     >
-      {label}
-      <span class="input">
-        <input
-          key={@field_key}
-          inputmode="decimal"
-          aria-label={label}
-          aria-describedby="unit-target standing"
-          value={@entry}
-          on.focus={@was_refused = false}
-          on.change={@was_taken = suggestion.enter_target(value)}
-        />
-        <span id="unit-target">{workshop.units.symbol(:mass)}</span>
-      </span>
-    </label>
-    <p id="standing" role="status" class.muted={workshop.target is none}>
-      if workshop.target is some(target) {
-        left = suggestion.cut?.remaining else workshop.sketch.metal
-        {
-          standing(
-            kilograms_under(target, left, workshop.job),
-            suggestion.cut is not none,
-            workshop.units,
-          )
-        }
-      } else {
-        "Enter a weight to hatch just enough to meet it."
-      }
-    </p>
-    if @was_refused {
-      <Refusal name="target">
-        "Target weight has to be from 0.001 to 10,000 kg (0.0023 to 22,046 lb)."
-      </Refusal>
-    }
+      <Standing/>
+    </NumberField>
   </div>
+}
+
+// The line that says how the arm compares with the target.
+view Standing() {
+  <p id="standing" role="status" class.muted={workshop.target is none}>
+    if workshop.target is some(target) {
+      remaining = suggestion.cut?.remaining else workshop.sketch.metal
+      spare = kilograms_under(target, remaining, workshop.job)
+      {standing(spare, suggestion.cut is not none, workshop.units)}
+    } else {
+      "Enter a weight to hatch just enough to meet it."
+    }
+  </p>
 }
 
 fn standing(spare: F64, is_after_cut: Bool, units: Units) -> Text {
@@ -81,4 +48,30 @@ fn standing(spare: F64, is_after_cut: Bool, units: Units) -> Text {
     (false, true) => "The arm is light enough. It's {gap} the target."
     (false, false) => "The arm is {gap} the target."
   }
+}
+
+pub view CutSlider(on.preview) {
+  // Nothing that was put in the target's field outlasts a move of the slider.
+  fn take_over(steps: Int) {
+    drop_typing(target_weight)
+    dismiss_messages(target_weight)
+    suggestion.set_steps(steps)
+    on.preview()
+  }
+
+  <div class="depth hint">
+    "A little"
+    // A mouse takes the focus before it moves the thumb, and a typed target that's already met
+    // would then take the slider away.
+    <input
+      type="range"
+      aria-label="How much to remove"
+      min="1"
+      max={suggestion.cuts.size}
+      value={suggestion.steps}
+      on.mousedown={drop_typing(target_weight)}
+      on.input={take_over(value)}
+    />
+    "All it can spare"
+  </div>
 }
