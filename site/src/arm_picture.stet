@@ -1,9 +1,9 @@
 // The whole arm, sticking out of its wall toward the reader and bending under its load.
 import ./bending { Arm }
 import ./inertia { Point, balance_point }
-import ./job { micronewtons, nanometers }
 import ./outline { Edge, exposed_edges, fill_path }
 import ./units { Units }
+import ./working_units { in_micronewtons, in_nanometers }
 
 // These are in the picture's own units. `span` leads from the wall to the end of a straight arm.
 const section_size = 60.0
@@ -47,7 +47,9 @@ pub view ArmPicture(arm: Arm, units: Units) {
       </g>
     </g>
     <path class="load" d="M338 30v42m-5-8l5 8l5-8"/>
-    <text x="350" y="21" text-anchor="end">{units.show(:force, micronewtons(arm.job.load))}</text>
+    <text x="350" y="21" text-anchor="end">
+      {units.show(:force, in_micronewtons(arm.job.load))}
+    </text>
     <text x="12" y="127">"The bend is not to scale."</text>
     <text x="12" y="141">"The ring is your deflection limit."</text>
   </svg>
@@ -56,7 +58,7 @@ pub view ArmPicture(arm: Arm, units: Units) {
 fn end_shift(arm: Arm) -> Point {
   deflection = arm.deflection()
   scale =
-    min(limit_radius / nanometers(arm.job.deflection_limit), farthest_shift / deflection.total())
+    min(limit_radius / in_nanometers(arm.job.deflection_limit), farthest_shift / deflection.total())
   Point { x: (deflection.drift * scale).round_to(1), y: (deflection.sag * scale).round_to(1) }
 }
 

@@ -1,7 +1,8 @@
 // A plain model of a beam, in meters, newtons and pascals, which shares no formula with the page.
 // It splits the load along the principal axes, and bends the arm about each one separately.
+import ./exact_units { megapascal, millimeter, newton }
 import ./grid { Cell }
-import ./job { Job, megapascal, millimeter, newton }
+import ./job { Job }
 import ./model_grid { place, places_of, span, steps }
 
 pub type Model {

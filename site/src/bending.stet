@@ -7,11 +7,12 @@
 // an estimate of its greatest stress × length / G.
 import ./grid { Cell, grid_size }
 import ./inertia { Inertia, column_sum, row_sum }
-import ./job { Job, micronewtons, nano_pressure, nanometers }
+import ./job { Job }
 import ./seam { Seam, worst_seam }
 import ./section { Section }
 import ./shear { shear_across }
 import ./statics { lever_at }
+import ./working_units { in_micronewtons, in_nanometers, working_to_pascals }
 
 // The pattern of stress across a section, which depends only on its shape.
 pub type Pattern { pub readonly inertia: Inertia, pub readonly column_sum: Int, row_sum: Int }
@@ -72,10 +73,10 @@ pub data Deflection { sag: F64, drift: F64 }
 pub fn Deflection.total(self) -> F64 { @sag.hypot(@drift) }
 
 pub fn Deflection.from_bending(inertia: Inertia, job: Job) -> Deflection {
-  push =
-    micronewtons(job.load) * nanometers(job.length).powi(3) * nano_pressure * F64(4 * inertia.count)
+  push = in_micronewtons(job.load) * in_nanometers(job.length).powi(3) * working_to_pascals
+    * F64(4 * inertia.count)
   resistance =
-    F64(job.material.modulus()) * F64(inertia.determinant()) * nanometers(job.cell_side).powi(4)
+    F64(job.material.modulus()) * F64(inertia.determinant()) * in_nanometers(job.cell_side).powi(4)
   Deflection {
     sag: push * F64(inertia.sideways) / resistance,
     drift: push * F64(-inertia.product) / resistance,
@@ -112,7 +113,7 @@ pub fn Arm.shear(self) -> F64? { shear_across(@seam, @pattern.inertia, @job) }
 
 // In nanometers.
 pub fn Arm.sag_from_shear(self) -> F64? {
-  @shear().map(shear => shear * nanometers(@job.length) / @job.material.shear_modulus())
+  @shear().map(shear => shear * in_nanometers(@job.length) / @job.material.shear_modulus())
 }
 
 // Metal that isn't joined has no shear to go by, so that arm's sag is from bending alone.
@@ -147,9 +148,9 @@ pub fn Arm.stress_range(self) -> (F64, F64) {
 }
 
 fn Arm.stress_for(self, lever: Int) -> F64 {
-  moment = micronewtons(@job.load) * nanometers(@job.length) * nano_pressure
+  moment = in_micronewtons(@job.load) * in_nanometers(@job.length) * working_to_pascals
   6.0 * moment * F64(lever)
-    / (F64(@pattern.inertia.determinant()) * nanometers(@job.cell_side).powi(3))
+    / (F64(@pattern.inertia.determinant()) * in_nanometers(@job.cell_side).powi(3))
 }
 
 pub fn Arm.peak_work(self) -> F64 {

@@ -68,7 +68,7 @@ test "the model agrees with the figures and the verdict for any design" (seed: u
   check_figures(arm, model)
   expect (Verdict.of(arm) == :sound) == (model.usage(job) <= 1.0)
 
-  (axes, scale) = (arm.pattern.inertia.axes(), (nanometers(job.cell_side) / 1e9).powi(4))
+  (axes, scale) = (arm.pattern.inertia.axes(), (in_nanometers(job.cell_side) / 1e9).powi(4))
   expect agrees(axes.strong * scale, model.first, model.first)
   expect agrees(axes.weak * scale, model.second, model.first)
 

@@ -2,8 +2,8 @@
 import fields
 import extra/data_table
 import ./bending { Arm }
-import ./job { nanometers }
 import ./units { Quantity, Units, percent_change }
+import ./working_units { in_nanometers }
 
 pub data Line { name: Text, before: Text, after: Text, change: Text }
 pub Line is fields.Fields
@@ -20,7 +20,7 @@ fn Aspect.amount_in(self, arm: Arm) -> F64 {
     :weight => arm.kilograms()
     :deflection => arm.deflection().total()
     :stress => arm.peak_stress()
-    :weak_axis => arm.pattern.inertia.axes().weak * nanometers(arm.job.cell_side).powi(4)
+    :weak_axis => arm.pattern.inertia.axes().weak * in_nanometers(arm.job.cell_side).powi(4)
   }
 }
 

@@ -1,9 +1,11 @@
 // Designs for tests, of any size on the grid, with holes and kept cells, and for any job.
 import random
 import ./beam_model { Model }
+import ./exact_units { micronewton, nanometer, newton, pascal }
 import ./geometry_model { first_piece }
 import ./grid { Cell, all_cells }
-import ./job { Job, Material, micronewton, nanometer, newton, pascal }
+import ./job { Job }
+import ./material { Material }
 import ./planner { Approach, Method }
 import ./section { Section }
 

@@ -1,5 +1,5 @@
+import ./exact_units { millimeter, nanometer }
 import ./helpers { bar, drawn }
-import ./job { millimeter, nanometer }
 
 test "the file for one cell, in full" {
   expect dxf_of(bar(1, 1), 2 * millimeter, :metric).lines().join("|")

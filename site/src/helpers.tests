@@ -1,9 +1,10 @@
 // Shapes, arms and jobs that the tests of the rules share.
 import ./bending { Arm }
 import ./cut { Cut }
+import ./exact_units { millimeter, newton }
 import ./flow { Hints }
 import ./grid { Cell, all_cells }
-import ./job { Job, millimeter, newton }
+import ./job { Job }
 import ./section { Section }
 
 pub fn cell(column: Int, row: Int) -> Cell { Cell { column, row } }

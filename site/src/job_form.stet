@@ -1,7 +1,8 @@
-import ./job { Material, pascals }
+import ./material { Material }
 import ./number_field { Field, NumberField }
 import ./setting { Setting }
 import ./units { Units }
+import ./working_units { in_pascals }
 import ./workshop
 
 pub view JobForm() {
@@ -55,7 +56,7 @@ view SettingField(setting: Setting) {
 
 view YieldNote() {
   live yield_stress = workshop.job.material.yield_stress()
-  live shown = workshop.units.show(:stress, pascals(@yield_stress))
+  live shown = workshop.units.show(:stress, in_pascals(@yield_stress))
 
   if workshop.job.stress_limit > @yield_stress {
     <p class="yield danger">"It bends for good at {@shown}, under your limit."</p>

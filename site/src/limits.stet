@@ -3,13 +3,15 @@
 // Their divisors are all positive, so that doesn't turn a comparison around.
 import big { Integer }
 import ./bending { Arm, Deflection, Pattern }
+import ./exact_units { exact_to_pascals, pascal }
 import ./grid { Cell, Mask }
 import ./inertia { Inertia, determinant_is_positive }
-import ./job { Job, nanometers, pascal, unit_pressure }
+import ./job { Job }
 import ./moments { Moments, squared }
 import ./seam { Seam, idle, joints_round, pull_of }
 import ./section { Section, cell_area }
 import ./statics { lever_at }
+import ./working_units { in_nanometers }
 
 part proofs/limits
 
@@ -35,7 +37,7 @@ spec fn bears(lever: Int, moments: Moments, job: Job) -> Bool {
   moment_of(job) * lever <= capacity_of(moments, job)
 }
 
-spec fn moment_of(job: Job) -> Int { 6 * unit_pressure * pascal * job.load * job.length }
+spec fn moment_of(job: Job) -> Int { 6 * exact_to_pascals * pascal * job.load * job.length }
 
 spec fn capacity_of(moments: Moments, job: Job) -> Int {
   cubed(job.cell_side) * moments.determinant() * job.stress_limit
@@ -69,11 +71,11 @@ pub spec fn ends_within(pull: Int, joints: Int, moments: Moments, job: Job) -> B
 // Sag from shear is shear × length × 2.6 / E. This has the 13 of 13/5, and the rest is multiplied
 // by the 5.
 spec fn slip_of(job: Job) -> Int {
-  13 * 6 * unit_pressure * job.load * job.length * job.cell_side * job.cell_side
+  13 * 6 * exact_to_pascals * job.load * job.length * job.cell_side * job.cell_side
 }
 
 spec fn push_of(moments: Moments, job: Job) -> Int {
-  cubed(job.length) * job.load * moments.count * (4 * unit_pressure)
+  cubed(job.length) * job.load * moments.count * (4 * exact_to_pascals)
 }
 
 spec fn allowance_of(moments: Moments, job: Job) -> Int {
@@ -151,7 +153,7 @@ fn moment(job: Job) -> Integer {
   Integer.from_i128(job.load)
     .mul(Integer.from_i128(job.length))
     .mul(Integer.from_i128(pascal))
-    .mul_int(6 * unit_pressure)
+    .mul_int(6 * exact_to_pascals)
 }
 
 fn capacity(inertia: Inertia, job: Job) -> Integer {
@@ -177,8 +179,8 @@ pub fn is_stiff_enough(arm: Arm) -> Bool {
 // Roughly the shear, in pascals, that would use up all the sag that bending leaves.
 pub fn shear_to_spare(inertia: Inertia, job: Job) -> F64 {
   bent = Deflection.from_bending(inertia, job)
-  spare = (nanometers(job.deflection_limit).powi(2) - bent.drift.powi(2)).sqrt() - bent.sag
-  spare * job.material.shear_modulus() / nanometers(job.length)
+  spare = (in_nanometers(job.deflection_limit).powi(2) - bent.drift.powi(2)).sqrt() - bent.sag
+  spare * job.material.shear_modulus() / in_nanometers(job.length)
 }
 
 // Whether the end would be within the limit, if this seam had the most shear.
@@ -207,13 +209,13 @@ fn push(inertia: Inertia, job: Job) -> Integer {
   cube(job.length)
     .mul(Integer.from_i128(job.load))
     .mul_int(inertia.count)
-    .mul_int(4 * unit_pressure)
+    .mul_int(4 * exact_to_pascals)
 }
 
 fn slip(job: Job) -> Integer {
   claim result.value() == slip_of(job)
 
-  load = Integer.from_i128(job.load).mul_int(6 * unit_pressure).mul_int(13)
+  load = Integer.from_i128(job.load).mul_int(6 * exact_to_pascals).mul_int(13)
   load.mul(Integer.from_i128(job.length)).mul(cell_area(job.cell_side))
 }
 

@@ -1,6 +1,7 @@
+import ./exact_units { megapascal, nanometer, newton }
 import ./grid { Cell }
 import ./helpers { arm_of, bar, can_cut, steel_job }
-import ./job { DeflectionLimit, StressLimit, megapascal, nanometer, newton }
+import ./job { DeflectionLimit, StressLimit }
 
 // A steel bar of 30 × 60 mm has a stress of exactly 54 MPa here, and sags by exactly 3 mm from
 // bending. Its shear of 0.81 MPa adds exactly 0.01053 mm.

@@ -1,9 +1,8 @@
 // A job as the first version saved it, rounded to whole nanometers, micronewtons and pascals.
 import json { Json }
-import ./job {
-  Job, Load, Material, StressLimit, ksi, megapascal, micronewton, nanometer, newton, pascal,
-  pound_force,
-}
+import ./exact_units { ksi, megapascal, micronewton, nanometer, newton, pascal, pound_force }
+import ./job { Job, Load, StressLimit }
+import ./material { Material }
 
 type OldCellSide = Int where 10_000 <= it <= 50_000_000
 type OldLength = Int where 1_000_000 <= it <= 20_000_000_000
@@ -34,12 +33,15 @@ pub fn OldJob.upgraded(self) -> Job {
   }
 }
 
-type Unit = i128 where megapascal <= it <= pound_force
+// `as_typed` serves for both a load and a stress, so this is the size of a newton, a pound-force, a
+// megapascal or a ksi. Its bounds are just the smallest and the largest of those four numbers, and
+// are only there to rule out overflow and division by zero.
+type UnitSize = i128 where megapascal <= it <= pound_force
 
 // A figure in lbf or ksi wasn't saved exactly. This finds the figure with the fewest decimals, up
 // to four, that would have been saved as this amount. The two differ by no more than half a
 // millionth of the metric unit.
-fn as_typed(amount: i128, metric_unit: Unit, inch_unit: Unit) -> i128 {
+fn as_typed(amount: i128, metric_unit: UnitSize, inch_unit: UnitSize) -> i128 {
   require 0 <= amount <= 1_000_000 * newton
 
   for parts in [1, 10, 100, 1000, 10_000] {

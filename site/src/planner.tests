@@ -2,11 +2,12 @@ import ./agreement { agrees, check_figures, rounding }
 import ./beam_model { Model }
 import ./bending { Pattern }
 import ./designs { Design }
+import ./exact_units { megapascal, millimeter, nanometer, newton, pascal }
 import ./geometry_model { Air, Part, first_piece, folds_of, has_hole, placings }
 import ./grid { Mask, all_cells }
 import ./helpers { arm_of, bar, can_cut, cell, drawn, picture, steel_job }
-import ./job { megapascal, millimeter, nanometer, nanometers, newton, pascal, pascals }
 import ./stock { Stock }
+import ./working_units { in_nanometers, in_pascals }
 
 // A solid bar of 5 × 6 cells has I = 90 cells⁴, bends by 1 mm and has a stress of 18 MPa.
 const bar_job = Job {
@@ -240,8 +241,8 @@ test "a plain model agrees with each suggested cut, and finds it within the limi
     arm = arm_of(cut.remaining, job)
     expect arm.peak_stress().is_near(expected.stress(), 0.01)
     expect arm.deflection().total().is_near(expected.deflection() * 1e9, 0.01)
-    expect expected.stress() <= pascals(job.stress_limit) + 0.01
-    expect expected.deflection() * 1e9 <= nanometers(job.deflection_limit) + 0.01
+    expect expected.stress() <= in_pascals(job.stress_limit) + 0.01
+    expect expected.deflection() * 1e9 <= in_nanometers(job.deflection_limit) + 0.01
   }
 }
 
@@ -355,9 +356,9 @@ test "designs of every kind are cut, and each of the limits stops some" {
     if has_hole(section.cells) { seen.add("hole") }
     if section.count() > 800 { seen.add("large") }
     if is_mirrored and kept.any(it => section.has(it)) { seen.add("mirrored and kept") }
-    if lightest.stress() > 0.99 * pascals(job.stress_limit) { seen.add("stress") }
-    if lightest.shear * (3.0).sqrt() > 0.95 * pascals(job.stress_limit) { seen.add("shear") }
-    if lightest.deflection() * 1e9 > 0.99 * nanometers(job.deflection_limit) {
+    if lightest.stress() > 0.99 * in_pascals(job.stress_limit) { seen.add("stress") }
+    if lightest.shear * (3.0).sqrt() > 0.95 * in_pascals(job.stress_limit) { seen.add("shear") }
+    if lightest.deflection() * 1e9 > 0.99 * in_nanometers(job.deflection_limit) {
       seen.add("deflection")
     }
   }

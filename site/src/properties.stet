@@ -1,14 +1,14 @@
 // The figures that depend only on the shape and its scale.
 import ./bending { Arm }
 import ./inertia { Balance }
-import ./job { nanometers }
 import ./section { cell_area }
 import ./units { Units }
+import ./working_units { in_nanometers }
 
 pub view Properties(arm: Arm, units: Units) {
   bounds = arm.section.bounds() else return
   balance = Balance.of(arm.section) else return
-  (side, axes) = (nanometers(arm.job.cell_side), arm.pattern.inertia.axes())
+  (side, axes) = (in_nanometers(arm.job.cell_side), arm.pattern.inertia.axes())
   one_cell = units.show_area(cell_area(arm.job.cell_side))
 
   <section class="panel" id="properties">

@@ -1,11 +1,11 @@
 // How the arm fares under its load, as it's drawn.
 import ./arm_picture { ArmPicture }
 import ./bending { Arm }
-import ./job { nanometers, pascals }
 import ./limits { is_stiff_enough, is_strong_enough }
 import ./properties { Fact }
 import ./units { Quantity, Units }
 import ./verdict { Verdict, is_stubby }
+import ./working_units { in_nanometers, in_pascals }
 
 pub view Results(arm: Arm, units: Units) {
   live verdict = Verdict.of(arm)
@@ -26,13 +26,13 @@ pub view Results(arm: Arm, units: Units) {
       <Gauge
         label="Deflection"
         amount={units.show(:length, @deflection.total())}
-        share={@deflection.total() / nanometers(arm.job.deflection_limit)}
+        share={@deflection.total() / in_nanometers(arm.job.deflection_limit)}
         is_over={not is_stiff_enough(arm)}
       />
       <Gauge
         label="Peak stress"
         amount={units.show(:stress, arm.peak_stress())}
-        share={arm.peak_stress() / pascals(arm.job.stress_limit)}
+        share={arm.peak_stress() / in_pascals(arm.job.stress_limit)}
         is_over={not is_strong_enough(arm.section, arm.job)}
       />
     </div>

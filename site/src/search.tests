@@ -1,8 +1,8 @@
 import ./beam_model { Model }
 import ./cutter { Cutter, bites_of }
 import ./designs { Design }
+import ./exact_units { newton }
 import ./helpers { bar, cell }
-import ./job { newton }
 
 test "the bites come laziest first" (seed: u64, cutter: Cutter, is_outward: Bool) {
   Design { section, job, .. } = Design.drawn(seed)

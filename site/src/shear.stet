@@ -3,16 +3,18 @@
 // the usual VQ/It, across whichever seam has the most.
 import big { Integer }
 import ./bending { Arm, Pattern }
+import ./exact_units { exact_to_pascals, pascal }
 import ./flow { Hints }
 import ./grid { Mask }
 import ./inertia { Inertia }
-import ./job { Job, micronewtons, nano_pressure, nanometers, pascal, pascals, unit_pressure }
+import ./job { Job }
 import ./limits {
   allows, ends_within, meets_deflection_limit, shear_to_spare, unbeaten_ends_within,
 }
 import ./moments { Moments, squared }
 import ./seam { Seam, idle, joints_round, most_searches, pull_of }
 import ./section { Section, cell_area }
+import ./working_units { in_micronewtons, in_nanometers, in_pascals, working_to_pascals }
 
 part proofs/shear
 
@@ -32,7 +34,7 @@ spec fn holds(pull: Int, joints: Int, moments: Moments, job: Job) -> Bool {
   3 * squared(force_of(job) * pull) <= squared(strength_of(moments, job) * joints)
 }
 
-spec fn force_of(job: Job) -> Int { 6 * unit_pressure * pascal * job.load }
+spec fn force_of(job: Job) -> Int { 6 * exact_to_pascals * pascal * job.load }
 
 spec fn strength_of(moments: Moments, job: Job) -> Int {
   job.stress_limit * moments.determinant() * job.cell_side * job.cell_side
@@ -84,8 +86,8 @@ pub fn shear_across(seam: Seam, inertia: Inertia, job: Job) -> F64? {
 }
 
 fn pascals_per_pull(inertia: Inertia, job: Job) -> F64 {
-  6.0 * nano_pressure * micronewtons(job.load)
-    / (F64(inertia.determinant()) * nanometers(job.cell_side).powi(2))
+  6.0 * working_to_pascals * in_micronewtons(job.load)
+    / (F64(inertia.determinant()) * in_nanometers(job.cell_side).powi(2))
 }
 
 // One joint that only just keeps both limits. Starting from there, a single search decides nearly
@@ -94,7 +96,7 @@ fn near_the_limit(inertia: Inertia, job: Job) -> Seam {
   claim result.joints == 1 and holds(result.pull, 1, inertia.moments(), job)
   claim result == idle or ends_within(result.pull, 1, inertia.moments(), job)
 
-  shear = min(pascals(job.stress_limit) / (3.0).sqrt(), shear_to_spare(inertia, job))
+  shear = min(in_pascals(job.stress_limit) / (3.0).sqrt(), shear_to_spare(inertia, job))
   pull = 0.999999 * shear / pascals_per_pull(inertia, job)
   guess = Seam { pull: pull.to_int_clamped(0, 1_000_000_000_000_000), joints: 1 }
   if keeps_limits(guess, inertia, job) { guess } else { idle }
@@ -108,7 +110,7 @@ fn bears(seam: Seam, inertia: Inertia, job: Job) -> Bool {
   claim result == holds(seam.pull, seam.joints, inertia.moments(), job)
 
   load = Integer.from_i128(job.load).mul(Integer.from_i128(pascal))
-  force = load.mul_int(6 * unit_pressure).mul_int(seam.pull)
+  force = load.mul_int(6 * exact_to_pascals).mul_int(seam.pull)
   allowed = strength(inertia, job).mul_int(seam.joints)
   force.mul(force).mul_int(3).compare(allowed.mul(allowed)) <= 0
 }

@@ -1,6 +1,6 @@
+import ./exact_units { millimeter, newton }
 import ./grid { Cell }
 import ./helpers { arm_of, bar, can_cut, drawn }
-import ./job { millimeter, newton }
 import ./pieces { holds_together }
 
 const heavy_job = Job { cell_side: 10 * millimeter, load: 37_000 * newton }

@@ -2,7 +2,8 @@
 // arm that's exactly at its target another cut.
 import big { Integer }
 import ./cut { Cut }
-import ./job { Job, kilogram, nanometer }
+import ./exact_units { kilogram, nanometer }
+import ./job { Job }
 import ./search { goes_deeper }
 import ./section { Section }
 

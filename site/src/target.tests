@@ -1,6 +1,6 @@
 import ./designs { Design }
+import ./exact_units { millimeter }
 import ./helpers { bar }
-import ./job { millimeter }
 import ./planner { Approach, plan }
 
 const milligram = kilogram / 1_000_000

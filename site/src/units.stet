@@ -1,12 +1,10 @@
 // Turns the small whole units of job.stet into those that people read and type.
 import big { Integer }
 import json { Json }
-import ./job {
-  inch, kilogram, ksi, megapascal, micronewtons, millimeter, nanometer, nanometers, newton, pascals,
-  pound_force,
+import ./exact_units {
+  inch, kilogram, ksi, megapascal, millimeter, nanometer, newton, pound, pound_force,
 }
-
-const pound = kilogram / 100_000_000 * 45_359_237
+import ./working_units { in_micronewtons, in_nanometers, in_pascals }
 
 pub table Units | label: Str {
   metric        | "Metric"
@@ -48,11 +46,11 @@ table whole_size(quantity: Quantity, units: Units) -> i128 {
 // How many of the units that figures are worked out in are in one that's shown.
 fn Units.size(self, quantity: Quantity) -> F64 {
   match quantity {
-    :length => nanometers(whole_size(:length, self))
+    :length => in_nanometers(whole_size(:length, self))
     :area => @size(:length).powi(2)
     :second_moment => @size(:length).powi(4)
-    :force => micronewtons(whole_size(:force, self))
-    :stress => pascals(whole_size(:stress, self))
+    :force => in_micronewtons(whole_size(:force, self))
+    :stress => in_pascals(whole_size(:stress, self))
     :mass => if self == :metric { 1.0 } else { 0.45359237 }
     :spring_rate => @size(:force) / @size(:length)
   }
@@ -63,7 +61,9 @@ pub fn Units.show(self, quantity: Quantity, amount: F64) -> Text {
   "{figure(amount / @size(quantity))} {@symbol(quantity)}"
 }
 
-pub fn Units.show_length(self, length: i128) -> Text { @show_exactly(:length, nanometers(length)) }
+pub fn Units.show_length(self, length: i128) -> Text {
+  @show_exactly(:length, in_nanometers(length))
+}
 
 pub fn Units.show_area(self, area: Integer) -> Text {
   square_nanometers = area.divide_to_float(Integer.from_i128(nanometer * nanometer))
@@ -86,7 +86,7 @@ pub fn Units.to_entry(self, quantity: Quantity, amount: i128) -> F64 {
 
 // The number to put in a file.
 pub fn Units.to_six_places(self, length: i128) -> Text {
-  (nanometers(length) / @size(:length)).to_fixed(6)
+  (in_nanometers(length) / @size(:length)).to_fixed(6)
 }
 
 // This goes by the entry's decimal digits, since multiplying a float would round it. It returns

@@ -2,7 +2,8 @@
 import storage
 import extra/undo
 import ./drawing { Drawing }
-import ./job { Job, Material }
+import ./job { Job }
+import ./material { Material }
 import ./planner { Approach }
 import ./saved { SavedDrawing }
 import ./setting { Setting }

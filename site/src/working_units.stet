@@ -1,0 +1,18 @@
+// The figures that are shown are worked out as floats, in nanometers, micronewtons, pascals and
+// kilograms. These functions take an exact amount, and give it in those.
+import ./exact_units { micronewton, nanometer, pascal }
+
+pub fn in_nanometers(length: i128) -> F64 { how_many(nanometer, length) }
+
+pub fn in_micronewtons(force: i128) -> F64 { how_many(micronewton, force) }
+
+pub fn in_pascals(stress: i128) -> F64 { how_many(pascal, stress) }
+
+// The whole ones are counted apart, so that a round amount comes out exactly.
+fn how_many(unit: i128, amount: i128) -> F64 { F64(amount / unit) + F64(amount % unit) / F64(unit) }
+
+// Micronewtons ÷ nanometers² × this is in pascals.
+pub const working_to_pascals = 1e12
+
+// Nanometers³ × this is in cubic meters, which a density goes by.
+pub const working_to_cubic_meters = 1e-27
