@@ -2,7 +2,8 @@
 import fields
 import extra/data_table
 import ./bending { Arm }
-import ./units { Quantity, Units, percent_change }
+import ./numerals { percent_change }
+import ./units { Quantity, Units }
 import ./working_units { in_nanometers }
 
 pub data Line { name: Text, before: Text, after: Text, change: Text }

@@ -3,6 +3,7 @@ import ./contour { contours_of }
 import ./job { CellSide }
 import ./section { Section }
 import ./units { Units }
+import ./working_units { in_nanometers }
 
 // The values of $INSUNITS and $MEASUREMENT.
 table unit_codes(units: Units) -> (Str, Str) {
@@ -27,8 +28,8 @@ pub fn dxf_of(section: Section, cell_side: CellSide, units: Units) -> Text {
     file.add(groups([(0, "POLYLINE"), (8, "0"), (66, "1")]))
     file.add(groups([(10, "0.0"), (20, "0.0"), (30, "0.0"), (70, "1")]))
     for corner in contour.corners {
-      x = units.to_six_places((corner.x - bounds.left) * cell_side)
-      y = units.to_six_places((bounds.bottom + 1 - corner.y) * cell_side)
+      x = coordinate((corner.x - bounds.left) * cell_side, units)
+      y = coordinate((bounds.bottom + 1 - corner.y) * cell_side, units)
       file.add(groups([(0, "VERTEX"), (8, "0"), (10, x), (20, y), (30, "0.0")]))
     }
 
@@ -36,6 +37,10 @@ pub fn dxf_of(section: Section, cell_side: CellSide, units: Units) -> Text {
   }
 
   file + groups([(0, "ENDSEC"), (0, "EOF")])
+}
+
+fn coordinate(length: i128, units: Units) -> Text {
+  units.convert(:length, in_nanometers(length)).to_fixed(6)
 }
 
 // A group is a code on one line, and its value on the next.

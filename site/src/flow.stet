@@ -2,7 +2,7 @@
 // are in compression. It's a search for a maximum flow, and seam.stet checks each answer.
 //
 // A cell goes by its index here.
-import ./grid { Cell, Mask, grid_size }
+import ./grid { Mask, grid_size }
 import ./section { Section }
 
 const places = grid_size * grid_size

@@ -1,3 +1,4 @@
+import ./entry { to_entry }
 import ./material { Material }
 import ./number_field { Field, NumberField }
 import ./setting { Setting }
@@ -49,7 +50,7 @@ view SettingField(setting: Setting) {
 
   <NumberField
     field={@field}
-    value={workshop.units.to_entry(setting.quantity, setting.amount_in(workshop.job))}
+    value={to_entry(setting.amount_in(workshop.job), setting.quantity, workshop.units)}
     on.change={number_field.report(workshop.set_amount(setting, value))}
   />
 }

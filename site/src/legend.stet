@@ -3,7 +3,8 @@ import ./bending { Arm }
 import ./grid { Cell }
 import ./heat { Measure, strip }
 import ./limits { overstressed }
-import ./units { Units, figure }
+import ./numerals { figure }
+import ./units { Units }
 
 const swatches = 40
 

@@ -9,6 +9,7 @@ import ./suggestion
 import ./target_field { CutSlider, TargetField }
 import ./verdict { Verdict }
 import ./wall { thickest_wall }
+import ./working_units { in_nanometers }
 import ./workshop
 
 pub view Lighten(on.preview) {
@@ -78,7 +79,9 @@ view ApproachPicker(approach: Approach) {
   </div>
 }
 
-fn width_of(cells: Int) -> Text { workshop.units.show_length(cells * workshop.job.cell_side) }
+fn width_of(cells: Int) -> Text {
+  workshop.units.show_in_full(:length, in_nanometers(cells * workshop.job.cell_side))
+}
 
 view Offer(cut: Cut, on.preview) {
   live saved = workshop.units.show(:mass, cut.job.kilograms(cut.removed.size))

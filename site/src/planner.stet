@@ -10,7 +10,7 @@ import ./grid { Cell, grid_size }
 import ./job { Job }
 import ./mirror { Mirror, mirrors_of, symmetry_stops_drift }
 import ./moments { Moments }
-import ./search { goes_deeper, has_to_stay, is_made_of, keeps_a_mirror, keeps_rules, search }
+import ./search { goes_deeper, has_to_stay, is_made_of, keeps_rules, search }
 import ./section { Section }
 import ./thickness { keeps_wall }
 import ./wall { Wall, is_in_wall, outer_wall }

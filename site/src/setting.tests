@@ -1,5 +1,6 @@
 // The proofs start from a Job, so these start from the figures that are typed.
 import json
+import ./entry { from_entry }
 import ./helpers { arm_of, bar, can_cut }
 import ./limits { overstressed }
 import ./units { Units }
@@ -7,7 +8,7 @@ import ./verdict { Verdict }
 
 // The job comes back by way of its saved form, as it does after a reload.
 fn Job.typed(self, setting: Setting, entry: F64, units: Units = :metric) -> Job {
-  amount = units.from_entry(setting.quantity, entry) else panic("it's a number")
+  amount = from_entry(entry, setting.quantity, units) else panic("it's a number")
   json.decode<Job>(json.encode(setting.changed(self, amount) else panic("it's in range")))
 }
 

@@ -3,6 +3,7 @@ import ./bending { Arm }
 import ./cut { Cut }
 import ./cutter { fits_cutter }
 import ./easel
+import ./entry { from_entry }
 import ./grid { Cell }
 import ./planner { is_free, plan }
 import ./target { Target, is_just_enough, meets, steps_to_meet }
@@ -88,7 +89,7 @@ pub fn set_steps(count: Steps) {
 // out of range.
 pub fn enter_target(entry: F64?) -> Bool {
   if entry is some(typed) {
-    weight = workshop.units.from_entry(:mass, typed) else return false
+    weight = from_entry(typed, :mass, workshop.units) else return false
     workshop.set_target(Target.of(weight) else return false)
   } else {
     workshop.set_target(none)

@@ -9,15 +9,19 @@ import ./section { Section }
 
 pub type Target = i128 where kilogram / 1000 <= it <= 10_000 * kilogram
 
-// Its volume times its density is no more than the target.
+// In exact units, the rule is
+//
+//     volume / nanometer³ × density ≤ target
+//
+// Both sides are scaled by nanometer³, so that nothing is divided. No scaled weight leaves this
+// file.
 pub spec fn meets(target: Target, section: Section, job: Job) -> Bool {
-  weight_of(section, job) <= allowance_of(target)
+  scaled_weight_of(section, job) <= scaled_target_of(target)
 }
 
-// An arm is weighed in the cube of the unit of length, which is finer than a target's nanometer.
-spec fn allowance_of(target: Target) -> Int { target * nanometer * nanometer * nanometer }
+spec fn scaled_target_of(target: Target) -> Int { target * nanometer * nanometer * nanometer }
 
-spec fn weight_of(section: Section, job: Job) -> Int {
+spec fn scaled_weight_of(section: Section, job: Job) -> Int {
   opaque
 
   section.cells.size * (job.cell_side * job.cell_side) * job.length * job.material.density
@@ -25,24 +29,25 @@ spec fn weight_of(section: Section, job: Job) -> Int {
 
 // How far under the target the arm is, in kilograms. It's negative if the arm is over.
 pub fn kilograms_under(target: Target, section: Section, job: Job) -> F64 {
-  margin(target, section, job).divide_to_float(allowance(kilogram)) else panic("it's a weight")
+  scaled_margin(target, section, job).divide_to_float(scaled_target(kilogram))
+    else panic("it's a weight")
 }
 
 fn is_light_enough(target: Target, section: Section, job: Job) -> Bool {
   claim result == meets(target, section, job)
 
-  margin(target, section, job).sign() >= 0
+  scaled_margin(target, section, job).sign() >= 0
 }
 
-fn margin(target: Target, section: Section, job: Job) -> Integer {
-  claim result.value() == allowance_of(target) - weight_of(section, job)
+fn scaled_margin(target: Target, section: Section, job: Job) -> Integer {
+  claim result.value() == scaled_target_of(target) - scaled_weight_of(section, job)
 
   volume = section.area(job.cell_side).mul(Integer.from_i128(job.length))
-  allowance(target).sub(volume.mul_int(job.material.density))
+  scaled_target(target).sub(volume.mul_int(job.material.density))
 }
 
-fn allowance(target: Target) -> Integer {
-  claim result.value() == allowance_of(target)
+fn scaled_target(target: Target) -> Integer {
+  claim result.value() == scaled_target_of(target)
 
   Integer.from_i128(target)
     .mul(Integer.from_i128(nanometer * nanometer))

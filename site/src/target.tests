@@ -17,25 +17,25 @@ test "the bar takes the first step that meets the target, or all of them if none
   expect steps_to_meet(kilogram, section, Job {}, []) == 0
 }
 
-// A margin of this much in the units of a target.
-fn exactly(weight: i128) -> Integer { Integer.from_i128(weight).mul(Integer.from_int(10).pow(48)) }
+// An exact weight, times nanometer³.
+fn scaled(weight: i128) -> Integer { Integer.from_i128(weight).mul(Integer.from_int(10).pow(48)) }
 
 test "the margin is exact, from the lightest arm to the heaviest" {
-  expect margin(1_400_000 * milligram, bar(18, 18), Job {}) == exactly(320 * milligram)
+  expect scaled_margin(1_400_000 * milligram, bar(18, 18), Job {}) == scaled(320 * milligram)
 
   speck = Job { cell_side: millimeter / 100, length: millimeter }
-  expect margin(1000 * milligram, bar(1, 1), speck)
-    == exactly(1000 * milligram - milligram * 27 / 100_000)
+  expect scaled_margin(1000 * milligram, bar(1, 1), speck)
+    == scaled(1000 * milligram - milligram * 27 / 100_000)
 
   // 1.6 × 1.6 × 20 m is 51.2 m³, at 8,500 kg each.
   log = Job { material: :brass, cell_side: 50 * millimeter, length: 20_000 * millimeter }
-  expect margin(10_000 * kilogram, bar(32, 32), log) == exactly((10_000 - 435_200) * kilogram)
+  expect scaled_margin(10_000 * kilogram, bar(32, 32), log) == scaled((10_000 - 435_200) * kilogram)
 }
 
 test "the weight that's compared with the target is the one that the page shows" (seed: u64) {
   design = Design.drawn(seed)
-  weight = exactly(kilogram).sub(margin(kilogram, design.section, design.job))
+  weight = scaled(kilogram).sub(scaled_margin(kilogram, design.section, design.job))
   shown = design.job.kilograms(design.section.count())
-  expect weight.divide_to_float(exactly(kilogram)) is some(weighed)
+  expect weight.divide_to_float(scaled(kilogram)) is some(weighed)
     and (weighed / shown).is_near(1.0, 1e-12)
 }

@@ -1,4 +1,5 @@
 // The two ways to choose how much to remove: a target weight, and the slider that overrides it.
+import ./entry { to_entry }
 import ./number_field { Field, NumberField, dismiss_messages, drop_typing }
 import ./suggestion
 import ./target { kilograms_under }
@@ -18,7 +19,7 @@ pub view TargetField() {
     <NumberField
       field={target_weight}
       note_id="standing"
-      value={workshop.target.map(target => workshop.units.to_entry(:mass, target))}
+      value={workshop.target.map(target => to_entry(target, :mass, workshop.units))}
       on.change={number_field.report(suggestion.enter_target(value))}
     >
       <Standing/>

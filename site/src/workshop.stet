@@ -2,6 +2,7 @@
 import storage
 import extra/undo
 import ./drawing { Drawing }
+import ./entry { from_entry }
 import ./job { Job }
 import ./material { Material }
 import ./planner { Approach }
@@ -64,7 +65,7 @@ pub fn set_material(material: Material) { @saved_job.set(Job { ..@job, material 
 
 // Returns false, and changes nothing, if the entry is out of range.
 pub fn set_amount(setting: Setting, entry: F64) -> Bool {
-  amount = @units.from_entry(setting.quantity, entry) else return false
+  amount = from_entry(entry, setting.quantity, @units) else return false
   @saved_job.set(setting.changed(@job, amount) else return false)
   true
 }
