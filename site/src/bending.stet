@@ -10,7 +10,6 @@ import ./inertia { Inertia, column_sum, row_sum }
 import ./job { Job }
 import ./seam { Seam, worst_seam }
 import ./section { Section }
-import ./shear { shear_across }
 import ./statics { lever_at }
 import ./working_units { in_micronewtons, in_nanometers, working_to_pascals }
 
@@ -109,7 +108,16 @@ pub fn Arm.kilograms(self) -> F64 { @job.kilograms(@section.count()) }
 
 // The greatest average shear stress across any seam, in pascals. It's none if some metal that's
 // pulled on isn't joined to the rest.
-pub fn Arm.shear(self) -> F64? { shear_across(@seam, @pattern.inertia, @job) }
+pub fn Arm.shear(self) -> F64? {
+  if @seam.joints == 0 { return none }
+  F64(@seam.pull) / F64(@seam.joints) * pascals_per_pull(@pattern.inertia, @job)
+}
+
+// The shear stress that a unit of pull puts on one joint, by VQ/It.
+pub fn pascals_per_pull(inertia: Inertia, job: Job) -> F64 {
+  6.0 * working_to_pascals * in_micronewtons(job.load)
+    / (F64(inertia.determinant()) * in_nanometers(job.cell_side).powi(2))
+}
 
 // In nanometers.
 pub fn Arm.sag_from_shear(self) -> F64? {

@@ -3,9 +3,9 @@ import ./bending { Arm }
 import ./easel
 import ./grid { Cell, grid_size }
 import ./heat { Measure, patches }
-import ./limits { overstressed }
 import ./marks { Marks }
 import ./outline { fill_path, outline_path }
+import ./stress_limit { overstressed }
 
 pub view Board(arm: Arm?, measure: Measure, hatched: [Cell]) {
   <svg

@@ -1,14 +1,14 @@
 // A cut is a removal that's safe to suggest. The page shows and applies removals only as Cuts, so
 // no search or handler can offer one that breaks the rules below.
+import ./deflection_limit { is_stiff_enough_in_bending }
 import ./flow { Hints }
 import ./grid { Cell }
 import ./inertia { Inertia }
 import ./job { Job }
-import ./limits { allows, is_strong_enough, meets_limits }
+import ./limits { copes_with_shear, meets_limits }
 import ./pieces { holds_together, is_one_piece }
-import ./seam { idle }
 import ./section { Section }
-import ./shear { copes_with_shear, meets_shear_limit }
+import ./stress_limit { is_strong_enough }
 
 pub type Cut {
   pub readonly job: Job,
@@ -17,7 +17,6 @@ pub type Cut {
 }
   claim is_one_piece(@remaining)
   claim meets_limits(@remaining, @job)
-  claim meets_shear_limit(@remaining, @job)
 
 // Similar cuts are checked sooner if they share their `hints`, which never change the answer.
 pub fn Cut.of(section: Section, removed: [Cell], job: Job, edit hints: Hints) -> Cut? {
@@ -27,7 +26,7 @@ pub fn Cut.of(section: Section, removed: [Cell], job: Job, edit hints: Hints) ->
   }
 
   remaining = section.minus(removed)
-  if not allows(idle, Inertia.of(remaining), job) { return none }
+  if not is_stiff_enough_in_bending(Inertia.of(remaining), job) { return none }
   if not is_strong_enough(remaining, job) or not holds_together(remaining) { return none }
   if not copes_with_shear(remaining, job, edit hints) { return none }
   Cut { job, removed, remaining }
@@ -36,7 +35,7 @@ pub fn Cut.of(section: Section, removed: [Cell], job: Job, edit hints: Hints) ->
 pub spec fn is_safe(remaining: Section, job: Job) -> Bool {
   opaque
 
-  is_one_piece(remaining) and meets_limits(remaining, job) and meets_shear_limit(remaining, job)
+  is_one_piece(remaining) and meets_limits(remaining, job)
 }
 
 // The cut was made from `section`, and leaves all of it that it doesn't remove.

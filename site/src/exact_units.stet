@@ -7,6 +7,7 @@
 // Exact units are so small that any entry in range is a whole number of them, to all 17 of the
 // digits that a field can read, in inch units as well as in metric. Each constant is the size of a
 // familiar unit, so `2 * millimeter` is an exact amount. Saved designs rely on these sizes.
+import big { Integer }
 
 pub const nanometer: i128 = 10_000_000_000_000_000
 pub const millimeter = 1_000_000 * nanometer
@@ -30,3 +31,11 @@ pub const pound = kilogram / 100_000_000 * 45_359_237
 // A modulus is in plain pascals, so the formulas for deflection need nothing more. A stress limit
 // is an exact amount, so the formulas that are compared with one are multiplied by `pascal` too.
 pub const exact_to_pascals = 1_000_000_000_000_000_000
+
+// It's too large for an i128.
+pub fn cube(number: i128) -> Integer {
+  claim result.value() == number * number * number
+
+  whole = Integer.from_i128(number)
+  whole.mul(whole).mul(whole)
+}

@@ -2,8 +2,8 @@
 import ./bending { Arm }
 import ./grid { Cell }
 import ./heat { Measure, strip }
-import ./limits { overstressed }
 import ./numerals { figure }
+import ./stress_limit { overstressed }
 import ./units { Units }
 
 const swatches = 40

@@ -1,7 +1,9 @@
-import ./exact_units { megapascal, nanometer, newton }
+import ./deflection_limit { is_stiff_enough }
+import ./exact_units { megapascal, nanometer, newton, pascal }
 import ./grid { Cell }
 import ./helpers { arm_of, bar, can_cut, steel_job }
 import ./job { DeflectionLimit, StressLimit }
+import ./stress_limit { is_strong_enough }
 
 // A steel bar of 30 × 60 mm has a stress of exactly 54 MPa here, and sags by exactly 3 mm from
 // bending. Its shear of 0.81 MPa adds exactly 0.01053 mm.

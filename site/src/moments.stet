@@ -120,3 +120,5 @@ pub spec fn squared(number: Int) -> Int {
 
   number * number
 }
+
+pub spec fn cubed(number: Int) -> Int { number * number * number }

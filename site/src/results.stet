@@ -1,8 +1,9 @@
 // How the arm fares under its load, as it's drawn.
 import ./arm_picture { ArmPicture }
 import ./bending { Arm }
-import ./limits { is_stiff_enough, is_strong_enough }
+import ./deflection_limit { is_stiff_enough }
 import ./properties { Fact }
+import ./stress_limit { is_strong_enough }
 import ./units { Quantity, Units }
 import ./verdict { Verdict, is_stubby }
 import ./working_units { in_nanometers, in_pascals }

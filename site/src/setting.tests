@@ -2,7 +2,7 @@
 import json
 import ./entry { from_entry }
 import ./helpers { arm_of, bar, can_cut }
-import ./limits { overstressed }
+import ./stress_limit { overstressed }
 import ./units { Units }
 import ./verdict { Verdict }
 

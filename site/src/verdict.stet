@@ -1,15 +1,16 @@
 // How an arm stands against its job.
 import ./bending { Arm }
 import ./cut { is_safe }
-import ./limits { is_stiff_enough, is_strong_enough }
+import ./deflection_limit { is_stiff_enough }
 import ./pieces { holds_together }
-import ./shear { bears_shear }
+import ./shear_limit { bears_shear }
+import ./stress_limit { is_strong_enough }
 
 pub table Verdict | label: Str       | tone: Literal {
   in_pieces       | "In pieces"      | "warning"
   overstressed    | "Overstressed"   | "danger"
   too_flexible    | "Bends too far"  | "danger"
-  thin_web        | "Too much shear" | "danger"
+  too_much_shear  | "Too much shear" | "danger"
   sound           | "Within limits"  | "success"
 }
 
@@ -20,7 +21,7 @@ pub fn Verdict.of(arm: Arm) -> Verdict {
   if not holds_together(arm.section) { return :in_pieces }
   if not is_strong_enough(arm.section, arm.job) { return :overstressed }
   if not is_stiff_enough(arm) { return :too_flexible }
-  if bears_shear(arm) { :sound } else { :thin_web }
+  if bears_shear(arm) { :sound } else { :too_much_shear }
 }
 
 // Beam theory is rough for an arm that's this short, and more of its sag comes from shear.

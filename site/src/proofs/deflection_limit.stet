@@ -1,21 +1,26 @@
-part of limits
+part of deflection_limit
 
-pub proof fn unbeaten_ends_within(seam: Seam, section: Section, job: Job) {
+pub proof fn unbeaten_decides_deflection(seam: Seam, section: Section, job: Job) {
   spec cells = section.cells
   spec moments = Moments.of(cells)
 
-  require seam.joints > 0 and seam.is_unbeaten(cells) and ends_within(0, 1, moments, job)
+  require seam.joints > 0 and seam.is_unbeaten(cells) and bending_alone_is_within(moments, job)
 
-  claim if ends_within(seam.pull, seam.joints, moments, job) {
+  claim if deflection_is_within(seam.pull, seam.joints, moments, job) {
     meets_deflection_limit(section, job)
   }
 
   prove Inertia.of(section).moments() == moments
-  if ends_within(seam.pull, seam.joints, moments, job) {
+  if deflection_is_within(seam.pull, seam.joints, moments, job) {
     prove every part: Mask {
-      ends_within(pull_of(part, cells).abs(), joints_round(part, cells, cells), moments, job)
+      deflection_is_within(
+        pull_of(part, cells).abs(),
+        joints_round(part, cells, cells),
+        moments,
+        job,
+      )
     } by {
-      quieter_ends_within(
+      quieter_deflects_less(
         pull_of(part, cells).abs(),
         joints_round(part, cells, cells),
         seam,
@@ -27,20 +32,20 @@ pub proof fn unbeaten_ends_within(seam: Seam, section: Section, job: Job) {
 }
 
 // Less pull on each joint means less sag, since bending and shear both move the end downward.
-proof fn quieter_ends_within(pull: Int, joints: Int, seam: Seam, moments: Moments, job: Job) {
+proof fn quieter_deflects_less(pull: Int, joints: Int, seam: Seam, moments: Moments, job: Job) {
   require pull >= 0 and joints >= 0 and seam.joints > 0 and pull * seam.joints <= seam.pull * joints
   require moments.count >= 0 and moments.sideways >= 0
-  require ends_within(seam.pull, seam.joints, moments, job)
-  claim ends_within(pull, joints, moments, job)
+  require deflection_is_within(seam.pull, seam.joints, moments, job)
+  claim deflection_is_within(pull, joints, moments, job)
 
-  spec force = 5 * push_of(moments, job)
+  spec bending = 5 * scaled_bending_of(moments, job)
   stays_in_circle(
     seam.joints,
-    force * moments.sideways * seam.joints + slip_of(job) * seam.pull,
+    bending * moments.sideways * seam.joints + scaled_shear_sag_of(job) * seam.pull,
     joints,
-    force * moments.sideways * joints + slip_of(job) * pull,
-    force * moments.product,
-    5 * allowance_of(moments, job),
+    bending * moments.sideways * joints + scaled_shear_sag_of(job) * pull,
+    bending * moments.product,
+    5 * scaled_deflection_limit_of(moments, job),
   )
 }
 
