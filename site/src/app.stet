@@ -33,7 +33,7 @@ view Page() {
       if easel.arm is some(arm) {
         <Rose
           arm={arm}
-          lightened={if suggestion.marked.is_empty() { none } else { suggestion.lightened }}
+          lightened={if suggestion.hatched.is_empty() { none } else { suggestion.lightened }}
           units={workshop.units}
         />
       }

@@ -18,17 +18,17 @@ pub spec fn Square.covers(self, cell: Cell) -> Bool {
 }
 
 // Each removed cell lies in a square, as wide as the cutter, that holds no metal after the cut.
-pub spec fn fits_cutter(removed: [Cell], left: Section, cutter: Cutter) -> Bool {
-  every cell in removed { has_room(cell, left, cutter) }
+pub spec fn fits_cutter(removed: [Cell], remaining: Section, cutter: Cutter) -> Bool {
+  every cell in removed { has_room(cell, remaining, cutter) }
 }
 
-spec fn has_room(cell: Cell, left: Section, cutter: Cutter) -> Bool {
+spec fn has_room(cell: Cell, remaining: Section, cutter: Cutter) -> Bool {
   opaque
 
   any square: Square {
     square.width == cutter
       and square.covers(cell)
-      and every other in left.cells { not square.covers(other) }
+      and every other in remaining.cells { not square.covers(other) }
   }
 }
 

@@ -66,7 +66,7 @@ test "a move changes no figure in its last bit, as drawn or after the cut" (
   here = Drawing.of(section).painted(kept, :keep)
   [before, after] = [here, here.moved(right, down)].map(drawing => {
     lightest = plan(drawing.metal, drawing.kept.cells, job, approach).last()?.remaining
-    (figures_of(drawing.metal, job), lightest.map(left => figures_of(left, job)))
+    (figures_of(drawing.metal, job), lightest.map(remaining => figures_of(remaining, job)))
   }) else panic("there are two")
 
   expect after == before

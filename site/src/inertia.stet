@@ -18,7 +18,7 @@ pub type Inertia {
   pub readonly sideways: Int,
   pub readonly product: Int,
 }
-  // The limits are multiplied out by the determinant, which is only sound if that's positive.
+  // The limits are multiplied out by the determinant, which only works if that's positive.
   claim if @count > 0 {
     @vertical > 0 and @sideways > 0 and @vertical * @sideways > @product * @product
   }
@@ -49,7 +49,7 @@ pub fn Inertia.of(section: Section) -> Inertia {
   cells = section.cells
   proof fits_the_grid(section)
   proof divides_evenly(cells)
-  proof moments_are_sound(cells)
+  proof moments_are_in_range(cells)
   (count, columns, rows) = (section.count(), column_sum(cells), row_sum(cells))
   Inertia {
     count,

@@ -85,7 +85,7 @@ pub fn plan(section: Section, kept: [Cell], job: Job, approach: Approach) -> Lis
   free = free_metal(section, kept, approach)
   (bites, last_resorts) = bites_to_try(section, free, approach.cutter)
   cuts = search(section, bites, last_resorts, job, approach.wall, approach.method == :hollow)
-  prove every cut in cuts { is_sound(cut, section, free, approach.cutter) } by {
+  prove every cut in cuts { keeps_plan_rules(cut, section, free, approach.cutter) } by {
     bites_add_up(cut, bites + last_resorts, section, free, job, approach)
   }
 
@@ -145,7 +145,7 @@ fn bites_to_try(
 // Wherever the cutter is placed, with its images in these mirrors, it takes no more metal, or some
 // that isn't free, or else it breaks a rule.
 pub spec fn is_finished(
-  left: Section,
+  remaining: Section,
   mirrors: [Mirror],
   section: Section,
   kept: [Cell],
@@ -157,19 +157,19 @@ pub spec fn is_finished(
   every y in 1 - approach.cutter..grid_size {
     every x in 1 - approach.cutter..grid_size {
       square = Square { left: x, top: y, width: approach.cutter }
-      bite = left.cells.filter(it => square.reaches(it, mirrors))
+      bite = remaining.cells.filter(it => square.reaches(it, mirrors))
       if every cell in bite { is_free(cell, section, kept, approach) } {
-        has_to_stay(bite, left, section, job, approach.wall)
+        has_to_stay(bite, remaining, section, job, approach.wall)
       }
     }
   }
 }
 
-pub spec fn keeps_every_mirror(left: Section, section: Section) -> Bool {
+pub spec fn keeps_every_mirror(remaining: Section, section: Section) -> Bool {
   opaque
 
   every mirror: Mirror {
-    if mirror.fits(section.cells) { mirror.fits(left.cells) }
+    if mirror.fits(section.cells) { mirror.fits(remaining.cells) }
   }
 }
 

@@ -254,19 +254,19 @@ fn check_plan(design: Design) -> Model? {
 
   var earlier = 0
   for cut in cuts {
-    left = cut.remaining.cells
+    remaining = cut.remaining.cells
 
     // Any thin metal that's new has one of the newly removed cells on one side of it.
-    part = Part.of(left)
+    part = Part.of(remaining)
     for cell in cut.removed[earlier..] {
       expect part.admits(approach.cutter, cell) and part.keeps_wall(approach.wall, cell)
     }
 
     earlier = cut.removed.size
-    model = Model.of(left, job)
+    model = Model.of(remaining, job)
     check_figures(arm_of(cut.remaining, job), model)
     expect model.usage(job) <= 1.0 + rounding
-    expect first_piece(left).size == left.size == section.count() - cut.removed.size
+    expect first_piece(remaining).size == remaining.size == section.count() - cut.removed.size
     if is_mirrored { expect agrees(model.drift(), 0.0, model.sag()) }
   }
 
@@ -283,7 +283,7 @@ fn check_plan(design: Design) -> Model? {
 }
 
 // No placing of the cutter, with its mirror images, can take more.
-fn check_finished(design: Design, left: Section) {
+fn check_finished(design: Design, remaining: Section) {
   Design { section, kept, job, approach, .. } = design
   (air, folds) = (Air.around(section.cells), folds_of(section.cells))
   free = section.cells.filter(
@@ -297,15 +297,15 @@ fn check_finished(design: Design, left: Section) {
     }
   }
 
-  (metal, may_go) = (Mask.of(left.cells), Mask.of(free))
+  (metal, may_go) = (Mask.of(remaining.cells), Mask.of(free))
   for bite in Set.of(bites.map(cells => cells.filter(it => metal.has(it)))) {
     if bite.is_empty() or not bite.all(it => may_go.has(it)) { continue }
-    rest = left.minus(bite).cells
+    rest = remaining.minus(bite).cells
     part = Part.of(rest)
     is_straight = folds.is_empty() or folds.any(fold => fold.fits(rest))
     expect not (is_straight
       and bite.all(it => part.keeps_wall(approach.wall, it))
-      and can_cut(left, bite, job))
+      and can_cut(remaining, bite, job))
   }
 }
 

@@ -8,7 +8,7 @@ import ./suggestion
 data Press { hatched: List<Cell>, refusal_count: Int }
 
 fn Press.now() -> Press {
-  Press { hatched: suggestion.marked, refusal_count: number_field.refusal_count }
+  Press { hatched: suggestion.hatched, refusal_count: number_field.refusal_count }
 }
 
 fn finish(press: Press) {
@@ -27,7 +27,7 @@ pub view RemoveButton(count: Int) {
   // The second half of a double click would accept a further cut that nobody had seen.
   <button
     class="primary"
-    disabled={suggestion.marked.is_empty()}
+    disabled={suggestion.hatched.is_empty()}
     on.pointerdown={@press = Press.now()}
     on.keydown={@press = Press.now()}
     on.click={

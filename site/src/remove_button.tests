@@ -108,11 +108,11 @@ test "whichever entry a press of Remove applies, it takes the cells hatched befo
 
 test "a press of Remove that applies a target takes the cells hatched before it, or none" {
   tab = open_tab("/")
-  (weight, left, hatched) = each(("1.4", 384, 60), ("2", 384, 0), ("0.71", 164, 0))
+  (weight, remaining, hatched) = each(("1.4", 384, 60), ("2", 384, 0), ("0.71", 164, 0))
   tab.type("Target weight", weight)
   if each(true, false) { tab.tap(remove_button) } else { click_by_hand(tab, remove_button) }
   expect tab.value("Target weight") == weight
-    and metal_count(tab) == left
+    and metal_count(tab) == remaining
     and hatched_count(tab) == hatched
 }
 

@@ -156,19 +156,19 @@ fn balances(section: Section, pulls: [Int], flows: Flows, strength: Int) -> Bool
   }
 
   metal = Mask.of(section.cells)
-  var left: List<Int> = pulls
+  var unpassed: List<Int> = pulls
   for at, cell in section.cells {
-    invariant left.size == grid_size * grid_size
+    invariant unpassed.size == grid_size * grid_size
     invariant every part: Mask {
-      (total(part, cells, left) - total(part, cells, pulls)).abs()
+      (total(part, cells, unpassed) - total(part, cells, pulls)).abs()
         <= strength * joints_round(part, cells[..at], cells)
     }
 
-    pass_on(edit left, cell, 1, 0, flows, strength, section, metal)
-    pass_on(edit left, cell, 0, 1, flows, strength, section, metal)
+    pass_on(edit unpassed, cell, 1, 0, flows, strength, section, metal)
+    pass_on(edit unpassed, cell, 0, 1, flows, strength, section, metal)
   }
 
-  section.cells.all(cell => left[cell.index()] == 0)
+  section.cells.all(cell => unpassed[cell.index()] == 0)
 }
 
 // A joint changes a part's total only if the part is on just one side of it.

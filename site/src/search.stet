@@ -38,9 +38,9 @@ pub fn search(
     decreases grid_size * grid_size - progress.cuts.size
 
     count_before = progress.cuts.size
-    left = copy progress.left
-    var waiting =
-      laziest_first(bites, left, is_outward) + laziest_first(last_resorts, left, is_outward)
+    remaining = copy progress.remaining
+    var waiting = laziest_first(bites, remaining, is_outward)
+      + laziest_first(last_resorts, remaining, is_outward)
     var at = 0
     while at < waiting.size {
       invariant progress.is_from(section, all_bites, job, wall)
@@ -48,8 +48,8 @@ pub fn search(
 
       // Until a bite is taken, each one is either still to be tried, or can't go.
       invariant if progress.cuts.size == count_before {
-        progress.left == left and every bite in all_bites {
-          waiting[at..].has(bite) or has_to_stay(bite, left, section, job, wall)
+        progress.remaining == remaining and every bite in all_bites {
+          waiting[at..].has(bite) or has_to_stay(bite, remaining, section, job, wall)
         }
       }
 
@@ -66,7 +66,7 @@ pub fn search(
   }
 }
 
-// The cuts so far. The last of them takes `removed` and leaves `left`, which `metal` has too.
+// The cuts so far. The last of them takes `removed` and leaves `remaining`, which `metal` has too.
 type Progress {
   section: Section,
   job: Job,
@@ -74,15 +74,15 @@ type Progress {
   mirrors: List<Mirror>,
   cuts: List<Cut> = [],
   removed: List<Cell> = [],
-  left: Section,
+  remaining: Section,
   metal: Mask,
 }
   claim every mirror: Mirror { @mirrors.has(mirror) == mirror.fits(@section.cells) }
   claim goes_deeper(@cuts) and every cut in @cuts { keeps_rules(cut, @section, @job, @wall) }
   claim @removed == (@cuts.last()?.removed else [])
-    and @left == (@cuts.last()?.remaining else @section)
-  claim @left.cells == @section.cells.filter(it => not @removed.has(it))
-  claim every cell: Cell { @metal.has(cell) == @left.has(cell) }
+    and @remaining == (@cuts.last()?.remaining else @section)
+  claim @remaining.cells == @section.cells.filter(it => not @removed.has(it))
+  claim every cell: Cell { @metal.has(cell) == @remaining.has(cell) }
 
 fn Progress.new(section: Section, job: Job, wall: Wall) -> Progress {
   proved require not section.is_empty()
@@ -92,7 +92,7 @@ fn Progress.new(section: Section, job: Job, wall: Wall) -> Progress {
     job,
     wall,
     mirrors: mirrors_of(section),
-    left: section,
+    remaining: section,
     metal: Mask.of(section.cells),
   }
 }
@@ -118,7 +118,7 @@ fn Progress.attempt(edit self, whole: List<Cell>, edit hints: Hints) -> Outcome 
   claim if result == :taken {
     @cuts.size > old @cuts.size
   } else {
-    identical(self, old self) and has_to_stay(whole, @left, @section, @job, @wall)
+    identical(self, old self) and has_to_stay(whole, @remaining, @section, @job, @wall)
   }
 
   claim @section == old @section and @job == old @job and @wall == old @wall
@@ -129,20 +129,20 @@ fn Progress.attempt(edit self, whole: List<Cell>, edit hints: Hints) -> Outcome 
   }
 
   bite = whole.filter(cell => @metal.has(cell))
-  proof decides(whole, bite, @left, @section, @job, @wall)
+  proof decides(whole, bite, @remaining, @section, @job, @wall)
   if bite.is_empty() { return :refused }
   metal = @metal.minus(bite)
   if not leaves_wall(bite, metal, @wall) { return :too_thin }
-  if not @is_mirrored(@left.minus(bite)) { return :refused }
+  if not @is_mirrored(@remaining.minus(bite)) { return :refused }
 
   proof removes_in_two_steps(@section.cells, @removed, bite)
   cut = Cut.of(@section, copy @removed + copy bite, @job, edit hints) else return :refused
-  proof wall_lasts(@removed, @left, bite, cut.remaining, @wall)
+  proof wall_lasts(@removed, @remaining, bite, cut.remaining, @wall)
   proof takes_it_whole(@removed, cut.removed, whole, @section)
   prove keeps_a_mirror(cut.remaining, @section)
   prove cut.removed.all_distinct(it => it)
   @removed = copy cut.removed
-  @left = copy cut.remaining
+  @remaining = copy cut.remaining
   @metal = metal
   @cuts.push(cut)
   :taken
@@ -175,27 +175,27 @@ pub spec fn is_made_of(removed: [Cell], bites: [List<Cell>], section: Section) -
 }
 
 // If the section has any mirrors, what's left of it still has one of them.
-pub spec fn keeps_a_mirror(left: Section, section: Section) -> Bool {
+pub spec fn keeps_a_mirror(remaining: Section, section: Section) -> Bool {
   opaque
 
   if any mirror: Mirror { mirror.fits(section.cells) } {
-    any mirror: Mirror { mirror.fits(section.cells) and mirror.fits(left.cells) }
+    any mirror: Mirror { mirror.fits(section.cells) and mirror.fits(remaining.cells) }
   }
 }
 
 // If any of the bite's metal is left, taking that would break a rule.
 pub spec fn has_to_stay(
   bite: [Cell],
-  left: Section,
+  remaining: Section,
   section: Section,
   job: Job,
   wall: Wall,
 ) -> Bool {
   opaque
 
-  taken = left.cells.filter(it => bite.has(it))
+  taken = remaining.cells.filter(it => bite.has(it))
   taken.is_empty() or every lighter: Section {
-    if lighter.cells == left.cells.filter(it => not bite.has(it)) {
+    if lighter.cells == remaining.cells.filter(it => not bite.has(it)) {
       not (is_safe(lighter, job)
         and keeps_wall(taken, lighter, wall)
         and keeps_a_mirror(lighter, section))
@@ -215,10 +215,10 @@ pub spec fn goes_deeper(cuts: [Cut]) -> Bool {
 
 // A bite is as lazy as the hardest-working metal that's left in it. Among equals, the ones nearest
 // the middle come first if `is_outward`, or else the farthest.
-fn laziest_first(bites: [List<Cell>], left: Section, is_outward: Bool) -> List<List<Cell>> {
+fn laziest_first(bites: [List<Cell>], remaining: Section, is_outward: Bool) -> List<List<Cell>> {
   claim every bite: List<Cell> { result.has(bite) == bites.has(bite) }
 
-  (pattern, metal) = (Pattern.of(left), Mask.of(left.cells))
+  (pattern, metal) = (Pattern.of(remaining), Mask.of(remaining.cells))
   ranks = bites.map(bite => rank(bite.filter(cell => metal.has(cell)), pattern, is_outward))
   List.filled_by(bites.size, at => at).sorted_by(at => ranks[at]).map(at => bites[at])
 }

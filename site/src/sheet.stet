@@ -39,7 +39,7 @@ pub view Sheet() {
       view label(item) { {item.label} }
     </tabs.Tabs>
     <tabs.Panel id="layers" class="layer">
-      <Board arm={@arm} measure={@layer.measure} hatched={suggestion.marked}/>
+      <Board arm={@arm} measure={@layer.measure} hatched={suggestion.hatched}/>
       if @arm is some(arm) {
         <Legend arm={arm} measure={@layer.measure} units={workshop.units}/>
       }

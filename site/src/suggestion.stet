@@ -29,7 +29,7 @@ pub live cut = @cuts.get(@steps - 1)
 pub live lightened = Arm.of(@cut?.remaining else workshop.sketch.metal, workshop.job)
 
 // The plan waits for the end of a stroke, so it isn't drawn over one that's under way.
-pub live marked = if @cut is some(cut) and not easel.is_drawing { cut.removed } else { [] }
+pub live hatched = if @cut is some(cut) and not easel.is_drawing { cut.removed } else { [] }
 
 // This asks nothing of its caller, so its claims hold in every state that the page can be in.
 fn hatched_cut() -> Cut? {
@@ -67,7 +67,7 @@ fn hatched_cut() -> Cut? {
   }
 
   // Whatever is hatched is that cut, on the drawing that the board shows.
-  claim if not @marked.is_empty() { @cut?.removed == @marked and easel.shown == workshop.sketch }
+  claim if not @hatched.is_empty() { @cut?.removed == @hatched and easel.shown == workshop.sketch }
 
   // The arm that's compared with the original is the one that the cut would leave.
   claim if @lightened returns arm {
@@ -76,7 +76,7 @@ fn hatched_cut() -> Cut? {
     }
   }
 
-  if @marked.is_empty() { none } else { @cut }
+  if @hatched.is_empty() { none } else { @cut }
 }
 
 // The slider takes over from any target.
@@ -102,11 +102,11 @@ pub fn enter_target(entry: F64?) -> Bool {
 // `seen` is what was hatched before Remove was pressed.
 pub fn accept(seen: [Cell]) {
   // Remove takes just what's hatched, and leaves an arm that's safe for the job on the page.
-  claim before workshop.redraw(next) { next.is_cut_from(workshop.sketch, @marked, workshop.job) }
+  claim before workshop.redraw(next) { next.is_cut_from(workshop.sketch, @hatched, workshop.job) }
 
   // That's just what was seen too, or else it takes nothing. It never refuses what was seen.
   claim before workshop.redraw(next) { next.is_cut_from(workshop.sketch, seen, workshop.job) }
-  claim if not (old @marked).is_empty() and are_same(old @marked, seen) { workshop.redraw called }
+  claim if not (old @hatched).is_empty() and are_same(old @hatched, seen) { workshop.redraw called }
 
   chosen = hatched_cut() else return
   if not are_same(chosen.removed, seen) { return }

@@ -11,23 +11,25 @@ pub spec data Place { column: Int, row: Int }
 
 pub spec fn Place.of(cell: Cell) -> Place { Place { column: cell.column, row: cell.row } }
 
-pub spec fn Place.is_empty_in(self, left: Section) -> Bool {
+pub spec fn Place.is_empty_in(self, remaining: Section) -> Bool {
   not (0 <= @column < grid_size
     and 0 <= @row < grid_size
-    and left.has(Cell { column: @column, row: @row }))
+    and remaining.has(Cell { column: @column, row: @row }))
 }
 
 // Empty places join each removed cell to every empty place that's within the wall of it, straight
 // or diagonally.
-pub spec fn keeps_wall(removed: [Cell], left: Section, wall: Wall) -> Bool {
-  every cell in removed { is_joined_all_round(Place.of(cell), left, wall) }
+pub spec fn keeps_wall(removed: [Cell], remaining: Section, wall: Wall) -> Bool {
+  every cell in removed { is_joined_all_round(Place.of(cell), remaining, wall) }
 }
 
-pub spec fn is_joined_all_round(place: Place, left: Section, wall: Wall) -> Bool {
+pub spec fn is_joined_all_round(place: Place, remaining: Section, wall: Wall) -> Bool {
   opaque
 
   every other: Place {
-    if other.is_empty_in(left) and is_near(place, other, wall) { are_joined(place, other, left) }
+    if other.is_empty_in(remaining) and is_near(place, other, wall) {
+      are_joined(place, other, remaining)
+    }
   }
 }
 
@@ -36,21 +38,21 @@ spec fn is_near(a: Place, b: Place, wall: Wall) -> Bool {
 }
 
 // Any part of the empty space between them that has one has the other, unless it has an opening.
-spec fn are_joined(a: Place, b: Place, left: Section) -> Bool {
+spec fn are_joined(a: Place, b: Place, remaining: Section) -> Bool {
   opaque
 
   every part: List<Place> {
-    if is_sealed(part, a, b, left) { part.has(a) == part.has(b) }
+    if is_sealed(part, a, b, remaining) { part.has(a) == part.has(b) }
   }
 }
 
 // No step from edge to edge leads into the part or out of it, through the empty places in the
 // rectangle that `a` and `b` span.
-spec fn is_sealed(part: [Place], a: Place, b: Place, left: Section) -> Bool {
+spec fn is_sealed(part: [Place], a: Place, b: Place, remaining: Section) -> Bool {
   every from: Place {
     every to: Place {
-      if is_open(from, a, b, left)
-          and is_open(to, a, b, left)
+      if is_open(from, a, b, remaining)
+          and is_open(to, a, b, remaining)
           and (from.column - to.column).abs() + (from.row - to.row).abs() == 1 {
         part.has(from) == part.has(to)
       }
@@ -58,30 +60,30 @@ spec fn is_sealed(part: [Place], a: Place, b: Place, left: Section) -> Bool {
   }
 }
 
-spec fn is_open(place: Place, a: Place, b: Place, left: Section) -> Bool {
-  place.is_empty_in(left)
+spec fn is_open(place: Place, a: Place, b: Place, remaining: Section) -> Bool {
+  place.is_empty_in(remaining)
     and min(a.column, b.column) <= place.column <= max(a.column, b.column)
     and min(a.row, b.row) <= place.row <= max(a.row, b.row)
 }
 
 // What the rule is for. Metal that a cut lays bare goes on for the wall's thickness behind that
 // face, and a cut never leaves two cells that meet only at a corner.
-pub proof fn nothing_is_thin(cell: Cell, left: Section, wall: Wall, right: Int, down: Int) {
-  require not left.has(cell) and keeps_wall([cell], left, wall)
+pub proof fn nothing_is_thin(cell: Cell, remaining: Section, wall: Wall, right: Int, down: Int) {
+  require not remaining.has(cell) and keeps_wall([cell], remaining, wall)
   require right.abs() <= 1 and down.abs() <= 1
-  claim if (right == 0 or down == 0) and not offset(cell, right, down).is_empty_in(left) {
+  claim if (right == 0 or down == 0) and not offset(cell, right, down).is_empty_in(remaining) {
     every depth in 1..=wall {
-      not offset(cell, depth * right, depth * down).is_empty_in(left)
+      not offset(cell, depth * right, depth * down).is_empty_in(remaining)
     }
   }
 
-  claim if not offset(cell, right, 0).is_empty_in(left)
-      and not offset(cell, 0, down).is_empty_in(left) {
-    not offset(cell, right, down).is_empty_in(left)
+  claim if not offset(cell, right, 0).is_empty_in(remaining)
+      and not offset(cell, 0, down).is_empty_in(remaining) {
+    not offset(cell, right, down).is_empty_in(remaining)
   }
 
-  spec metal = Mask.of(left.cells)
-  steps_decide(cell, metal, left, wall)
+  spec metal = Mask.of(remaining.cells)
+  steps_decide(cell, metal, remaining, wall)
   prove every depth in 1..=wall { not is_shut_off(cell, depth * right, depth * down, metal) }
 }
 
@@ -111,15 +113,15 @@ pub proof fn wall_lasts(
 // empty place nearby has an empty neighbor that's a step closer, since those steps make a path.
 pub fn leaves_wall(removed: [Cell], metal: Mask, wall: Wall) -> Bool {
   proved require every cell in removed { not metal.has(cell) }
-  claim every left: Section {
-    if every cell: Cell { left.has(cell) == metal.has(cell) } {
-      result == keeps_wall(removed, left, wall)
+  claim every remaining: Section {
+    if every cell: Cell { remaining.has(cell) == metal.has(cell) } {
+      result == keeps_wall(removed, remaining, wall)
     }
   } by {
     prove every cell in removed {
-      none_shut_off(cell, metal, wall) == is_joined_all_round(Place.of(cell), left, wall)
+      none_shut_off(cell, metal, wall) == is_joined_all_round(Place.of(cell), remaining, wall)
     } by {
-      steps_decide(cell, metal, left, wall)
+      steps_decide(cell, metal, remaining, wall)
     }
   }
 

@@ -3,29 +3,29 @@ import ./geometry_model { Part }
 import ./helpers { bar, drawn }
 
 // The thickest wall that a cut leaves, or 0. In the picture, "x" is a removed cell.
-fn wall_left(rows: [Str]) -> Int {
+fn wall_after_cut(rows: [Str]) -> Int {
   removed = drawn(rows.map(row => row.replace("#", ".").replace("x", "#")).map(row => row[..]))
   [1, 2, 3, 4].count(wall => leaves_wall(removed.cells, Mask.of(drawn(rows).cells), wall))
 }
 
 test "a web, a fin or a bridge has to be as thick as the wall" {
-  expect wall_left(["x#x"]) == 1
-    and wall_left(["x##."]) == 2
-    and wall_left(["x", "#", "#", "#"]) == 3
-  expect wall_left(["x####."]) == 4
+  expect wall_after_cut(["x#x"]) == 1
+    and wall_after_cut(["x##."]) == 2
+    and wall_after_cut(["x", "#", "#", "#"]) == 3
+  expect wall_after_cut(["x####."]) == 4
 }
 
-test "all that's off the grid is empty" { expect wall_left(["##x"]) == 2 }
+test "all that's off the grid is empty" { expect wall_after_cut(["##x"]) == 2 }
 
 test "a neck is too thin, whether its blocks share an edge, a corner cell or just a corner" {
-  expect wall_left(["###..", "###x.", "..###", "..###"]) == 1
-  expect wall_left(["###..", "###x.", "#####", "..###", "..###"]) == 1
-  expect wall_left(["##..", "##x.", "..##", "..##"]) == 0
+  expect wall_after_cut(["###..", "###x.", "..###", "..###"]) == 1
+  expect wall_after_cut(["###..", "###x.", "#####", "..###", "..###"]) == 1
+  expect wall_after_cut(["##..", "##x.", "..##", "..##"]) == 0
 }
 
 test "a corner isn't thin, and nor is painted metal that's out of the cut's reach" {
-  expect wall_left(["####x", "#####", "#####", "#####", "#####"]) == 4
-  expect wall_left(["x####.#.#", "#########", "#####", "#####", "#####"]) == 4
+  expect wall_after_cut(["####x", "#####", "#####", "#####", "#####"]) == 4
+  expect wall_after_cut(["x####.#.#", "#########", "#####", "#####", "#####"]) == 4
 }
 
 test "the check agrees with a search for paths, anywhere on the grid" (seed: u64, wall: Wall) {

@@ -84,7 +84,7 @@ proof fn cancels(n: Int, a: Int) {
   claim n * a / n == a
 }
 
-proof fn moments_are_sound(cells: [Cell]) {
+proof fn moments_are_in_range(cells: [Cell]) {
   require cells.size <= grid_size * grid_size
 
   spec vertical = vertical_of(cells)

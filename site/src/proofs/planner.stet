@@ -1,6 +1,7 @@
 part of planner
 
-spec fn is_sound(cut: Cut, section: Section, free: Section, cutter: Cutter) -> Bool {
+// The cut takes only free metal, the cutter fits it, and it gives a symmetric arm no drift.
+spec fn keeps_plan_rules(cut: Cut, section: Section, free: Section, cutter: Cutter) -> Bool {
   (every cell in cut.removed { free.has(cell) })
     and fits_cutter(cut.removed, cut.remaining, cutter)
     and if any mirror: Mirror { mirror.fits(section.cells) } {
@@ -8,10 +9,10 @@ spec fn is_sound(cut: Cut, section: Section, free: Section, cutter: Cutter) -> B
     }
 }
 
-proof fn clears_the_cutter(bite: [Cell], section: Section, left: Section, cutter: Cutter) {
+proof fn clears_the_cutter(bite: [Cell], section: Section, remaining: Section, cutter: Cutter) {
   require is_whole(bite, section, cutter)
-    and every cell in left.cells { section.has(cell) and not bite.has(cell) }
-  claim fits_cutter(bite, left, cutter)
+    and every cell in remaining.cells { section.has(cell) and not bite.has(cell) }
+  claim fits_cutter(bite, remaining, cutter)
 }
 
 proof fn bites_add_up(
@@ -24,7 +25,7 @@ proof fn bites_add_up(
 ) {
   require every bite in bites { is_bite(bite, section, free, approach.cutter) }
   require keeps_rules(cut, section, job, approach.wall) and is_made_of(cut.removed, bites, section)
-  claim is_sound(cut, section, free, approach.cutter)
+  claim keeps_plan_rules(cut, section, free, approach.cutter)
 
   prove every bite in bites {
     if every cell in bite { not cut.remaining.has(cell) } {
@@ -64,7 +65,7 @@ spec fn are_enough(bites: [List<Cell>], section: Section, free: Section, cutter:
 }
 
 proof fn nothing_can_go(
-  left: Section,
+  remaining: Section,
   bites: [List<Cell>],
   section: Section,
   free: Section,
@@ -74,28 +75,28 @@ proof fn nothing_can_go(
 ) {
   require not section.is_empty() and are_enough(bites, section, free, approach.cutter)
   require every cell: Cell { free.has(cell) == is_free(cell, section, kept, approach) }
-  require (every cell in section.cells { left.has(cell) or free.has(cell) })
-    and every cell in left.cells { section.has(cell) }
-  require every bite in bites { has_to_stay(bite, left, section, job, approach.wall) }
-  claim is_finished(left, mirrors_of(section), section, kept, job, approach)
+  require (every cell in section.cells { remaining.has(cell) or free.has(cell) })
+    and every cell in remaining.cells { section.has(cell) }
+  require every bite in bites { has_to_stay(bite, remaining, section, job, approach.wall) }
+  claim is_finished(remaining, mirrors_of(section), section, kept, job, approach)
   claim if spoils_a_mirror(section, kept, approach) {
     every mirror in mirrors_of(section) {
-      is_finished(left, [mirror], section, kept, job, approach)
+      is_finished(remaining, [mirror], section, kept, job, approach)
     }
   }
 
-  no_placing_can_go(left, mirrors_of(section), bites, section, free, kept, job, approach)
+  no_placing_can_go(remaining, mirrors_of(section), bites, section, free, kept, job, approach)
   if spoils_a_mirror(section, kept, approach) {
     prove every mirror in mirrors_of(section) {
-      is_finished(left, [mirror], section, kept, job, approach)
+      is_finished(remaining, [mirror], section, kept, job, approach)
     } by {
-      no_placing_can_go(left, [mirror], bites, section, free, kept, job, approach)
+      no_placing_can_go(remaining, [mirror], bites, section, free, kept, job, approach)
     }
   }
 }
 
 proof fn no_placing_can_go(
-  left: Section,
+  remaining: Section,
   mirrors: [Mirror],
   bites: [List<Cell>],
   section: Section,
@@ -105,24 +106,24 @@ proof fn no_placing_can_go(
   approach: Approach,
 ) {
   require every cell: Cell { free.has(cell) == is_free(cell, section, kept, approach) }
-  require (every cell in section.cells { left.has(cell) or free.has(cell) })
-    and every cell in left.cells { section.has(cell) }
-  require every bite in bites { has_to_stay(bite, left, section, job, approach.wall) }
+  require (every cell in section.cells { remaining.has(cell) or free.has(cell) })
+    and every cell in remaining.cells { section.has(cell) }
+  require every bite in bites { has_to_stay(bite, remaining, section, job, approach.wall) }
   require has_every_placing(bites, section, free, approach.cutter, mirrors)
-  claim is_finished(left, mirrors, section, kept, job, approach)
+  claim is_finished(remaining, mirrors, section, kept, job, approach)
 
   prove every y in 1 - approach.cutter..grid_size {
     every x in 1 - approach.cutter..grid_size {
       square = Square { left: x, top: y, width: approach.cutter }
-      bite = left.cells.filter(it => square.reaches(it, mirrors))
+      bite = remaining.cells.filter(it => square.reaches(it, mirrors))
       if every cell in bite { is_free(cell, section, kept, approach) } {
-        has_to_stay(bite, left, section, job, approach.wall)
+        has_to_stay(bite, remaining, section, job, approach.wall)
       }
     }
   } by {
     square_has_to_stay(
       Square { left: x, top: y, width: approach.cutter },
-      left,
+      remaining,
       mirrors,
       bites,
       section,
@@ -135,7 +136,7 @@ proof fn no_placing_can_go(
 
 proof fn square_has_to_stay(
   square: Square,
-  left: Section,
+  remaining: Section,
   mirrors: [Mirror],
   bites: [List<Cell>],
   section: Section,
@@ -143,20 +144,20 @@ proof fn square_has_to_stay(
   job: Job,
   wall: Wall,
 ) {
-  spec taken = left.cells.filter(it => square.reaches(it, mirrors))
+  spec taken = remaining.cells.filter(it => square.reaches(it, mirrors))
 
-  require (every cell in section.cells { left.has(cell) or free.has(cell) })
-    and every cell in left.cells { section.has(cell) }
-  require every bite in bites { has_to_stay(bite, left, section, job, wall) }
+  require (every cell in section.cells { remaining.has(cell) or free.has(cell) })
+    and every cell in remaining.cells { section.has(cell) }
+  require every bite in bites { has_to_stay(bite, remaining, section, job, wall) }
   require square.is_among(bites, section, free, mirrors)
   require every cell in taken { free.has(cell) }
 
-  claim has_to_stay(taken, left, section, job, wall)
+  claim has_to_stay(taken, remaining, section, job, wall)
 
   prove every bite in bites {
-    if square.takes(bite, section, mirrors) { has_to_stay(taken, left, section, job, wall) }
+    if square.takes(bite, section, mirrors) { has_to_stay(taken, remaining, section, job, wall) }
   } by {
-    filter_same(left.cells, it => bite.has(it), it => taken.has(it))
+    filter_same(remaining.cells, it => bite.has(it), it => taken.has(it))
   }
 }
 

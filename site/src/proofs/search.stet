@@ -4,27 +4,27 @@ part of search
 proof fn decides(
   whole: [Cell],
   bite: [Cell],
-  left: Section,
+  remaining: Section,
   section: Section,
   job: Job,
   wall: Wall,
 ) {
-  require every cell: Cell { bite.has(cell) == (whole.has(cell) and left.has(cell)) }
-  claim if bite.is_empty() { has_to_stay(whole, left, section, job, wall) }
+  require every cell: Cell { bite.has(cell) == (whole.has(cell) and remaining.has(cell)) }
+  claim if bite.is_empty() { has_to_stay(whole, remaining, section, job, wall) }
   claim every lighter: Section {
-    if lighter.cells == left.cells.filter(it => not bite.has(it))
+    if lighter.cells == remaining.cells.filter(it => not bite.has(it))
         and not (is_safe(lighter, job)
           and keeps_wall(bite, lighter, wall)
           and keeps_a_mirror(lighter, section)) {
-      has_to_stay(whole, left, section, job, wall)
+      has_to_stay(whole, remaining, section, job, wall)
     }
   } by {
-    filter_same(left.cells, it => not whole.has(it), it => not bite.has(it))
+    filter_same(remaining.cells, it => not whole.has(it), it => not bite.has(it))
     prove every other: Section {
       if other.cells == lighter.cells { other == lighter }
     }
 
-    prove keeps_wall(left.cells.filter(it => whole.has(it)), lighter, wall)
+    prove keeps_wall(remaining.cells.filter(it => whole.has(it)), lighter, wall)
       == keeps_wall(bite, lighter, wall)
   }
 }
