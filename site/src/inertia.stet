@@ -108,29 +108,36 @@ pub proof fn moving_keeps_stiffness(section: Section, right: Int, down: Int) {
   }
 }
 
-// A place on the grid, in cells from its top left corner.
+// A place or an offset, to the right and down.
 pub data Point { x: F64, y: F64 }
 
-pub fn balance_point(section: Section) -> Point {
+// How many cells the balance point is from the middle of `origin`. The origin is taken away in
+// whole numbers, before anything is rounded.
+fn balance_from(origin: Cell, section: Section) -> Point {
   require not section.is_empty()
 
-  count = F64(section.count())
+  count = section.count()
   Point {
-    x: F64(column_sum(section.cells)) / count + 0.5,
-    y: F64(row_sum(section.cells)) / count + 0.5,
+    x: F64(column_sum(section.cells) - count * origin.column) / F64(count),
+    y: F64(row_sum(section.cells) - count * origin.row) / F64(count),
   }
 }
 
-// Where the balance point is in the box round the metal, in cells.
+// Where to draw the balance point, in cells from the grid's top left corner.
+pub fn balance_point(section: Section) -> Point {
+  require not section.is_empty()
+
+  offset = balance_from(Cell { column: 0, row: 0 }, section)
+  Point { x: 0.5 + offset.x, y: 0.5 + offset.y }
+}
+
+// Where to find it on the part, in cells from the left and the base of the box round the metal.
 pub data Balance { from_left: F64, from_base: F64 }
 
-// The shape's place on the grid is taken away in whole numbers, before anything is rounded.
 pub fn Balance.of(section: Section) -> Balance? {
-  (bounds, count) = (try section.bounds(), section.count())
-  Balance {
-    from_left: F64(column_sum(section.cells) - count * bounds.left) / F64(count) + 0.5,
-    from_base: F64(count * bounds.bottom - row_sum(section.cells)) / F64(count) + 0.5,
-  }
+  bounds = try section.bounds()
+  offset = balance_from(Cell { column: bounds.left, row: bounds.bottom }, section)
+  Balance { from_left: 0.5 + offset.x, from_base: 0.5 - offset.y }
 }
 
 // It's the same to the last bit, so it can't be rounded two ways.

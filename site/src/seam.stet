@@ -3,6 +3,7 @@
 import ./bending { Pattern }
 import ./flow { Flows, Hints, share_out }
 import ./grid { Cell, Mask, grid_size }
+import ./inertia { shifted_sums }
 import ./moments { Moments }
 import ./section { Section, is_shift }
 import ./statics { lever_at }

@@ -1,6 +1,6 @@
 // A cross section is the cells that have been painted in metal.
 import big { Integer }
-import ./grid { Cell, Line, Mask, grid_size }
+import ./grid { Cell, Line, Mask, all_cells, grid_size }
 
 pub type Section { pub readonly cells: List<Cell> }
   // No cell is counted twice, however often it's painted.
@@ -66,13 +66,8 @@ pub fn Section.minus(self, removed: [Cell]) -> Section {
 pub fn Section.inverse(self) -> Section {
   claim every cell: Cell { result.has(cell) == not @has(cell) }
 
-  whole = List.filled_by(grid_size * grid_size, index => Cell {
-    column: index % grid_size,
-    row: index / grid_size,
-  })
-
-  prove every cell: Cell { whole[cell.index()] == cell }
-  Section.of(whole).minus(@cells)
+  prove every cell: Cell { all_cells[cell.index()] == cell }
+  Section.of(all_cells).minus(@cells)
 }
 
 // Returns none if any cell would leave the grid, so that a move never trims the shape.

@@ -134,7 +134,7 @@ proof fn spread_is_bounded(cells: [Cell], line: fn(Cell) -> Int) {
   prove squared(last * n - 2 * total) >= 0
 }
 
-proof fn shifted_sums(before: [Cell], after: [Cell], right: Int, down: Int) {
+pub proof fn shifted_sums(before: [Cell], after: [Cell], right: Int, down: Int) {
   require is_shift(before, after, right, down)
 
   spec count = before.size

@@ -46,7 +46,7 @@ proof fn moves_back(before: Section, after: Section, right: Int, down: Int, part
   prove every i in 0..before.cells.size {
     lever_at(before.cells, before.cells[i], 0, 0) == lever_at(after.cells, after.cells[i], 0, 0)
   } by {
-    sums_shift(before.cells, after.cells, right, down)
+    shifted_sums(before.cells, after.cells, right, down)
   }
 
   prove every i in 0..before.cells.size {
@@ -78,12 +78,6 @@ proof fn moves_back(before: Section, after: Section, right: Int, down: Int, part
     cell => crossing(part, cell, 1, 0, after.cells) + crossing(part, cell, 0, 1, after.cells),
     0,
   )
-}
-
-proof fn sums_shift(before: [Cell], after: [Cell], right: Int, down: Int) {
-  require is_shift(before, after, right, down)
-  claim after.sum(it => it.column) == before.sum(it => it.column) + before.size * right
-  claim after.sum(it => it.row) == before.sum(it => it.row) + before.size * down
 }
 
 proof fn crosses_alike(
