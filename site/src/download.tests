@@ -1,6 +1,8 @@
 import test_tabs { BrowserTab, css, open_tab }
 import ./grid { all_cells }
-import ./page_helpers { enter, fact, paint, remove_button, store_drawing }
+import ./page_helpers {
+  compared, enter, fact, gauge, hatched_count, metal_count, paint, remove_button, store_drawing,
+}
 
 with test_tabs
 
@@ -82,4 +84,29 @@ test "a checkerboard, which has the most outlines, has them all in its file" {
   store_drawing(tab, all_cells.filter(it => (it.column + it.row) % 2 == 0))
   tab.reload()
   expect points_in(saved_file(tab)).map(points => points.size) == List.filled(512, 4)
+}
+
+test "the example in README.md comes out as it's shown, through to the file" {
+  tab = open_tab("/")
+  fields = ["Material", "Cell size", "Length", "End load", "Stress limit", "Deflection limit"]
+  expect fields.map(field => tab.value(field)) == ["aluminum_6061", "2", "400", "600", "110", "1"]
+  expect fact(tab, "Size") == "32.0 mm × 48.0 mm" and fact(tab, "Weight") == "1.66 kg"
+  expect gauge(tab, "Deflection") == "0.638 mm" and tab.is_visible("Within limits")
+
+  // The cutter and the wall are given in cells.
+  expect tab.attribute("Hollow it out", "aria-pressed") == "true"
+  expect tab.value("Cutter") == "2" and tab.value("Thinnest wall") == "2"
+  expect hatched_count(tab) == 220 and tab.texts(css(".offer strong")) == ["0.950 kg"]
+
+  enter(tab, "Deflection limit", "2.5")
+  expect hatched_count(tab) == 240 and tab.texts(css(".offer strong")) == ["1.04 kg"]
+  expect compared(tab, "Weight").lightened == "0.622 kg"
+  expect compared(tab, "Deflection").lightened == "1.14 mm"
+
+  tab.click("Remove 240 cells")
+  expect metal_count(tab) == 144 and tab.is_visible("Within limits")
+
+  file = saved_file(tab)
+  expect file.contains("Lengths are in mm")
+  expect outlines_in(file) == ["(0, 0) (32, 0) (32, 48) (0, 48)", "(4, 4) (4, 44) (28, 44) (28, 4)"]
 }
